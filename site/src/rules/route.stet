@@ -40,7 +40,9 @@ pub fn Route.new(seed: u16) -> Route {
   (a, b, c, d, e) = (kinds[0], kinds[1], kinds[2], kinds[3], kinds[4])
   prove kinds == [a, b, c, d, e]
   prove every kind: Scenery { kinds.count_of(kind) == 1 }
-  prove every kind: Scenery { kind == a or kind == b or kind == c or kind == d or kind == e }
+  prove every kind: Scenery {
+    kind == a or kind == b or kind == c or kind == d or kind == e
+  }
 
   // Each kind comes once before a hill, once on a hill and once after one.
   stretches: List<Stretch> = [

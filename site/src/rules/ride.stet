@@ -1,0 +1,46 @@
+// One ride along a route, recorded tick by tick.
+import json { Json }
+import ./bicycle { Bicycle, Effort }
+import ./route { Route, finish_line, lane_length }
+import ./units { Speed, ticks_per_second }
+
+pub const speedometer_ticks = 6 * ticks_per_second
+
+pub table Pace | label: Str | speed: Speed {
+  easy         | "Easy"     | 20_000
+  steady       | "Steady"   | 25_000
+  brisk        | "Brisk"    | 30_000
+}
+
+pub Pace is Json
+
+pub type Ride {
+  pub readonly route: Route,
+  pub readonly pace: Pace,
+  pub readonly track: List<Bicycle>,
+}
+  claim @track.size > 0
+
+// A ride has a flying start, at exactly its pace.
+pub fn Ride.new(route: Route, pace: Pace) -> Ride {
+  Ride { route, pace, track: [Bicycle { distance: 0, speed: pace.speed }] }
+}
+
+pub fn Ride.ticks(self) -> Int { @track.size - 1 }
+
+pub fn Ride.bicycle(self) -> Bicycle { @track[@ticks()] }
+
+pub fn Ride.is_finished(self) -> Bool { @bicycle().distance >= finish_line }
+
+pub fn Ride.has_speedometer(self) -> Bool { @ticks() < speedometer_ticks }
+
+pub fn Ride.tick(edit self, effort: Effort) {
+  claim identical(@route, old @route) and @pace == old @pace
+  claim if old @is_finished() {
+    @track == old @track
+  } else {
+    @track == old @track + [(old @bicycle()).next(@route, effort)]
+  }
+
+  if not @is_finished() { @track.push(@bicycle().next(@route, effort)) }
+}

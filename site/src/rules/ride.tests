@@ -1,0 +1,34 @@
+import ./route { start_of }
+import ./sample_rides { ridden }
+
+test "a second of pedaling adds 1.5 km/h, of coasting takes 1, and of braking takes 4.5" {
+  var ride = Ride(Route(1), :steady)
+  for (effort, speed) in [(Effort.pedaling, 26_500), (:coasting, 25_500), (:braking, 21_000)] {
+    for _ in 0..50 { ride.tick(effort) }
+    expect ride.bicycle().speed == speed
+  }
+}
+
+test "a climb slows a coasting bicycle more than the level does, and a descent speeds it up" {
+  route = Route(u16(each(0..5)))
+  quarter = (start_of(2) - start_of(1)) / 4
+  (up, down) = if route.stretches[1].steepness > 0 { (1, 3) } else { (3, 1) }
+  climbing = Bicycle { distance: start_of(1) + up * quarter, speed: 25_000 }
+  descending = Bicycle { distance: start_of(1) + down * quarter, speed: 25_000 }
+  expect climbing.next(route, :coasting).speed < 24_980
+  expect descending.next(route, :coasting).speed > 25_000
+}
+
+test "the speedometer goes after six seconds, before even a sprinter has left the lane" {
+  var ride = Ride(Route(1), :brisk)
+  while ride.has_speedometer() { ride.tick(:pedaling) }
+  expect ride.ticks() == 300 and ride.bicycle().distance < lane_length
+}
+
+test "a ride ends whatever the rider does, and then records no more" {
+  effort = each(Effort.pedaling, Effort.coasting, Effort.braking)
+  var ride = ridden(Route(2), _ => effort)
+  ticks = ride.ticks()
+  ride.tick(:pedaling)
+  expect ride.is_finished() and ride.ticks() == ticks
+}
