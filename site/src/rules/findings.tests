@@ -1,0 +1,72 @@
+import ./bicycle { Effort }
+import ./sample_rides { ridden, ridden_at }
+
+// A track with one entry in the middle of each meter.
+fn track_of(speed_at: fn(Int) -> Int) -> List<Bicycle> {
+  List.filled_by(960, meter => Bicycle {
+    distance: meter * steps_per_meter + steps_per_meter / 2,
+    speed: speed_at(meter),
+  })
+}
+
+fn changes(findings: Findings) -> List<Int> { findings.effects.map(it => it.change) }
+
+test "each scenery is compared with the rider's own average on the level" {
+  route = Route(7)
+  track = track_of(meter => match route.stretch_at(meter * steps_per_meter)?.scenery {
+    some(:fog) => 31_000
+    some(:walls) => 26_000
+    else => 28_000
+  })
+
+  findings = Findings.of(route, track)
+  expect changes(findings) == [2_800, -200, -200, -200, -2_200]
+  expect findings.effects[0].scenery == :fog and findings.effects[4].scenery == :walls
+  expect findings.visits.map(it => it.index) == [0, 2, 3, 5, 6, 8, 9, 11, 12, 14]
+}
+
+test "speed in the lane, on a hill or in a stretch's first 15 m is no effect" {
+  track = track_of(meter => {
+    is_left_out = meter < 60 or 120 <= meter < 180 or 240 <= meter < 255
+    if is_left_out { 45_000 } else { 25_000 }
+  })
+
+  expect changes(Findings.of(Route(7), track)) == [0, 0, 0, 0, 0]
+}
+
+test "the rest of a level stretch counts, from its 16th meter to its last" {
+  burst = each(255, 299)
+  track = track_of(meter => if meter == burst { 34_000 } else { 25_000 })
+  expect changes(Findings.of(Route(7), track)) == [80, -20, -20, -20, -20]
+}
+
+test "a steady drift isn't blamed on any scenery" {
+  track = track_of(meter => 20_000 + 10 * meter)
+  expect changes(Findings.of(Route(u16(each(0..10))), track)) == [0, 0, 0, 0, 0]
+}
+
+test "a rider who hurries in fog and dawdles between walls is found out" {
+  ride = ridden_at(Route(u16(each(0..5))), stretch => match stretch?.scenery {
+    some(:fog) => 27_000
+    some(:walls) => 23_000
+    else => 25_000
+  })
+
+  findings = Findings.of(ride.route, ride.track)
+  expect findings.effects.map(it => it.leaning()) == [:hurried, :steady, :steady, :steady, :dawdled]
+  expect findings.effects[0].scenery == :fog and findings.effects[4].scenery == :walls
+  expect findings.is_fair()
+}
+
+test "an effect is named from half a km/h" {
+  leanings = [500, 499, -499, -500].map(change => Effect { scenery: :fog, change }.leaning())
+  expect leanings == [:hurried, :steady, :steady, :dawdled]
+}
+
+test "a ride with no pedaling, or nothing else, is no fair test" {
+  effort = each(Effort.coasting, Effort.pedaling)
+  ride = ridden(Route(3), _ => effort)
+  expect not Findings.of(ride.route, ride.track).is_fair()
+}
+
+expect Findings.of(Route(1), []) == Findings { visits: [], effects: [] }
