@@ -1,0 +1,56 @@
+// Where the poplars stand, and how much shade they may cast. They come in pairs, one on each side
+// of the road, and a pair casts one long shadow across it. Nothing here is told the bicycle's
+// speed, so the shadows are the same at every speed.
+import ./route { Route }
+import ./scenery { Scenery }
+import ./units { fastest, steps_per_meter }
+
+// A shadow reaches this many meters up the road from its middle, and as many down it.
+pub const shadow_reach = 2
+
+// A shadow fades out through rings, from 0 at its middle to this one at its edge.
+pub const outer_ring = 40
+
+pub type Ring = Int where 0 <= it <= outer_ring
+
+// Fog has the same trees as the sparse poplars, so that the two differ only in their haze.
+table spacing(scenery: Scenery) -> Int? {
+  :close_poplars          => 5
+  :sparse_poplars or :fog => 20
+  :fields or :walls       => none
+}
+
+pub fn stand_at(route: Route, meter: Int) -> Bool {
+  stretch = route.stretch_at(meter * steps_per_meter) else return false
+  gap = spacing(stretch.scenery) else return false
+  (meter + 10) % gap == 0
+}
+
+pub fn cast_shadow_at(route: Route, meter: Int, has_shadows: Bool) -> Bool {
+  claim if not has_shadows { not result }
+
+  has_shadows and stand_at(route, meter)
+}
+
+// How much of the light a shadow takes away, in thousandths.
+pub fn shade(ring: Ring) -> Int {
+  claim 0 <= result <= 120
+
+  whole = outer_ring * outer_ring
+  nearness = whole - ring * ring
+  120 * nearness * nearness / (whole * whole)
+}
+
+// A shadow fades to nothing at its edge, and never by more than 0.5% from one ring to the next.
+pub proof fn shadows_are_soft(ring: Ring) {
+  claim shade(outer_ring) == 0
+  claim if ring > 0 { 0 <= shade(ring - 1) - shade(ring) <= 5 }
+}
+
+// Shadows never overlap and add up to something darker. Nor do they strobe: even at the bicycle's
+// top speed, fewer than three go by in a second.
+pub proof fn shadows_keep_apart(route: Route, near: Int, far: Int) {
+  require near < far and cast_shadow_at(route, near, true) and cast_shadow_at(route, far, true)
+  claim near + shadow_reach < far - shadow_reach
+  claim 3 * (far - near) * 3600 > fastest
+}
