@@ -1,0 +1,74 @@
+// Puts the road in perspective.
+import ../rules/route { Route }
+import ./color { Color, hex }
+import ./curves { blend }
+import ./land
+import ./shapes { Point }
+
+// Anything closer than this many meters is drawn as if it were this far off, which is out of sight.
+const nearest_depth = 0.3
+
+// Where an eye is: how far along the road, how far right of its middle and how high above it.
+pub data Eye { meter: F64, side: F64, height: F64 }
+
+pub data Camera {
+  route: read Route,
+  width: F64,
+  height: F64,
+  meter: F64,
+  across: F64,
+  altitude: F64,
+  heading: F64,
+  horizon: F64,
+  focal_length: F64,
+  mist: F64,
+  air: Color,
+  visibility: F64,
+}
+
+pub fn Camera.new(route: Route, eye: Eye, width: F64, height: F64) -> Camera {
+  (behind, ahead) = (eye.meter - 3.0, eye.meter + 3.0)
+  slope = (land.height(route, ahead) - land.height(route, behind)) / (ahead - behind)
+  focal_length = 0.95 * min(1.2 * width, height)
+  mist = land.mist(route, eye.meter)
+  Camera {
+    route,
+    width,
+    height,
+    meter: eye.meter,
+    across: land.bend(route, eye.meter) + eye.side,
+    altitude: land.height(route, eye.meter) + eye.height,
+    heading: (land.bend(route, ahead) - land.bend(route, behind)) / (ahead - behind),
+    horizon: 0.45 * height + slope * focal_length,
+    focal_length,
+    mist,
+    air: hex(0xf3e6c8).toward(hex(0xdde2df), mist),
+    visibility: blend(520.0.ln(), 11.0.ln(), mist).exp(),
+  }
+}
+
+// A slice across the road, as the camera sees it. `x` and `y` are the middle of the road on the
+// canvas, `scale` is in pixels to the meter, and `haze` is how much of it the air hides.
+pub data Slice { meter: F64, depth: F64, x: F64, y: F64, scale: F64, haze: F64, air: Color }
+
+pub fn Camera.slice(self, meter: F64) -> Slice {
+  depth = max(meter - @meter, nearest_depth)
+  scale = @focal_length / depth
+  across = land.bend(@route, @meter + depth) - @across - @heading * depth
+  Slice {
+    meter,
+    depth,
+    x: @width / 2.0 + across * scale,
+    y: @horizon + (@altitude - land.height(@route, @meter + depth)) * scale,
+    scale,
+    haze: 1.0 - (-depth / @visibility).exp(),
+    air: @air,
+  }
+}
+
+pub fn Slice.point(self, side: F64, up: F64 = 0.0) -> Point {
+  Point { x: @x + side * @scale, y: @y - up * @scale }
+}
+
+// A color as it looks through the air.
+pub fn Slice.tint(self, color: Color) -> Text { color.toward(@air, @haze).css() }
