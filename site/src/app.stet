@@ -10,7 +10,7 @@ fn roll_along(canvas: HTMLCanvasElement) {
     now = await Window.next_frame()
     screen = Screen.of(canvas) else continue
     eye = Eye { meter: now / 100.0, side: 0.0, height: 1.5 }
-    world.draw(screen.pen, Camera(route, eye, screen.width, screen.height))
+    world.draw(screen.pen, Camera(route, eye, screen.width, screen.height), true)
   }
 }
 

@@ -1,7 +1,7 @@
 // Puts the road in perspective.
 import ../rules/route { Route }
 import ./color { Color, hex }
-import ./curves { blend }
+import ./curves { blend, whole }
 import ./land
 import ./shapes { Point }
 
@@ -69,6 +69,10 @@ pub fn Camera.slice(self, meter: F64) -> Slice {
 pub fn Slice.point(self, side: F64, up: F64 = 0.0) -> Point {
   Point { x: @x + side * @scale, y: @y - up * @scale }
 }
+
+// A number for this spot beside the road, by which to scatter what stands there. `side` is -1 for
+// the left and 1 for the right.
+pub fn Slice.place(self, side: F64) -> Int { whole(3.0 * @meter + side) }
 
 // A color as it looks through the air.
 pub fn Slice.tint(self, color: Color) -> Text { color.toward(@air, @haze).css() }

@@ -80,11 +80,11 @@ fn draw_strip(pen: Pen, rows: [Row], color: Color, left: F64, right: F64) {
 
 // Veils the ground in one wash, which is as thick at each height as the air is to that row.
 pub fn draw_haze(pen: Pen, camera: Camera, rows: [Row]) {
-  top = camera.horizon.floor()
-  wash = pen.create_linear_gradient(0, top, 0, camera.height)
+  (top, bottom) = (camera.horizon.floor(), rows[0].crest)
+  wash = pen.create_linear_gradient(0, top, 0, bottom)
   for index, row in rows {
     if index < 30 or index % 10 == 0 {
-      offset = ((row.crest - top) / (camera.height - top)).clamp(0.0, 1.0)
+      offset = ((row.crest - top) / (bottom - top)).clamp(0.0, 1.0)
       wash.add_color_stop(offset, camera.air.css(opacity: min(row.slice.haze, 0.45 + camera.mist)))
     }
   }

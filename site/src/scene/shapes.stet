@@ -29,9 +29,14 @@ pub fn line(pen: Pen, color: Str, width: F64, points: [Point]) {
 }
 
 pub fn oval(pen: Pen, color: Str, center: Point, radius_x: F64, radius_y: F64) {
-  pen.begin_path()
-  add_oval(pen, center, radius_x, radius_y)
   pen.fill_style = color
+  fill_oval(pen, center, radius_x, radius_y)
+}
+
+// This uses the color that the pen already has.
+pub fn fill_oval(pen: Pen, center: Point, radius_x: F64, radius_y: F64) {
+  pen.begin_path()
+  pen.ellipse(center.x, center.y, radius_x, radius_y, 0, 0, tau)
   pen.fill()
 }
 

@@ -1,12 +1,46 @@
 // Paints everything that a camera sees, from the back to the front.
-import ./camera { Camera }
-import ./ground
-import ./shapes { Pen }
+import ../rules/poplars
+import ./camera { Camera, Slice }
+import ./curves { ease, whole }
+import ./ground { Row, sight_meters }
+import ./land
+import ./shapes { Pen, at }
 import ./sky
+import ./trees
+import ./walls
 
-pub fn draw(pen: Pen, camera: Camera) {
+pub fn draw(pen: Pen, camera: Camera, has_shadows: Bool) {
   rows = ground.rows(camera)
   sky.draw(pen, camera)
   ground.draw(pen, camera, rows)
+  trees.draw_shadows(pen, camera, rows, has_shadows)
   ground.draw_haze(pen, camera, rows)
+  for row in reverse rows {
+    // Things fade in at the edge of sight, so that nothing pops into view.
+    opacity = ease(row.slice.depth, F64(sight_meters) - 2.0, F64(sight_meters) - 50.0)
+    shapes.faded(pen, opacity, () => draw_row(pen, camera, row))
+  }
+}
+
+fn draw_row(pen: Pen, camera: Camera, row: Row) {
+  if row.slice.haze > 0.995 { return }
+  if row.crest < row.slice.y - 1.0 {
+    shapes.clipped(
+      pen,
+      at(0.0, 0.0),
+      camera.width,
+      row.crest.round(),
+      () => draw_roadside(pen, camera, row.slice),
+    )
+  } else {
+    draw_roadside(pen, camera, row.slice)
+  }
+}
+
+fn draw_roadside(pen: Pen, camera: Camera, slice: Slice) {
+  scenery = land.scenery_at(camera.route, slice.meter)
+  for side in [-1.0, 1.0] {
+    if scenery == some(:walls) { walls.draw_meter(pen, camera, slice, side) }
+    if poplars.stand_at(camera.route, whole(slice.meter)) { trees.draw_poplar(pen, slice, side) }
+  }
 }

@@ -1,0 +1,77 @@
+// Stone walls, which are drawn a meter at a time from the far end.
+import ./camera { Camera, Slice }
+import ./color { Color, hex }
+import ./curves { ease, scatter }
+import ./land
+import ./shapes { Pen, at }
+
+const wall_line = 2.75
+const courses = 6
+const course_height = 0.35
+const wall_height = F64(courses) * course_height + 0.12
+
+// The part of one wall that lies between two slices.
+data Panel { near: Slice, far: Slice, side: F64 }
+
+fn Panel.fill(self, pen: Pen, color: Color, low: F64, high: F64) {
+  x = wall_line * @side
+  corners = [
+    @near.point(x, up: low), @near.point(x, up: high),
+    @far.point(x, up: high), @far.point(x, up: low),
+  ]
+
+  shapes.polygon(pen, @near.tint(color), corners)
+}
+
+// The wall on the left has its back to the sun.
+fn stone(side: F64) -> Color {
+  hex(if side < 0.0 { 0xa39584 } else { 0xdcc59b })
+}
+
+pub fn draw_meter(pen: Pen, camera: Camera, near: Slice, side: F64) {
+  // Each meter overlaps the one beyond it, or a hairline would show between them.
+  overlap = min(near.depth.powi(2) / (2.0 * camera.focal_length), 1.0)
+  panel = Panel { near, far: camera.slice(near.meter + 1.0 + overlap), side }
+  panel.fill(pen, stone(side).toward(hex(0x5c5044), 0.24), 0.0, wall_height)
+  panel.fill(pen, stone(side).toward(hex(0xb5694a), 0.75), wall_height - 0.12, wall_height)
+  shapes.faded(pen, ease(near.depth, 30.0, 16.0), () => {
+    for course in 0..courses { draw_stone(pen, camera, near, side, course) }
+  })
+
+  if scatter(near.place(side), 3) < 0.14 { draw_ivy(pen, near, side) }
+  if not is_walled(camera, near.meter - 1.0) { draw_pier(pen, near, side) }
+}
+
+fn is_walled(camera: Camera, meter: F64) -> Bool {
+  land.scenery_at(camera.route, meter) == some(:walls)
+}
+
+// Every other course is set back, and reaches into the meter beyond if the wall goes on.
+fn draw_stone(pen: Pen, camera: Camera, slice: Slice, side: F64, course: Int) {
+  start = slice.meter + 0.5 * F64(course % 2)
+  end = 1.0 + if is_walled(camera, slice.meter + 1.0) { start } else { slice.meter }
+  panel = Panel { near: camera.slice(start + 0.06), far: camera.slice(end), side }
+  color = stone(side).toward(hex(0x8a7560), 0.26 * scatter(slice.place(side), course + 10))
+  low = F64(course) * course_height
+  panel.fill(pen, color, low + 0.02, low + course_height - 0.02)
+}
+
+fn draw_pier(pen: Pen, slice: Slice, side: F64) {
+  shapes.placed(pen, slice.point((wall_line + 0.25) * side), slice.scale, () => {
+    shapes.block(pen, slice.tint(hex(0xc4b08e)), at(-0.32, 0.0), 0.64, 2.45)
+    shapes.oval(pen, slice.tint(hex(0xd8c7a4)), at(0.0, 2.72), 0.19, 0.19)
+    shapes.block(pen, slice.tint(hex(0xb5765a)), at(-0.4, 2.42), 0.8, 0.13)
+  })
+}
+
+fn draw_ivy(pen: Pen, slice: Slice, side: F64) {
+  plant = slice.place(side)
+  shapes.placed(pen, slice.point(wall_line * side, up: wall_height), slice.scale, () => {
+    for sprig in 0..14 {
+      drop = scatter(plant, sprig + 20).powi(2)
+      center = at((scatter(plant, sprig + 40) - 0.5) * 0.5 * (1.1 - drop), 0.14 - drop)
+      green = hex(0x3c6a3e).toward(hex(0x7fa24a), scatter(plant, sprig + 60))
+      shapes.oval(pen, slice.tint(green), center, 0.15 - 0.09 * drop, 0.14 - 0.05 * drop)
+    }
+  })
+}
