@@ -3,6 +3,7 @@ import ./camera { Camera, Slice }
 import ./color { Color, hex }
 import ./curves { ease, scatter }
 import ./land
+import ./panel { Panel }
 import ./shapes { Pen, at }
 
 const wall_line = 2.75
@@ -10,28 +11,13 @@ const courses = 6
 const course_height = 0.35
 const wall_height = F64(courses) * course_height + 0.12
 
-// The part of one wall that lies between two slices.
-data Panel { near: Slice, far: Slice, side: F64 }
-
-fn Panel.fill(self, pen: Pen, color: Color, low: F64, high: F64) {
-  x = wall_line * @side
-  corners = [
-    @near.point(x, up: low), @near.point(x, up: high),
-    @far.point(x, up: high), @far.point(x, up: low),
-  ]
-
-  shapes.polygon(pen, @near.tint(color), corners)
-}
-
 // The wall on the left has its back to the sun.
 fn stone(side: F64) -> Color {
   hex(if side < 0.0 { 0xa39584 } else { 0xdcc59b })
 }
 
 pub fn draw_meter(pen: Pen, camera: Camera, near: Slice, side: F64) {
-  // Each meter overlaps the one beyond it, or a hairline would show between them.
-  overlap = min(near.depth.powi(2) / (2.0 * camera.focal_length), 1.0)
-  panel = Panel { near, far: camera.slice(near.meter + 1.0 + overlap), side }
+  panel = Panel.meter_from(camera, near, wall_line * side)
   panel.fill(pen, stone(side).toward(hex(0x5c5044), 0.24), 0.0, wall_height)
   panel.fill(pen, stone(side).toward(hex(0xb5694a), 0.75), wall_height - 0.12, wall_height)
   shapes.faded(pen, ease(near.depth, 30.0, 16.0), () => {
@@ -50,7 +36,12 @@ fn is_walled(camera: Camera, meter: F64) -> Bool {
 fn draw_stone(pen: Pen, camera: Camera, slice: Slice, side: F64, course: Int) {
   start = slice.meter + 0.5 * F64(course % 2)
   end = 1.0 + if is_walled(camera, slice.meter + 1.0) { start } else { slice.meter }
-  panel = Panel { near: camera.slice(start + 0.06), far: camera.slice(end), side }
+  panel = Panel {
+    near: camera.slice(start + 0.06),
+    far: camera.slice(end),
+    offset: wall_line * side,
+  }
+
   color = stone(side).toward(hex(0x8a7560), 0.26 * scatter(slice.place(side), course + 10))
   low = F64(course) * course_height
   panel.fill(pen, color, low + 0.02, low + course_height - 0.02)

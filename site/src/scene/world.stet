@@ -1,12 +1,16 @@
 // Paints everything that a camera sees, from the back to the front.
 import ../rules/poplars
+import ../rules/route { finish_line }
+import ../rules/units { meters }
 import ./camera { Camera, Slice }
 import ./curves { ease, whole }
 import ./ground { Row, sight_meters }
 import ./land
+import ./landmarks
 import ./shapes { Pen, at }
 import ./sky
 import ./trees
+import ./verge
 import ./walls
 
 pub fn draw(pen: Pen, camera: Camera, has_shadows: Bool) {
@@ -40,7 +44,12 @@ fn draw_row(pen: Pen, camera: Camera, row: Row) {
 fn draw_roadside(pen: Pen, camera: Camera, slice: Slice) {
   scenery = land.scenery_at(camera.route, slice.meter)
   for side in [-1.0, 1.0] {
+    landmarks.draw_countryside(pen, camera, slice, side, scenery == some(:fields))
+    if scenery is none { landmarks.draw_fence(pen, camera, slice, side) }
     if scenery == some(:walls) { walls.draw_meter(pen, camera, slice, side) }
     if poplars.stand_at(camera.route, whole(slice.meter)) { trees.draw_poplar(pen, slice, side) }
+    verge.draw_meter(pen, camera, slice, side)
   }
+
+  if slice.meter == meters(finish_line) { landmarks.draw_finish(pen, slice) }
 }
