@@ -1,10 +1,90 @@
-import test_tabs { css, open_tab, wait }
+import test_tabs { BrowserTab, css, open_blank_tab, role, wait }
+import ./page_steps { hold_key, open_page, speedometer, start_riding }
 
-test "the canvas shows a blue sky over a gray road" with test_tabs {
-  tab = open_tab("/")
-  tab.resize(800, 600)
-  wait(100ms)
-  (sky, road) = (tab.color_at(css("canvas"), 400.0, 2.0), tab.color_at(css("canvas"), 400.0, 420.0))
+with test_tabs
+
+fn held(tab: BrowserTab) -> List<Text> { tab.texts(css(".hold[aria-pressed=true]")) }
+
+test "the canvas shows a blue sky over a gray road" {
+  tab = open_page()
+  wait(1s)
+  (sky, road) = (tab.color_at(css("canvas"), 350.0, 2.0), tab.color_at(css("canvas"), 350.0, 420.0))
   expect sky.b > sky.r + 50
   expect road.r > road.g > road.b > road.r - 40
+}
+
+test "the bicycle holds the chosen pace by itself in the run-up, and the choice is remembered" {
+  tab = open_page()
+  tab.click("Brisk 30 km/h")
+  tab.reload()
+  tab.click("Start riding")
+  hold_key(tab, "down", 2s)
+  expect speedometer(tab) == "30.0"
+  expect tab.is_visible("This is 30 km/h. Watch how the road goes by.")
+}
+
+test "the keys pedal and brake, and letting go coasts" {
+  (pedal, brake) = each(("up", "down"), ("w", "s"))
+  tab = open_page()
+  start_riding(tab)
+  hold_key(tab, pedal, 2s)
+  expect speedometer(tab) == "28.0"
+  wait(1s)
+  expect speedometer(tab) == "27.0"
+  hold_key(tab, brake, 1s)
+  expect speedometer(tab) == "22.5"
+}
+
+test "after six seconds the speedometer goes, and no number is left on the screen" {
+  tab = open_page()
+  start_riding(tab)
+  wait(5500ms)
+  expect speedometer(tab) == "19.5"
+  wait(1s)
+  expect tab.texts(role(:status)).has("Now keep that pace by sight alone.")
+  expect not tab.screen().bytes.any(it => it.is_digit())
+}
+
+test "the brake wins over the pedals, and letting go of one key leaves another held" {
+  tab = open_page()
+  start_riding(tab)
+  for key in ["up", "w", "down"] { tab.key_down(key) }
+  expect held(tab) == ["Brake"]
+  for key in ["down", "up"] { tab.key_up(key) }
+  expect held(tab) == ["Pedal"]
+  tab.key_up("w")
+  expect held(tab) == []
+}
+
+test "a button is held until the pointer lets go, even somewhere else" {
+  tab = open_page()
+  start_riding(tab)
+  tab.hover("Pedal")
+  tab.pointer_down()
+  tab.point_at(css("canvas"), 100.0, 200.0)
+  wait(1s)
+  tab.pointer_up()
+  expect speedometer(tab) == "26.5" and held(tab) == []
+}
+
+test "Space holds the button that has the focus" {
+  tab = open_page()
+  start_riding(tab)
+  tab.focus("Brake")
+  hold_key(tab, "space", 1s)
+  expect speedometer(tab) == "20.5" and held(tab) == []
+}
+
+test "two fingers work together, and an interrupted touch lets go" {
+  tab = open_blank_tab()
+  tab.add_touch_screen()
+  tab.visit("/")
+  tab.tap("Start riding")
+  tab.finger_down("Pedal", 40.0, 40.0)
+  tab.finger_down("Brake", 40.0, 40.0, finger: 2)
+  expect held(tab) == ["Brake"]
+  tab.finger_up(finger: 2)
+  expect held(tab) == ["Pedal"]
+  tab.cancel_touch()
+  expect held(tab) == []
 }

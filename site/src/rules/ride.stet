@@ -2,7 +2,7 @@
 import json { Json }
 import ./bicycle { Bicycle, Effort }
 import ./route { Route, finish_line, lane_length }
-import ./units { Speed, ticks_per_second }
+import ./units { Speed, meters, meters_per_second, seconds, ticks_per_second }
 
 pub const speedometer_ticks = 6 * ticks_per_second
 
@@ -43,4 +43,25 @@ pub fn Ride.tick(edit self, effort: Effort) {
   }
 
   if not @is_finished() { @track.push(@bicycle().next(@route, effort)) }
+}
+
+// Rides on until the track covers this many seconds from the start.
+pub fn Ride.continue_to(edit self, time: F64, effort: Effort) {
+  while not @is_finished() and @duration() < time { @tick(effort) }
+}
+
+pub fn Ride.duration(self) -> F64 { seconds(@ticks()) }
+
+fn Ride.tick_at(self, time: F64) -> Int {
+  (time * F64(ticks_per_second)).floor().to_int_clamped(low: 0, high: @ticks())
+}
+
+pub fn Ride.bicycle_at(self, time: F64) -> Bicycle { @track[@tick_at(time)] }
+
+// How far along the road the rider is, even between two ticks, so that the picture moves smoothly.
+// Before the start, the bicycle is rolling up to it at the pace.
+pub fn Ride.meter_at(self, time: F64) -> F64 {
+  tick = @tick_at(time)
+  speed = if time < 0.0 { @pace.speed } else { @track[min(tick + 1, @ticks())].speed }
+  meters(@track[tick].distance) + (time - seconds(tick)) * meters_per_second(speed)
 }

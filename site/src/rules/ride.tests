@@ -32,3 +32,20 @@ test "a ride ends whatever the rider does, and then records no more" {
   ride.tick(:pedaling)
   expect ride.is_finished() and ride.ticks() == ticks
 }
+
+test "a ride is the same at any frame rate" {
+  frames_per_second = each(4, 60, 144)
+  var ride = Ride(Route(1), :steady)
+  for frame in 0..=2 * frames_per_second {
+    ride.continue_to(F64(frame) / F64(frames_per_second), :pedaling)
+  }
+
+  expect ride.ticks() == 100 and ride.bicycle().speed == 28_000
+}
+
+test "the rider's place moves evenly before the start and between ticks" {
+  var ride = Ride(Route(1), :brisk)
+  ride.continue_to(1.0, :braking)
+  expect ride.meter_at(-3.0).is_near(-25.0, 1e-9)
+  expect ride.meter_at(0.03).is_near((29_910.0 + 29_820.0 / 2.0) / 180_000.0, 1e-9)
+}

@@ -1,0 +1,37 @@
+// What the rider is holding down.
+import ./rules/bicycle { Effort }
+
+// Each key and finger is kept by itself, so that letting go of one leaves the others held.
+pub type Source = key(code: Text) | pointer(id: Int)
+
+var held = Map<Source, Effort>()
+
+// The brake wins if both are held.
+pub live effort: Effort = if is_held(:braking) {
+  :braking
+} else if is_held(:pedaling) {
+  :pedaling
+} else {
+  :coasting
+}
+
+fn is_held(wanted: Effort) -> Bool { @held.any((_, it) => it == wanted) }
+
+pub fn hold(source: Source, wanted: Effort) { @held[source] = wanted }
+
+pub fn release(source: Source) { _ = @held.swap_remove(source) }
+
+pub fn release_all() { @held = Map() }
+
+table effort_of_key(code: Str) -> Effort? {
+  "ArrowUp" or "KeyW"   => :pedaling
+  "ArrowDown" or "KeyS" => :braking
+  else                  => none
+}
+
+pub fn press_key(event: KeyEvent) {
+  if event.ctrl or event.alt or event.meta { return }
+  wanted = effort_of_key(event.code) else return
+  event.prevent_default()
+  hold(:key(event.code), wanted)
+}

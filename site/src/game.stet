@@ -1,0 +1,32 @@
+// Which screen is showing, and the ride that it's about.
+import ./controls
+import ./rules/ride { Ride }
+import ./rules/route { Route }
+import ./settings
+
+// For this many seconds before the start, the bicycle holds the pace by itself.
+const run_up = 3.0
+
+pub type Stage = choosing | riding | reviewing
+
+pub var stage = Stage.choosing
+pub var ride = Ride(Route(0), :steady)
+
+// Seconds since the start, which are negative during the run-up.
+pub var time = 0.0
+
+pub fn start() {
+  controls.release_all()
+  @ride = Ride(Route(u16(Random.below(65_536))), settings.pace)
+  @time = -run_up
+  @stage = :riding
+}
+
+pub fn advance(seconds: F64) {
+  if @stage != :riding { return }
+  @time += seconds
+  @ride.continue_to(@time, controls.effort)
+  if @ride.is_finished() { @stage = :reviewing }
+}
+
+pub fn return_to_start() { @stage = :choosing }

@@ -1,0 +1,75 @@
+// The ride itself. Once the speedometer has gone, nothing here may hint at the speed, so there's no
+// clock, distance or progress bar.
+import browser
+import icons { Icon }
+import ../controls
+import ../game
+import ../rules/bicycle { Effort }
+import ../rules/ride { speedometer_ticks }
+import ../rules/units { km_per_hour, seconds }
+import ../scene/saddle
+import ../scene/screen { FrameClock, Screen }
+import ../settings
+
+fn ride_along(canvas: HTMLCanvasElement) {
+  var clock = FrameClock()
+  loop {
+    game.advance(clock.seconds_until(await Window.next_frame()))
+    screen = Screen.of(canvas) else continue
+    saddle.draw_road(screen, game.ride.route, game.ride.meter_at(game.time), settings.has_shadows)
+    saddle.draw_handlebar(screen, controls.effort == :braking)
+  }
+}
+
+fn coaching() -> Text {
+  pace = "{game.ride.pace.speed / 1000} km/h"
+  if game.time <= 0.0 {
+    "This is {pace}. Watch how the road goes by."
+  } else if game.ride.has_speedometer() {
+    "Your turn. Pedal in short bursts to hold {pace}."
+  } else if game.time < seconds(speedometer_ticks) + 3.0 {
+    "Now keep that pace by sight alone."
+  } else {
+    ""
+  }
+}
+
+pub view Riding() {
+  live advice = coaching()
+
+  <div class="riding">
+    <canvas role="img" aria-label="The road ahead" on.mount={await ride_along(element)}></canvas>
+    <p class="coaching" class.silent={@advice.is_empty()} role="status">{@advice}</p>
+    if game.ride.has_speedometer() { <Speedometer/> }
+    <HoldButton effort={:braking}><Icon name={icons.arrow_down}/>"Brake"</HoldButton>
+    <HoldButton effort={:pedaling}><Icon name={icons.arrow_up}/>"Pedal"</HoldButton>
+  </div>
+}
+
+view Speedometer() {
+  <div class="speedometer">
+    <b>{km_per_hour(game.ride.bicycle().speed).to_fixed(1)}</b>
+    <small>"km/h"</small>
+    <progress
+      aria-label="Time left with the speedometer"
+      max={speedometer_ticks}
+      value={speedometer_ticks - game.ride.ticks()}
+    ></progress>
+  </div>
+}
+
+view HoldButton(effort: Effort, children: view()) {
+  // The empty on.pointermove makes the button hear a pointer that's let go outside it.
+  <button
+    class="plain hold {effort.name}"
+    aria-pressed={controls.effort == effort}
+    on.pointerdown={if event.button == 0 { controls.hold(:pointer(event.id), effort) }}
+    on.pointermove={}
+    on.pointerup={controls.release(:pointer(event.id))}
+    on.pointercancel={controls.release(:pointer(event.id))}
+    on.keydown={if event.key is " " | "Enter" { controls.hold(:key(event.code), effort) }}
+    on.contextmenu.prevent={}
+  >
+    children()
+  </button>
+}

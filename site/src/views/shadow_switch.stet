@@ -1,0 +1,13 @@
+import ../settings
+
+pub view ShadowSwitch() {
+  <label>
+    <input
+      type="checkbox"
+      role="switch"
+      checked={settings.has_shadows}
+      on.change={settings.show_shadows(checked)}
+    />
+    "Tree shadows"
+  </label>
+}
