@@ -88,3 +88,37 @@ test "two fingers work together, and an interrupted touch lets go" {
   tab.cancel_touch()
   expect held(tab) == []
 }
+
+test "a pause stops the ride and the speedometer's time, and lets go of the pedals" {
+  tab = open_page()
+  start_riding(tab)
+  tab.key_down("up")
+  wait(1s)
+  tab.press("escape")
+  wait(10s)
+  expect tab.is_visible("Keep riding") and speedometer(tab) == "26.5"
+  if each(true, false) { tab.press("escape") } else { tab.click("Keep riding") }
+  wait(1s)
+  expect not tab.is_visible("Keep riding") and speedometer(tab) == "25.5"
+}
+
+test "leaving the tab pauses the ride" {
+  tab = open_page()
+  start_riding(tab)
+  tab.hide()
+  wait(1m)
+  tab.show()
+  wait(1s)
+  expect tab.is_visible("Keep riding") and speedometer(tab) == "25.0"
+}
+
+test "a ride that's given up leaves nothing behind in the next one" {
+  tab = open_page()
+  start_riding(tab)
+  hold_key(tab, "down", 7s)
+  tab.click("Pause")
+  tab.click("Give up this ride")
+  start_riding(tab)
+  wait(1s)
+  expect speedometer(tab) == "24.0"
+}

@@ -7,7 +7,7 @@ import ./settings
 // For this many seconds before the start, the bicycle holds the pace by itself.
 const run_up = 3.0
 
-pub type Stage = choosing | riding | reviewing
+pub type Stage = choosing | riding | paused | reviewing
 
 pub var stage = Stage.choosing
 pub var ride = Ride(Route(0), :steady)
@@ -27,6 +27,23 @@ pub fn advance(seconds: F64) {
   @time += seconds
   @ride.continue_to(@time, controls.effort)
   if @ride.is_finished() { @stage = :reviewing }
+}
+
+// A key that's let go in another window is never reported, so a pause lets go of everything.
+pub fn pause() {
+  controls.release_all()
+  if @stage == :riding { @stage = :paused }
+}
+
+pub fn resume() {
+  if @stage == :paused { @stage = :riding }
+}
+
+task pause_when_away {
+  loop {
+    await Window.wait_for(["blur", "visibilitychange"])
+    pause()
+  }
 }
 
 pub fn return_to_start() { @stage = :choosing }

@@ -53,6 +53,13 @@
   margin-top: 0.5em;
 }
 
+.pause {
+  position: absolute;
+  top: 1rem;
+  right: 1rem;
+  background: #fbf6eadd;
+}
+
 .hold {
   position: absolute;
   bottom: 1.5rem;

@@ -2,6 +2,7 @@
 // clock, distance or progress bar.
 import browser
 import icons { Icon }
+import widgets/dialog
 import ../controls
 import ../game
 import ../rules/bicycle { Effort }
@@ -10,6 +11,7 @@ import ../rules/units { km_per_hour, seconds }
 import ../scene/saddle
 import ../scene/screen { FrameClock, Screen }
 import ../settings
+import ./shadow_switch { ShadowSwitch }
 
 fn ride_along(canvas: HTMLCanvasElement) {
   var clock = FrameClock()
@@ -43,7 +45,23 @@ pub view Riding() {
     if game.ride.has_speedometer() { <Speedometer/> }
     <HoldButton effort={:braking}><Icon name={icons.arrow_down}/>"Brake"</HoldButton>
     <HoldButton effort={:pedaling}><Icon name={icons.arrow_up}/>"Pedal"</HoldButton>
+    <button class="pause" on.click={game.pause()}><Icon name={icons.pause}/>"Pause"</button>
+    if game.stage == :paused { <PauseDialog/> }
   </div>
+}
+
+view PauseDialog() {
+  <dialog.Dialog aria-label="Paused" on.close={game.resume()}>
+    <div class="stack">
+      <h2>"Paused"</h2>
+      <p>"You'll carry on at the speed that you had."</p>
+      <ShadowSwitch/>
+      <div class="row">
+        <button class="primary" autofocus on.click={game.resume()}>"Keep riding"</button>
+        <button on.click={game.return_to_start()}>"Give up this ride"</button>
+      </div>
+    </div>
+  </dialog.Dialog>
 }
 
 view Speedometer() {
