@@ -1,24 +1,17 @@
 // Poplars and their shadows.
 import browser
-import math { pi }
 import ../rules/poplars { outer_ring, shade, shadow_reach }
 import ./camera { Camera, Slice }
 import ./color { hex }
+import ./crowns { Foliage }
 import ./curves { blend, ease, scatter, whole }
 import ./ground { Row }
-import ./shapes { Pen, at }
+import ./shapes { Pen, Point, at }
 
 const tree_line = 3.7
 const shadow_sight = 45
 const trunk = [at(-0.22, 0.0), at(-0.12, 3.0), at(0.12, 3.0), at(0.22, 0.0)]
 const sunlit_bark = [at(-0.22, 0.0), at(-0.12, 3.0), at(-0.04, 3.0), at(-0.07, 0.0)]
-
-// The sun is on the left, so each lighter layer of leaves is narrower and leans that way.
-table Foliage | color: Int | lean: F64 | spread: F64 {
-  shaded      | 0x2f5a3c   | 0.0       | 1.0
-  middle      | 0x4f7d40   | -0.25     | 0.7
-  sunlit      | 0x8fae4c   | -0.55     | 0.38
-}
 
 pub fn draw_poplar(pen: Pen, slice: Slice, side: F64) {
   tree = slice.place(side)
@@ -27,34 +20,19 @@ pub fn draw_poplar(pen: Pen, slice: Slice, side: F64) {
     shapes.polygon(pen, slice.tint(hex(0x6b5b48)), trunk)
     shapes.polygon(pen, slice.tint(hex(0xa08c6c)), sunlit_bark)
     for layer in Foliage.all {
-      pen.fill_style = slice.tint(hex(layer.color))
-      draw_clumps(pen, tree, layer)
-      draw_leaves(pen, tree, layer, 0.1 * ease(slice.depth, 34.0, 18.0))
+      crown = crowns.of(tree, layer)
+      shapes.polygon(pen, slice.tint(hex(layer.color)), crown.outline)
+      draw_leaves(pen, crown.leaves, 0.075 * ease(slice.depth, 24.0, 12.0), slice.y / size)
     }
   })
 }
 
-// How far the crown reaches to each side, from its foot at 0 to its tip at 1.
-fn girth(up: F64) -> F64 { 1.05 * (pi * up.pow(0.62)).sin() + 0.12 }
-
-fn draw_clumps(pen: Pen, tree: Int, layer: Foliage) {
-  clumps = 11
-  for clump in 0..clumps {
-    up = (F64(clump) + 0.5) / F64(clumps)
-    stray = 0.4 * (scatter(tree, clump + clumps * Int(layer)) - 0.5)
-    center = at(girth(up) * (layer.lean + stray), 2.3 + 9.5 * up + stray)
-    shapes.fill_oval(pen, center, 0.85 * girth(up) * layer.spread, 0.3 + 0.85 * layer.spread)
-  }
-}
-
-// Leaves roughen the edges of a tree that's near. They grow from nothing as it approaches.
-fn draw_leaves(pen: Pen, tree: Int, layer: Foliage, size: F64) {
+// Leaves roughen the edges of a tree that's near, in the pen's color. They grow from nothing as it
+// approaches.
+fn draw_leaves(pen: Pen, leaves: [Point], size: F64, highest_seen: F64) {
   if size <= 0.0 { return }
-  for leaf in 0..48 {
-    up = F64(leaf) / 66.0
-    edge = blend(0.6, 1.2, scatter(tree + Int(layer), leaf + 40)) * F64(leaf % 2 * 2 - 1)
-    center = at(girth(up) * (layer.lean + edge * layer.spread), 2.1 + 9.5 * up)
-    shapes.fill_oval(pen, center, size, 2.1 * size)
+  for leaf in leaves {
+    if leaf.y - 2.0 * size < highest_seen { shapes.fill_oval(pen, leaf, size, 2.0 * size) }
   }
 }
 

@@ -13,7 +13,7 @@ const blades = [
 ]
 
 pub fn draw_meter(pen: Pen, camera: Camera, slice: Slice, side: F64) {
-  shapes.faded(pen, ease(slice.depth, 36.0, 20.0), () => {
+  shapes.faded(pen, ease(slice.depth, 28.0, 16.0), () => {
     for half in reverse 0..2 {
       place = 2 * slice.place(side) + half
       spot = camera.slice(slice.meter + (F64(half) + scatter(place, 0)) / 2.0)

@@ -24,7 +24,10 @@ pub fn draw_meter(pen: Pen, camera: Camera, near: Slice, side: F64) {
     for course in 0..courses { draw_stone(pen, camera, near, side, course) }
   })
 
-  if scatter(near.place(side), 3) < 0.14 { draw_ivy(pen, near, side) }
+  if scatter(near.place(side), 3) < 0.14 {
+    shapes.faded(pen, ease(near.depth, 45.0, 30.0), () => draw_ivy(pen, near, side))
+  }
+
   if not is_walled(camera, near.meter - 1.0) { draw_pier(pen, near, side) }
 }
 
