@@ -8,6 +8,7 @@
   --radius: 0.6rem;
   --paper: #fbf6ea;
   --rider: #b8402a;
+  --slow: #2b659c;
 }
 
 body {
@@ -25,4 +26,26 @@ canvas {
   inset: 0;
   width: 100%;
   height: 100%;
+}
+
+.scenery-fields { --scenery: #efd27e }
+.scenery-sparse_poplars { --scenery: #cbdd9b }
+.scenery-close_poplars { --scenery: #8fbc8a }
+.scenery-walls { --scenery: #ddb9a0 }
+.scenery-fog { --scenery: #cbd4dc }
+
+.scenery-name {
+  display: inline-flex;
+  align-items: center;
+  gap: 0.5em;
+  white-space: nowrap;
+}
+
+.swatch {
+  display: grid;
+  place-items: center;
+  width: 1.7em;
+  height: 1.7em;
+  border-radius: 0.35em;
+  background: var(--scenery);
 }

@@ -1,5 +1,6 @@
 import ./controls
 import ./game
+import ./views/review { Review }
 import ./views/riding { Riding }
 import ./views/start { Start }
 
@@ -17,8 +18,9 @@ fn press_key(event: KeyEvent) {
 view Page() {
   <main class="light" on.keydown={press_key(event)} on.keyup={controls.release(:key(event.code))}>
     match game.stage {
-      :choosing | :reviewing => <Start/>
+      :choosing => <Start/>
       :riding | :paused => <Riding/>
+      :reviewing => <Review ride={game.ride}/>
     }
   </main>
 }

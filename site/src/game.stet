@@ -1,4 +1,5 @@
 // Which screen is showing, and the ride that it's about.
+import router
 import ./controls
 import ./rules/ride { Ride }
 import ./rules/route { Route }
@@ -15,9 +16,14 @@ pub var ride = Ride(Route(0), :steady)
 // Seconds since the start, which are negative during the run-up.
 pub var time = 0.0
 
+// A link can name a road, which is offered until it has been ridden to the end.
+pub var linked_seed = seed_in_address()
+
+fn seed_in_address() -> u16? { u16.of(try (try router.query("road")).to_int()) }
+
 pub fn start() {
   controls.release_all()
-  @ride = Ride(Route(u16(Random.below(65_536))), settings.pace)
+  @ride = Ride(Route(@linked_seed else u16(Random.below(65_536))), settings.pace)
   @time = -run_up
   @stage = :riding
 }
@@ -26,7 +32,12 @@ pub fn advance(seconds: F64) {
   if @stage != :riding { return }
   @time += seconds
   @ride.continue_to(@time, controls.effort)
-  if @ride.is_finished() { @stage = :reviewing }
+  if @ride.is_finished() { finish() }
+}
+
+fn finish() {
+  @linked_seed = none
+  @stage = :reviewing
 }
 
 // A key that's let go in another window is never reported, so a pause lets go of everything.

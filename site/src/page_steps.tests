@@ -1,12 +1,14 @@
 // Steps that the page tests share.
 import test_tabs { BrowserTab, css, open_blank_tab, wait }
+import ./rules/ride { Ride }
+import ./rules/route { Route }
 
 // A small window and few frames keep the tests quick.
-pub fn open_page() -> BrowserTab {
+pub fn open_page(address: Str = "/") -> BrowserTab {
   tab = open_blank_tab()
   tab.resize(700, 500)
   tab.set_frame_rate(2)
-  tab.visit("/")
+  tab.visit(address)
   tab
 }
 
@@ -23,3 +25,27 @@ pub fn hold_key(tab: BrowserTab, key: Str, time: Duration) {
 }
 
 pub fn speedometer(tab: BrowserTab) -> Text { tab.texts(css(".speedometer b")).join("") }
+
+// Rides road 7 from the first screen to the finish, aiming for 28 km/h in fog, 22 between walls and
+// 25 elsewhere. A copy of the ride tells it when to press each key. The figures that tests expect
+// of this ride were worked out separately from this code.
+pub fn ride_road_seven(tab: BrowserTab) {
+  tab.visit("/?road=7")
+  tab.resize(320, 240)
+  start_riding(tab)
+  var ride = Ride(Route(7), :steady), time = 0.0
+  while not ride.is_finished() {
+    wanted = match ride.route.stretch_at(ride.bicycle().distance)?.scenery {
+      some(:fog) => 28_000
+      some(:walls) => 22_000
+      else => 25_000
+    }
+
+    is_slow = ride.bicycle().speed < wanted
+    time += 1.0
+    ride.continue_to(time, if is_slow { :pedaling } else { :coasting })
+    if is_slow { hold_key(tab, "w", 1s) } else { wait(1s) }
+  }
+
+  tab.resize(1100, 800)
+}

@@ -43,6 +43,7 @@ pub view Start() {
       <p class="muted">
         "Only you and the hills change your speed. At the end, you'll see which scenery fooled you."
       </p>
+      if game.linked_seed is some(seed) { <p>"Your link leads to road {seed}."</p> }
       <div class="paces" role="group" aria-label="Pace">
         for pace in Pace.all {
           <button aria-pressed={pace == settings.pace} on.click={settings.choose_pace(pace)}>

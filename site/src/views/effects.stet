@@ -1,0 +1,51 @@
+// The table of what each kind of scenery did.
+import fields
+import extra/data_table
+import ../rules/findings { Effect, Findings }
+import ../rules/scenery { Scenery }
+import ../wording
+import ./scenery_icon { SceneryName }
+
+data Row { scenery: Scenery, first: Text, second: Text, change: Int }
+Row is fields.Fields
+
+fn row_for(effect: Effect, findings: Findings) -> Row {
+  passes =
+    findings.visits.filter(it => it.scenery == effect.scenery).map(it => wording.speed(it.speed))
+  Row { scenery: effect.scenery, first: passes[0], second: passes[1], change: effect.change }
+}
+
+pub view EffectsTable(findings: Findings) {
+  live columns = [
+    data_table.column("scenery", "Scenery", sortable: false),
+    data_table.column("first", "First pass", sortable: false, numeric: true),
+    data_table.column("second", "Second pass", sortable: false, numeric: true),
+    data_table.column("change", "This ride", sortable: false),
+  ]
+  live rows = findings.effects.map(effect => row_for(effect, findings))
+  live table = data_table.table(@rows, row => row.scenery.name, @columns)
+
+  <data_table.Table table={@table} label="What each scenery did">
+    view cell(row, field) {
+      match field {
+        "scenery" => <SceneryName scenery={row.scenery}/>
+        "change" => <EffectBar effect={Effect { scenery: row.scenery, change: row.change }}/>
+        else => "{@table.cell_text(row, field)}"
+      }
+    }
+  </data_table.Table>
+}
+
+// A bar that goes left for a dawdle and right for a hurry, and is full at this change.
+const widest_change = 4_000
+
+view EffectBar(effect: Effect) {
+  live percent = 50 * effect.change.clamp(-widest_change, widest_change) / widest_change
+
+  <span class="effect {effect.leaning().name}">
+    <span class="gauge">
+      <span style.left="{50 + min(@percent, 0)}%" style.width="{@percent.abs()}%"></span>
+    </span>
+    <b>{wording.change(effect.change)}</b> " " <span>{effect.leaning().label}</span>
+  </span>
+}

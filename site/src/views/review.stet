@@ -1,0 +1,61 @@
+// What's shown after a ride.
+import ../game
+import ../rules/findings { Findings }
+import ../rules/ghost
+import ../rules/ride { Ride }
+import ../rules/score { Score }
+import ../wording
+import ./effects { EffectsTable }
+
+pub view Review(ride: Ride) {
+  live findings = Findings.of(ride.route, ride.track)
+
+  <div class="review">
+    <header>
+      <hgroup>
+        <p>"Road {ride.route.seed} at {ride.pace.speed / 1000} km/h"</p>
+        <h1 tabindex="-1" autofocus>{wording.headline(@findings)}</h1>
+      </hgroup>
+      <div class="row">
+        <button class="primary" on.click={game.start()}>"Ride a new road"</button>
+        <button on.click={game.return_to_start()}>"Change pace"</button>
+      </div>
+    </header>
+    <Figures ride={ride}/>
+    <section class="stack">
+      <h2>"What the scenery did"</h2>
+      if @findings.is_fair() {
+        <EffectsTable findings={@findings}/>
+        <p class="muted">
+          "You passed each kind of scenery twice on level road. Its effect is your speed there, "
+          "against your own average over all ten level stretches. Hills are left out, and so are "
+          "the first 15 m of each stretch. Two passes are only a hint, so ride again to see what holds."
+        </p>
+      } else {
+        <p>
+          "For a whole stretch the bicycle was close to its lowest or highest speed, where scenery "
+          "can't show. On level road, pedaling a little less than half the time holds a pace."
+        </p>
+      }
+    </section>
+    <ShareLink seed={ride.route.seed}/>
+  </div>
+}
+
+view Figures(ride: Ride) {
+  score = Score.of(ride.pace, ride.track) else return
+  lead = ghost.finish_time(ride) - ride.duration()
+
+  <dl class="stats">
+    <div><dt>"Typical miss"</dt><dd>{wording.speed(score.miss)}</dd></div>
+    <div><dt>"Average by sight"</dt><dd>{wording.speed(score.average_speed)}</dd></div>
+    <div><dt>"Finish against the ghost"</dt><dd>{wording.gap(lead, "s")}</dd></div>
+  </dl>
+}
+
+view ShareLink(seed: u16) {
+  <p class="muted">
+    "A friend can ride the same road from "
+    <a href="?road={seed}" target="_blank">"this link"</a> "."
+  </p>
+}

@@ -1,0 +1,28 @@
+// Puts a ride's numbers into words.
+import ./rules/findings { Findings }
+import ./rules/units { km_per_hour }
+
+pub fn speed(value: Int) -> Text { "{km_per_hour(value).to_fixed(1)} km/h" }
+
+pub fn change(value: Int) -> Text {
+  sign = if value.abs() < 50 { "" } else if value > 0 { "+" } else { "−" }
+  "{sign}{speed(value.abs())}"
+}
+
+// `lead` is positive for being ahead.
+pub fn gap(lead: F64, unit: Str) -> Text {
+  if lead.abs() < 0.05 { return "side by side" }
+  "{lead.abs().to_fixed(1)} {unit} {if lead > 0.0 { "ahead" } else { "behind" }}"
+}
+
+pub fn headline(findings: Findings) -> Text {
+  if not findings.is_fair() { return "That ride strayed too far to test the scenery." }
+  hurry = findings.effects.first_where(it => it.leaning() == :hurried)?.scenery
+  dawdle = findings.effects.last_where(it => it.leaning() == :dawdled)?.scenery
+  match (hurry, dawdle) {
+    (some(fast), some(slow)) => "You hurried {fast.setting} and dawdled {slow.setting}."
+    (some(fast), none) => "You hurried {fast.setting}."
+    (none, some(slow)) => "You dawdled {slow.setting}."
+    (none, none) => "None of the scenery fooled you."
+  }
+}

@@ -1,0 +1,28 @@
+import ./rules/findings { Effect, Visit }
+import ./rules/scenery { Scenery }
+
+// The changes are for fields, sparse poplars, close poplars, walls and fog.
+fn headline_for(changes: [Int]) -> Text {
+  effects = List.filled_by(5, i => Effect { scenery: Scenery.all[i], change: changes[i] })
+  headline(Findings { visits: [], effects })
+}
+
+test "the headline names the greatest hurry and the greatest dawdle, if there are any" {
+  expect headline_for([900, 600, 0, -600, -900])
+    == "You hurried in the open fields and dawdled in the fog."
+  expect headline_for([800, -200, -200, -200, -200]) == "You hurried in the open fields."
+  expect headline_for([200, 200, 200, 200, -800]) == "You dawdled in the fog."
+  expect headline_for([400, 0, 0, 0, -400]) == "None of the scenery fooled you."
+}
+
+test "the headline blames no scenery for an unfair ride" {
+  findings = Findings {
+    visits: [Visit { index: 0, scenery: :fog, speed: 5_000 }],
+    effects: [Effect { scenery: :fog, change: -9_000 }],
+  }
+
+  expect headline(findings) == "That ride strayed too far to test the scenery."
+}
+
+expect [1_260, -50, -49].map(change) == ["+1.3 km/h", "−0.1 km/h", "0.0 km/h"]
+expect [2.0, -0.3, 0.01].map(it => gap(it, "s")) == ["2.0 s ahead", "0.3 s behind", "side by side"]
