@@ -8,6 +8,7 @@
   --radius: 0.6rem;
   --paper: #fbf6ea;
   --rider: #b8402a;
+  --ghost: #5b57a8;
   --slow: #2b659c;
 }
 

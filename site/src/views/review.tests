@@ -1,12 +1,9 @@
-import test_tabs { css, wait }
+import test_tabs { BrowserTab, css, wait }
 import ../page_steps { open_page, ride_road_seven, speedometer, start_riding }
 
 with test_tabs
 
-test "a finished ride is summed up, and another can follow" {
-  set_time_limit(3m)
-  tab = open_page()
-  ride_road_seven(tab)
+fn check_summary(tab: BrowserTab) {
   expect tab.texts(css("h1")) == ["You hurried in the fog and dawdled between the walls."]
   expect tab.is_visible("Road 7 at 25 km/h") and tab.attribute("this link", "href") == "?road=7"
   expect tab.texts(css(".stats dd")) == ["1.5 km/h", "25.1 km/h", "0.7 s ahead"]
@@ -17,6 +14,32 @@ test "a finished ride is summed up, and another can follow" {
     "Sparse poplars | 25.0 km/h | 25.1 km/h | −0.1 km/h Held steady",
     "Stone walls | 22.4 km/h | 22.2 km/h | −2.8 km/h Dawdled",
   ]
+}
+
+// The ride ranged from 20.1 to 30.4 km/h, so the axis has 20 at a height of 80, and 31 at 6.
+fn check_chart(tab: BrowserTab) {
+  expect tab.texts(css(".axis small")) == ["31", "25", "20"]
+  expect tab.texts(css(".stretches .sr-only"))[..3]
+    == ["Open fields", "Stone walls, on a hill", "Fog"]
+  expect tab.count(css(".plot rect")) == 10 and tab.count(css("line.visit")) == 10
+  expect tab.count(css("rect.scenery-fog:is([x='180'], [x='780'])")) == 2
+  expect tab.attribute(css("line.pace"), "y1") == "46.4"
+
+  // The first fog averaged 27.51 km/h, and at 203.1 m the speed was 26.71.
+  expect tab.attribute(css("line.visit[x1='195'][x2='240']"), "y1") == "29.5"
+  expect (tab.attribute(css("polyline.speed"), "points") else "").contains(" 203.1,34.9 ")
+
+  // The first hill is a dip of 0.9 m.
+  expect (tab.attribute(css(".profile"), "points") else "").contains(" 150.0,98.2 ")
+}
+
+// A whole ride is slow to play, so this one is put to several uses.
+test "a finished ride is summed up and charted, and another can follow" {
+  set_time_limit(4m)
+  tab = open_page()
+  ride_road_seven(tab)
+  check_summary(tab)
+  check_chart(tab)
 
   tab.click("Ride a new road")
   wait(4s)

@@ -1,0 +1,117 @@
+.chart {
+  display: grid;
+  grid-template-columns: 2rem minmax(0, 1fr);
+  margin: 0;
+}
+
+small {
+  color: var(--muted-foreground);
+  font-size: 0.75rem;
+  line-height: 1;
+}
+
+.unit {
+  align-self: center;
+}
+
+.axis {
+  position: relative;
+}
+
+.axis small {
+  position: absolute;
+  right: 0.5rem;
+  translate: 0 -50%;
+}
+
+.stretches {
+  display: grid;
+  grid-template-columns: repeat(16, minmax(0, 1fr));
+  margin: 0;
+  padding: 0;
+}
+
+.stretches li {
+  display: grid;
+  place-items: center;
+  height: 1.75rem;
+  margin: 0;
+  background-color: var(--scenery);
+}
+
+/* The first column is the opening lane. */
+.stretches li:first-child {
+  grid-column: 2;
+}
+
+.hill {
+  background-image: repeating-linear-gradient(135deg, #fffc 0 3px, #fff4 3px 6px);
+}
+
+.swatch.hill {
+  background-color: #b5ad9b;
+}
+
+.plot {
+  position: relative;
+  height: clamp(8.5rem, 19dvh, 13rem);
+  background: #fffdf8;
+}
+
+.plot svg {
+  display: block;
+  width: 100%;
+  height: 100%;
+}
+
+rect {
+  fill: var(--scenery);
+  opacity: 0.42;
+}
+
+.profile {
+  fill: #a99f89;
+}
+
+line,
+polyline {
+  fill: none;
+  stroke: var(--ink);
+  stroke-linejoin: round;
+  stroke-width: 1.5;
+  vector-effect: non-scaling-stroke;
+}
+
+.speed {
+  --ink: var(--rider);
+}
+
+.pace {
+  --ink: var(--ghost);
+  --dash: dashed;
+  stroke-dasharray: 5 4;
+}
+
+.visit {
+  --ink: #2b2a25;
+  stroke-width: 2.5;
+}
+
+figcaption {
+  grid-column: 2;
+  display: flex;
+  flex-wrap: wrap;
+  align-items: center;
+  gap: 0.35rem 0.9rem;
+  margin-top: 0.6rem;
+  font-size: 0.78rem;
+}
+
+.key::before {
+  content: "";
+  display: inline-block;
+  width: 1.2rem;
+  margin-right: 0.4rem;
+  border-top: 2px var(--dash, solid) var(--ink);
+  vertical-align: middle;
+}
