@@ -30,6 +30,8 @@ pub fn Plot.y(self, speed: Int) -> F64 {
   (bottom - (bottom - top) * F64(speed - @low) / F64(@high - @low)).round_to(1)
 }
 
+pub fn percent_along(meter: F64) -> F64 { min(100.0 * meter / width, 100.0).round_to(2) }
+
 fn point(x: F64, y: F64) -> Text { "{x.to_fixed(1)},{y.to_fixed(1)}" }
 
 // The rider's speed five times a second, and at the finish.

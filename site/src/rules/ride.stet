@@ -65,3 +65,12 @@ pub fn Ride.meter_at(self, time: F64) -> F64 {
   speed = if time < 0.0 { @pace.speed } else { @track[min(tick + 1, @ticks())].speed }
   meters(@track[tick].distance) + (time - seconds(tick)) * meters_per_second(speed)
 }
+
+// When the rider first got this far, or the end of the ride if they never did.
+pub fn Ride.time_at(self, meter: F64) -> F64 {
+  seconds(min(@track.partition_point(it => meters(it.distance) < meter), @ticks()))
+}
+
+pub fn Ride.seconds_pedaled(self, time: F64) -> F64 {
+  seconds(@track[..@tick_at(time) + 1].count(it => it.effort == :pedaling))
+}

@@ -49,3 +49,10 @@ test "the rider's place moves evenly before the start and between ticks" {
   expect ride.meter_at(-3.0).is_near(-25.0, 1e-9)
   expect ride.meter_at(0.03).is_near((29_910.0 + 29_820.0 / 2.0) / 180_000.0, 1e-9)
 }
+
+test "a place on the road leads back to the time when the rider was there" {
+  ride = ridden(Route(2), it => if it.speed < 25_000 { :pedaling } else { :coasting })
+  expect ride.time_at(ride.meter_at(40.0)) == 40.0
+  expect ride.time_at(-5.0) == 0.0 and ride.time_at(5000.0) == ride.duration()
+  expect ride.seconds_pedaled(5.0) == 2.0
+}

@@ -32,3 +32,5 @@ pub fn FrameClock.seconds_until(edit self, now: F64) -> F64 {
   @last = now
   min(gap / 1000.0, 0.5)
 }
+
+pub fn prefers_stillness() -> Bool { Window.matches_media("(prefers-reduced-motion: reduce)") }

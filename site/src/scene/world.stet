@@ -4,6 +4,7 @@ import ../rules/route { finish_line }
 import ../rules/units { meters }
 import ./camera { Camera, Slice }
 import ./curves { ease, whole }
+import ./cyclist { Cyclist }
 import ./ground { Row, sight_meters }
 import ./land
 import ./landmarks
@@ -13,7 +14,7 @@ import ./trees
 import ./verge
 import ./walls
 
-pub fn draw(pen: Pen, camera: Camera, has_shadows: Bool) {
+pub fn draw(pen: Pen, camera: Camera, has_shadows: Bool, cyclists: [Cyclist] = []) {
   rows = ground.rows(camera)
   sky.draw(pen, camera)
   ground.draw(pen, camera, rows)
@@ -22,22 +23,22 @@ pub fn draw(pen: Pen, camera: Camera, has_shadows: Bool) {
   for row in reverse rows {
     // Things fade in at the edge of sight, so that nothing pops into view.
     opacity = ease(row.slice.depth, F64(sight_meters) - 2.0, F64(sight_meters) - 50.0)
-    shapes.faded(pen, opacity, () => draw_row(pen, camera, row))
+    if row.slice.haze > 0.995 { continue }
+    shapes.faded(pen, opacity, () => above_crest(pen, camera, row, () => {
+      draw_roadside(pen, camera, row.slice)
+      for cyclist in cyclists {
+        if cyclist.meter.floor() == row.slice.meter { cyclist.draw(pen, camera) }
+      }
+    }))
   }
 }
 
-fn draw_row(pen: Pen, camera: Camera, row: Row) {
-  if row.slice.haze > 0.995 { return }
+// Cuts off whatever a nearer hill hides. Clipping is slow, so it's done only behind one.
+fn above_crest(pen: Pen, camera: Camera, row: Row, paint: fn()) {
   if row.crest < row.slice.y - 1.0 {
-    shapes.clipped(
-      pen,
-      at(0.0, 0.0),
-      camera.width,
-      row.crest.round(),
-      () => draw_roadside(pen, camera, row.slice),
-    )
+    shapes.clipped(pen, at(0.0, 0.0), camera.width, row.crest.round(), paint)
   } else {
-    draw_roadside(pen, camera, row.slice)
+    paint()
   }
 }
 

@@ -56,6 +56,21 @@ small {
   position: relative;
   height: clamp(8.5rem, 19dvh, 13rem);
   background: #fffdf8;
+  cursor: ew-resize;
+  touch-action: pan-y;
+  user-select: none;
+}
+
+.marker {
+  position: absolute;
+  width: 0.9rem;
+  height: 0.9rem;
+  border: 2px solid white;
+  border-radius: 50%;
+  background: var(--ink);
+  box-shadow: 0 1px 3px #0006;
+  translate: -50% -50%;
+  pointer-events: none;
 }
 
 .plot svg {

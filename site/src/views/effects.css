@@ -20,6 +20,11 @@ b {
   text-align: right;
 }
 
+.leaning {
+  min-width: 5.6em;
+  text-align: left;
+}
+
 .gauge {
   position: relative;
   width: 7rem;

@@ -46,6 +46,6 @@ view EffectBar(effect: Effect) {
     <span class="gauge">
       <span style.left="{50 + min(@percent, 0)}%" style.width="{@percent.abs()}%"></span>
     </span>
-    <b>{wording.change(effect.change)}</b> " " <span>{effect.leaning().label}</span>
+    <b>{wording.change(effect.change)}</b> " " <span class="leaning">{effect.leaning().label}</span>
   </span>
 }

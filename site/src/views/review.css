@@ -1,4 +1,5 @@
 .review {
+  --background: var(--paper);
   display: grid;
   grid-template-columns: minmax(0, 1fr);
   gap: 1.5rem;
@@ -25,6 +26,7 @@ h1 {
 }
 
 h2 {
+  font-family: var(--font-heading);
   font-size: 1.4rem;
 }
 

@@ -5,8 +5,8 @@ import ../rules/ghost
 import ../rules/ride { Ride }
 import ../rules/score { Score }
 import ../wording
-import ./chart { RouteChart }
 import ./effects { EffectsTable }
+import ./replay { Replay }
 
 pub view Review(ride: Ride) {
   live findings = Findings.of(ride.route, ride.track)
@@ -22,7 +22,7 @@ pub view Review(ride: Ride) {
         <button on.click={game.return_to_start()}>"Change pace"</button>
       </div>
     </header>
-    <RouteChart ride={ride} findings={@findings}/>
+    <Replay ride={ride} findings={@findings}/>
     <Figures ride={ride}/>
     <section class="stack">
       <h2>"What the scenery did"</h2>

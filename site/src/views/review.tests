@@ -33,13 +33,68 @@ fn check_chart(tab: BrowserTab) {
   expect (tab.attribute(css(".profile"), "points") else "").contains(" 150.0,98.2 ")
 }
 
+fn rider_tag(tab: BrowserTab) -> Text { tab.texts(css(".of-rider")).join("") }
+
+fn styles(tab: BrowserTab, selector: Str) -> List<Text> {
+  style = tab.attribute(css(selector), "style") else ""
+  style.split(';').list().map(it => "{it.trim()}").filter(it => it != "").sorted()
+}
+
+fn check_replay(tab: BrowserTab) {
+  slider = "Seconds into the replay"
+  tab.click("Pause")
+  tab.type(slider, "30")
+  wait(1s)
+  expect rider_tag(tab) == "You 26.7 km/h 5.2 m behind"
+  expect tab.texts(css(".of-ghost")) == ["Ghost 25.0 km/h"]
+  expect styles(tab, ".marker.speed") == ["left: 21.16%", "top: 34.9%"]
+  expect styles(tab, ".marker.pace") == ["left: 21.7%", "top: 46.4%"]
+
+  tab.click("Play")
+  wait(2s)
+  expect rider_tag(tab) == "You 27.2 km/h 3.8 m behind"
+
+  // It stops at the end, and then plays again from the start.
+  tab.type(slider, "137")
+  wait(1s)
+  tab.click("Play")
+  wait(2s)
+  expect rider_tag(tab) == "You 25.5 km/h 0.2 m behind"
+  tab.click("Pause")
+}
+
+fn check_seeking_by_chart(tab: BrowserTab) {
+  chart = css(".plot")
+  width = tab.bounding_box(chart).width
+  tab.point_at(chart, width / 2.0, 20.0)
+  tab.pointer_down()
+  expect rider_tag(tab) == "You 22.0 km/h 3.3 m behind"
+  tab.point_at(chart, -20.0, 20.0)
+  tab.pointer_up()
+  tab.point_at(chart, width / 2.0, 20.0)
+  expect rider_tag(tab) == "You 25.0 km/h side by side"
+}
+
+fn check_cyclists_at_start(tab: BrowserTab) {
+  tab.type("Seconds into the replay", "0")
+  wait(1s)
+  canvas = tab.bounding_box(css("canvas"))
+  (middle, offset, backs) = (canvas.width / 2.0, 0.17 * canvas.height, 0.61 * canvas.height)
+  left = tab.color_at(css("canvas"), middle - offset, backs)
+  right = tab.color_at(css("canvas"), middle + offset, backs)
+  expect left.b > left.r + 15 and right.r > right.b + 100
+}
+
 // A whole ride is slow to play, so this one is put to several uses.
-test "a finished ride is summed up and charted, and another can follow" {
+test "a finished ride is summed up, charted and replayed, and another can follow" {
   set_time_limit(4m)
   tab = open_page()
   ride_road_seven(tab)
   check_summary(tab)
   check_chart(tab)
+  check_replay(tab)
+  check_seeking_by_chart(tab)
+  check_cyclists_at_start(tab)
 
   tab.click("Ride a new road")
   wait(4s)

@@ -5,7 +5,7 @@ import ../rules/ride { Pace }
 import ../rules/route { Route, finish_line }
 import ../rules/units { meters, meters_per_second }
 import ../scene/saddle
-import ../scene/screen { FrameClock, Screen }
+import ../scene/screen { FrameClock, Screen, prefers_stillness }
 import ../settings
 import ./shadow_switch { ShadowSwitch }
 
@@ -17,7 +17,7 @@ fn roll_along(canvas: HTMLCanvasElement) {
   var clock = FrameClock(), meter = avenue_meter
   loop {
     seconds = clock.seconds_until(await Window.next_frame())
-    if not Window.matches_media("(prefers-reduced-motion: reduce)") {
+    if not prefers_stillness() {
       meter =
         (meter + seconds * meters_per_second(settings.pace.speed)).floor_mod(meters(finish_line))
     }

@@ -1,0 +1,73 @@
+// The replay's view, from behind the rider and the ghost. When they draw too far apart for one
+// picture, it splits in two, so that the ghost always rides beside the replay.
+import browser
+import ../rules/ghost
+import ../rules/ride { Ride }
+import ./camera { Camera, Eye }
+import ./curves { blend, ease }
+import ./cyclist { Cyclist }
+import ./screen { Screen }
+import ./shapes { at }
+import ./world
+
+const following_meters = 4.2
+const crank_per_second = 8.0
+
+// `progress` goes from 0 for one picture to 1 for two.
+pub data Split { is_apart: Bool = false, progress: F64 = 0.0 }
+
+// The pictures part at a wider gap than they join at, so that they don't flutter in between.
+pub fn Split.follow(edit self, gap: F64, seconds: F64) {
+  @is_apart = gap.abs() > if @is_apart { 5.0 } else { 8.0 }
+  @progress = (@progress + seconds * if @is_apart { 1.5 } else { -1.5 }).clamp(0.0, 1.0)
+}
+
+pub fn draw(screen: Screen, ride: Ride, time: F64, split: Split, has_shadows: Bool) {
+  cyclists = [ghost_at(ride, time), rider_at(ride, time)]
+  hindmost = min(cyclists[0].meter, cyclists[1].meter)
+  parting = ease(split.progress, 0.0, 1.0)
+  edges = [0.0, (parting * screen.width / 2.0).round(), screen.width]
+  for pane, subject in cyclists {
+    (left, width) = (edges[pane], edges[pane + 1] - edges[pane])
+    if width < 1.0 { continue }
+    eye = Eye {
+      meter: blend(hindmost, subject.meter, parting) - following_meters,
+      side: parting * subject.side / 2.0,
+      height: 1.9,
+    }
+
+    // A pane that's still opening shows the middle of its picture.
+    camera = Camera(ride.route, eye, max(width, screen.width / 2.0), screen.height)
+    shapes.clipped(screen.pen, at(left, 0.0), width, screen.height, () => {
+      screen.pen.translate(left + ((width - camera.width) / 2.0).round(), 0)
+      world.draw(screen.pen, camera, has_shadows, cyclists: cyclists)
+    })
+  }
+
+  if parting > 0.0 {
+    shapes.block(screen.pen, "#fbf6ea", at(edges[1] - 2.0, 0.0), 4.0, screen.height)
+  }
+}
+
+fn ghost_at(ride: Ride, time: F64) -> Cyclist {
+  meter = ghost.meter_at(ride, time)
+  Cyclist { meter, side: -0.75, crank: crank_per_second * time, is_ghost: true }
+}
+
+// The rider's pedals turn only while they were really pedaling.
+fn rider_at(ride: Ride, time: F64) -> Cyclist {
+  Cyclist {
+    meter: ride.meter_at(time),
+    side: 0.75,
+    crank: crank_per_second * ride.seconds_pedaled(time),
+    is_braking: ride.bicycle_at(time).effort == :braking,
+  }
+}
+
+test "the picture splits beyond 8 m either way, and joins again within 5 m" {
+  var split = Split {}
+  for (gap, progress) in [(7.0, 0.0), (9.0, 1.0), (6.0, 1.0), (4.0, 0.0), (-9.0, 1.0)] {
+    split.follow(gap, 1.0)
+    expect split.progress == progress
+  }
+}

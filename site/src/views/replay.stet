@@ -1,0 +1,74 @@
+// The replay, its controls, and the chart that follows it.
+import browser
+import icons { Icon }
+import ../rules/findings { Findings }
+import ../rules/ghost
+import ../rules/ride { Ride }
+import ../scene/chase { Split }
+import ../scene/curves { whole }
+import ../scene/screen { FrameClock, Screen, prefers_stillness }
+import ../settings
+import ../wording
+import ./chart { RouteChart }
+import ./shadow_switch { ShadowSwitch }
+
+pub view Replay(ride: Ride, findings: Findings) {
+  var time = 0.0
+  var is_playing = not prefers_stillness()
+  live lead = ride.meter_at(@time) - ghost.meter_at(ride, @time)
+
+  fn seek(wanted: F64) {
+    @time = wanted.clamp(0.0, ride.duration())
+    if @time == ride.duration() { @is_playing = false }
+  }
+
+  fn play_or_pause() {
+    if @time == ride.duration() { @time = 0.0 }
+    @is_playing = not @is_playing
+  }
+
+  fn play(canvas: HTMLCanvasElement) {
+    var clock = FrameClock(), split = Split {}
+    loop {
+      seconds = clock.seconds_until(await Window.next_frame())
+      if @is_playing { seek(@time + seconds) }
+      split.follow(@lead, seconds)
+      screen = Screen.of(canvas) else continue
+      chase.draw(screen, ride, @time, split, settings.has_shadows)
+    }
+  }
+
+  <section aria-label="Replay">
+    <div class="picture">
+      <canvas
+        role="img"
+        aria-label="You and the ghost on the road"
+        on.mount={await play(element)}
+      ></canvas>
+      <p class="tag of-ghost"><b>"Ghost"</b> " {wording.speed(ride.pace.speed)}"</p>
+      <p class="tag of-rider">
+        <b>"You"</b> " {wording.speed(ride.bicycle_at(@time).speed)} "
+        <small>{wording.gap(@lead, "m")}</small>
+      </p>
+    </div>
+    <div class="transport">
+      <button class="play" on.click={play_or_pause()}>
+        if @is_playing {
+          <Icon name={icons.pause}/> "Pause"
+        } else {
+          <Icon name={icons.play}/> "Play"
+        }
+      </button>
+      <input
+        type="range"
+        aria-label="Seconds into the replay"
+        min="0"
+        max={whole(ride.duration().ceil())}
+        value={whole(@time.ceil())}
+        on.input={seek(F64(value))}
+      />
+      <ShadowSwitch/>
+    </div>
+    <RouteChart ride={ride} findings={findings} time={@time} on.seek={seek(value)}/>
+  </section>
+}
