@@ -1,6 +1,7 @@
 // Which screen is showing, and the ride that it's about.
 import router
 import ./controls
+import ./history
 import ./rules/ride { Ride }
 import ./rules/route { Route }
 import ./settings
@@ -36,6 +37,7 @@ pub fn advance(seconds: F64) {
 }
 
 fn finish() {
+  history.record(@ride)
   @linked_seed = none
   @stage = :reviewing
 }

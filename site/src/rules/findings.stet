@@ -1,4 +1,5 @@
 // Estimates what each kind of scenery did to the rider, from the level stretches alone.
+import json { Json }
 import ./bicycle { Bicycle }
 import ./route { Route, start_of, stretch_count }
 import ./scenery { Scenery }
@@ -15,6 +16,7 @@ pub data Visit { key index: Int, scenery: Scenery, speed: Int }
 
 // `change` is how much faster the rider went in this scenery than on level stretches as a whole.
 pub data Effect { key scenery: Scenery, change: Int }
+pub Effect is Json
 
 pub table Leaning | label: Str {
   hurried         | "Hurried"

@@ -2,6 +2,7 @@
 import fields
 import extra/data_table
 import ../rules/findings { Effect, Findings }
+import ../rules/logbook { Logbook }
 import ../rules/scenery { Scenery }
 import ../wording
 import ./scenery_icon { SceneryName }
@@ -15,12 +16,20 @@ fn row_for(effect: Effect, findings: Findings) -> Row {
   Row { scenery: effect.scenery, first: passes[0], second: passes[1], change: effect.change }
 }
 
-pub view EffectsTable(findings: Findings) {
+pub view EffectsTable(findings: Findings, logbook: Logbook) {
   live columns = [
     data_table.column("scenery", "Scenery", sortable: false),
     data_table.column("first", "First pass", sortable: false, numeric: true),
     data_table.column("second", "Second pass", sortable: false, numeric: true),
     data_table.column("change", "This ride", sortable: false),
+    data_table.column(
+      "usual",
+      "Over {logbook.entries.size} rides",
+      sortable: false,
+      hidden: logbook.entries.size < 2,
+      numeric: true,
+      has_data: false,
+    ),
   ]
   live rows = findings.effects.map(effect => row_for(effect, findings))
   live table = data_table.table(@rows, row => row.scenery.name, @columns)
@@ -30,6 +39,9 @@ pub view EffectsTable(findings: Findings) {
       match field {
         "scenery" => <SceneryName scenery={row.scenery}/>
         "change" => <EffectBar effect={Effect { scenery: row.scenery, change: row.change }}/>
+        "usual" => {
+          if logbook.usual_effect(row.scenery) is some(usual) { <EffectBar effect={usual}/> }
+        }
         else => "{@table.cell_text(row, field)}"
       }
     }

@@ -1,5 +1,7 @@
 // What's shown after a ride.
+import widgets/dialog
 import ../game
+import ../history
 import ../rules/findings { Findings }
 import ../rules/ghost
 import ../rules/ride { Ride }
@@ -27,7 +29,7 @@ pub view Review(ride: Ride) {
     <section class="stack">
       <h2>"What the scenery did"</h2>
       if @findings.is_fair() {
-        <EffectsTable findings={@findings}/>
+        <EffectsTable findings={@findings} logbook={history.rides}/>
         <p class="muted">
           "You passed each kind of scenery twice on level road. Its effect is your speed there, "
           "against your own average over all ten level stretches. Hills are left out, and so are "
@@ -40,7 +42,7 @@ pub view Review(ride: Ride) {
         </p>
       }
     </section>
-    <ShareLink seed={ride.route.seed}/>
+    <Footer seed={ride.route.seed}/>
   </div>
 }
 
@@ -49,15 +51,36 @@ view Figures(ride: Ride) {
   lead = ghost.finish_time(ride) - ride.duration()
 
   <dl class="stats">
-    <div><dt>"Typical miss"</dt><dd>{wording.speed(score.miss)}</dd></div>
-    <div><dt>"Average by sight"</dt><dd>{wording.speed(score.average_speed)}</dd></div>
+    <div><dt>"Off the pace, on average"</dt><dd>{wording.speed(score.miss)}</dd></div>
+    <div><dt>"Average speed by sight"</dt><dd>{wording.speed(score.average_speed)}</dd></div>
     <div><dt>"Finish against the ghost"</dt><dd>{wording.gap(lead, "s")}</dd></div>
+    if history.rides.best_miss() is some(best) {
+      <div><dt>"Your closest ride yet"</dt><dd>"{wording.speed(best)} off"</dd></div>
+    }
   </dl>
 }
 
-view ShareLink(seed: u16) {
-  <p class="muted">
-    "A friend can ride the same road from "
-    <a href="?road={seed}" target="_blank">"this link"</a> "."
-  </p>
+action forget_rides() {
+  skip if running
+
+  if await dialog.confirm("Forget all your rides?", accept: "Forget them", is_destructive: true) {
+    history.forget()
+  }
+}
+
+view Footer(seed: u16) {
+  live count = history.rides.entries.size
+
+  <footer class="row muted">
+    <p>
+      "A friend can ride the same road from "
+      <a href="?road={seed}" target="_blank">"this link"</a> "."
+    </p>
+    if @count > 0 {
+      <button class="link end" on.click={forget_rides()}>
+        "Forget {@count.with_noun("saved ride", "saved rides")}"
+      </button>
+    }
+    <dialog.ConfirmDialog/>
+  </footer>
 }

@@ -6,7 +6,7 @@ with test_tabs
 fn check_summary(tab: BrowserTab) {
   expect tab.texts(css("h1")) == ["You hurried in the fog and dawdled between the walls."]
   expect tab.is_visible("Road 7 at 25 km/h") and tab.attribute("this link", "href") == "?road=7"
-  expect tab.texts(css(".stats dd")) == ["1.5 km/h", "25.1 km/h", "0.7 s ahead"]
+  expect tab.texts(css(".stats dd")) == ["1.5 km/h", "25.1 km/h", "0.7 s ahead", "1.5 km/h off"]
   expect tab.texts(css("tbody td")).chunks(4).map(row => row.join(" | ")) == [
     "Fog | 27.5 km/h | 27.9 km/h | +2.6 km/h Hurried",
     "Close poplars | 25.6 km/h | 25.3 km/h | +0.3 km/h Held steady",
@@ -108,7 +108,45 @@ test "pedaling flat out gets an explanation, and no table" {
   tab.key_down("w")
   wait(75s)
   expect tab.texts(css("h1")) == ["That ride strayed too far to test the scenery."]
-  expect tab.count(css("table")) == 0
+  expect tab.count(css("table")) == 0 and not tab.screen().contains("saved ride")
+  check_split_picture(tab)
+}
+
+// By now the rider is in the first fog, and the ghost is far behind under a clear sky.
+fn check_split_picture(tab: BrowserTab) {
+  tab.click("Pause")
+  tab.type("Seconds into the replay", "19")
+  wait(2s)
+  width = tab.bounding_box(css("canvas")).width
+  ghosts_sky = tab.color_at(css("canvas"), 0.25 * width, 1.0)
+  riders_sky = tab.color_at(css("canvas"), 0.75 * width, 1.0)
+  expect ghosts_sky.b > ghosts_sky.r + 50 and (riders_sky.b - riders_sky.r).abs() < 5
+}
+
+test "a ride joins those already saved, until they're forgotten" {
+  set_time_limit(4m)
+  tab = open_page()
+  earlier = `{"entries": [{"miss": 800, "effects": [{"scenery": "fog", "change": -4000}]}]}`
+  tab.store(:local, "logbook", earlier)
+  ride_road_seven(tab)
+  expect tab.is_visible("Over 2 rides") and tab.is_visible("0.8 km/h off")
+  fog = css("tbody tr:first-child .effect")
+  expect tab.texts(fog) == ["+2.6 km/h Hurried", "−0.7 km/h Dawdled"]
+  expect styles(tab, ".hurried .gauge span") == ["left: 50%", "width: 32%"]
+  expect styles(tab, "tr:first-child .dawdled .gauge span") == ["left: 42%", "width: 8%"]
+
+  tab.resize(360, 700)
+  expect not tab.overflows_horizontally(css("html"))
+
+  tab.click("Forget 2 saved rides")
+  tab.press("escape")
+  tab.click("Forget 2 saved rides")
+  tab.click("Forget them")
+  expect tab.texts(fog) == ["+2.6 km/h Hurried"] and not tab.is_visible("0.8 km/h off")
+  expect tab.stored(:local, "logbook") == `{"entries":[]}`
+
+  tab.click("Change pace")
+  expect tab.is_visible("Start riding") and not tab.screen().contains("Your link")
 }
 
 test "a link names a road, unless there's no such road" {
