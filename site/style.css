@@ -17,7 +17,18 @@ body {
 }
 
 main {
+  --background: var(--paper);
+  --card: var(--paper);
+  --popover: var(--paper);
   min-height: 100dvh;
+  background: var(--paper);
+}
+
+tr {
+  --row-background: var(--paper);
+}
+
+th {
   background: var(--paper);
 }
 

@@ -23,6 +23,10 @@ pub fn Plot.of(ride: Ride) -> Plot {
     high = max(high, bicycle.speed)
   }
 
+  // However wild the ride, the pace's label needs room between the other two.
+  room = (high - low) / 6
+  low = min(low, ride.pace.speed - room)
+  high = max(high, ride.pace.speed + room)
   Plot { low: low.floor_div(1000) * 1000, high: high.ceil_div(1000) * 1000 }
 }
 

@@ -20,7 +20,7 @@ pub Effect is Json
 
 pub table Leaning | label: Str {
   hurried         | "Hurried"
-  steady          | "Held steady"
+  unclear         | "No clear effect"
   dawdled         | "Dawdled"
 }
 
@@ -30,7 +30,7 @@ pub fn Effect.leaning(self) -> Leaning {
   } else if @change <= -least_effect {
     :dawdled
   } else {
-    :steady
+    :unclear
   }
 }
 

@@ -53,14 +53,15 @@ test "a rider who hurries in fog and dawdles between walls is found out" {
   })
 
   findings = Findings.of(ride.route, ride.track)
-  expect findings.effects.map(it => it.leaning()) == [:hurried, :steady, :steady, :steady, :dawdled]
+  expect findings.effects.map(it => it.leaning())
+    == [:hurried, :unclear, :unclear, :unclear, :dawdled]
   expect findings.effects[0].scenery == :fog and findings.effects[4].scenery == :walls
   expect findings.is_fair()
 }
 
 test "an effect is named from half a km/h" {
   leanings = [500, 499, -499, -500].map(change => Effect { scenery: :fog, change }.leaning())
-  expect leanings == [:hurried, :steady, :steady, :dawdled]
+  expect leanings == [:hurried, :unclear, :unclear, :dawdled]
 }
 
 test "a ride with no pedaling, or nothing else, is no fair test" {

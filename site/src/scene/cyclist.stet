@@ -33,11 +33,11 @@ pub fn Cyclist.draw(self, pen: Pen, camera: Camera) {
   }))
 }
 
-// The ghost has the rider's lights and darks, in pale violet.
+// The ghost has the rider's lights and darks, in violet.
 fn Cyclist.paint(self, slice: Slice, code: Int) -> Text {
   color = hex(code)
   lightness = (color.red + color.green + color.blue) / 765.0
-  slice.tint(if @is_ghost { hex(0x8580e0).toward(hex(0xffffff), lightness.sqrt()) } else { color })
+  slice.tint(if @is_ghost { hex(0x5f58d8).toward(hex(0xffffff), lightness) } else { color })
 }
 
 fn Cyclist.draw_limbs(self, pen: Pen, slice: Slice, hand: F64) {

@@ -21,7 +21,7 @@ b {
 }
 
 .leaning {
-  min-width: 5.6em;
+  min-width: 6.8em;
   text-align: left;
 }
 

@@ -1,5 +1,4 @@
 .review {
-  --background: var(--paper);
   display: grid;
   grid-template-columns: minmax(0, 1fr);
   gap: 1.5rem;
@@ -28,6 +27,14 @@ h1 {
 h2 {
   font-family: var(--font-heading);
   font-size: 1.4rem;
+}
+
+.stats dt {
+  font-size: clamp(0.8rem, 2.5vw, 1rem);
+}
+
+.stats dd {
+  font-size: clamp(1.4rem, 3vw, 2.2rem);
 }
 
 section p {

@@ -9,9 +9,9 @@ fn check_summary(tab: BrowserTab) {
   expect tab.texts(css(".stats dd")) == ["1.5 km/h", "25.1 km/h", "0.7 s ahead", "1.5 km/h off"]
   expect tab.texts(css("tbody td")).chunks(4).map(row => row.join(" | ")) == [
     "Fog | 27.5 km/h | 27.9 km/h | +2.6 km/h Hurried",
-    "Close poplars | 25.6 km/h | 25.3 km/h | +0.3 km/h Held steady",
-    "Open fields | 25.0 km/h | 25.1 km/h | −0.1 km/h Held steady",
-    "Sparse poplars | 25.0 km/h | 25.1 km/h | −0.1 km/h Held steady",
+    "Close poplars | 25.6 km/h | 25.3 km/h | +0.3 km/h No clear effect",
+    "Open fields | 25.0 km/h | 25.1 km/h | −0.1 km/h No clear effect",
+    "Sparse poplars | 25.0 km/h | 25.1 km/h | −0.1 km/h No clear effect",
     "Stone walls | 22.4 km/h | 22.2 km/h | −2.8 km/h Dawdled",
   ]
 }

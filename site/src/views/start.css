@@ -68,6 +68,7 @@ kbd {
 
   canvas {
     height: 55dvh;
+    mask-image: linear-gradient(black 80%, transparent);
   }
 
   section {
