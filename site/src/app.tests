@@ -122,3 +122,8 @@ test "a ride that's given up leaves nothing behind in the next one" {
   wait(1s)
   expect speedometer(tab) == "24.0"
 }
+
+test "random clicks, keys and reloads never break the page" {
+  set_time_limit(3m)
+  open_page().run_random_steps(40)
+}

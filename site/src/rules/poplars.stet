@@ -32,7 +32,7 @@ pub fn cast_shadow_at(route: Route, meter: Int, has_shadows: Bool) -> Bool {
   has_shadows and stand_at(route, meter)
 }
 
-// How much of the light a shadow takes away, in thousandths.
+// How opaque a shadow is, in thousandths.
 pub fn shade(ring: Ring) -> Int {
   claim 0 <= result <= 120
 

@@ -42,11 +42,20 @@ pub fn draw_shadows(pen: Pen, camera: Camera, rows: [Row], has_shadows: Bool) {
     meter = whole(camera.meter) + ahead
     if not poplars.cast_shadow_at(camera.route, meter, has_shadows) { continue }
     crest = rows[max(ahead - shadow_reach, 0)].crest
-
-    // Far shadows fade away, since perspective would squeeze them into hard lines.
-    nearness = ease(F64(meter) - camera.meter, F64(shadow_sight), 12.0)
-    shapes.faded(pen, nearness, () => draw_shadow(pen, camera, F64(meter), crest, fade))
+    shapes.faded(
+      pen,
+      strength(camera, F64(meter)),
+      () => draw_shadow(pen, camera, F64(meter), crest, fade),
+    )
   }
+}
+
+// Distance or a slope can squeeze a shadow into a few pixels. It fades as that happens, so that it
+// never becomes a hard line.
+fn strength(camera: Camera, middle: F64) -> F64 {
+  reach = F64(shadow_reach)
+  pixels = camera.slice(middle - reach).y - camera.slice(middle + reach).y
+  min(pixels / 32.0, 1.0) * ease(middle - camera.meter, F64(shadow_sight), 25.0)
 }
 
 // Fades from the shadow's middle, at 0, to nothing at -1 and 1.

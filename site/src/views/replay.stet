@@ -12,6 +12,9 @@ import ../wording
 import ./chart { RouteChart }
 import ./shadow_switch { ShadowSwitch }
 
+// All that the picture depends on. While this stays the same, there's no need to paint it again.
+data Frame { time: F64, split: Split, size: (F64, F64), has_shadows: Bool }
+
 pub view Replay(ride: Ride, findings: Findings) {
   var time = 0.0
   var is_playing = not prefers_stillness()
@@ -28,13 +31,16 @@ pub view Replay(ride: Ride, findings: Findings) {
   }
 
   fn play(canvas: HTMLCanvasElement) {
-    var clock = FrameClock(), split = Split {}
+    var clock = FrameClock(), split = Split {}, painted: Frame? = none
     loop {
       seconds = clock.seconds_until(await Window.next_frame())
       if @is_playing { seek(@time + seconds) }
       split.follow(@lead, seconds)
       screen = Screen.of(canvas) else continue
-      chase.draw(screen, ride, @time, split, settings.has_shadows)
+      size = (screen.width, screen.height)
+      frame = Frame { time: @time, split, size, has_shadows: settings.has_shadows }
+      if painted != frame { chase.draw(screen, ride, @time, split, frame.has_shadows) }
+      painted = frame
     }
   }
 

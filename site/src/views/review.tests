@@ -85,6 +85,21 @@ fn check_cyclists_at_start(tab: BrowserTab) {
   expect left.b > left.r + 15 and right.r > right.b + 100
 }
 
+fn road_brightness(tab: BrowserTab) -> Int {
+  wait(1s)
+  canvas = tab.bounding_box(css("canvas"))
+  [0.7, 0.8, 0.9].sum(
+    down => tab.color_at(css("canvas"), canvas.width / 2.0, down * canvas.height).g
+  )
+}
+
+fn check_shadow_switch_while_paused(tab: BrowserTab) {
+  tab.type("Seconds into the replay", "38")
+  shaded = road_brightness(tab)
+  tab.click("Tree shadows")
+  expect road_brightness(tab) > shaded
+}
+
 // A whole ride is slow to play, so this one is put to several uses.
 test "a finished ride is summed up, charted and replayed, and another can follow" {
   set_time_limit(4m)
@@ -95,6 +110,7 @@ test "a finished ride is summed up, charted and replayed, and another can follow
   check_replay(tab)
   check_seeking_by_chart(tab)
   check_cyclists_at_start(tab)
+  check_shadow_switch_while_paused(tab)
 
   tab.click("Ride a new road")
   wait(4s)
