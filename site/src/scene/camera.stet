@@ -1,7 +1,7 @@
 // Puts the road in perspective.
 import ../rules/route { Route }
 import ./color { Color, hex }
-import ./curves { blend, whole }
+import ./curves { blend, ease, whole }
 import ./land
 import ./shapes { Point }
 
@@ -73,6 +73,12 @@ pub fn Slice.point(self, side: F64, up: F64 = 0.0) -> Point {
 // A number for this spot beside the road, by which to scatter what stands there. `side` is -1 for
 // the left and 1 for the right.
 pub fn Slice.place(self, side: F64) -> Int { whole(3.0 * @meter + side) }
+
+// How much to show of a detail that's gone at `far` meters and whole at `near`. A small picture
+// loses its details sooner, which keeps the replay's two panes quick to paint.
+pub fn Slice.detail(self, far: F64, near: F64) -> F64 {
+  ease(max(@depth, 600.0 / @scale), far, near)
+}
 
 // A color as it looks through the air.
 pub fn Slice.tint(self, color: Color) -> Text { color.toward(@air, @haze).css() }

@@ -22,7 +22,7 @@ pub fn draw_poplar(pen: Pen, slice: Slice, side: F64) {
     for layer in Foliage.all {
       crown = crowns.of(tree, layer)
       shapes.polygon(pen, slice.tint(hex(layer.color)), crown.outline)
-      draw_leaves(pen, crown.leaves, 0.075 * ease(slice.depth, 24.0, 12.0), slice.y / size)
+      draw_leaves(pen, crown.leaves, 0.075 * slice.detail(24.0, 12.0), slice.y / size)
     }
   })
 }

@@ -1,7 +1,7 @@
 // The small things close to the wheels, which are the same in every kind of scenery.
 import ./camera { Camera, Slice }
 import ./color { hex }
-import ./curves { blend, ease, scatter, whole }
+import ./curves { blend, scatter, whole }
 import ./ground { road_edge }
 import ./shapes { Pen, at }
 
@@ -13,7 +13,7 @@ const blades = [
 ]
 
 pub fn draw_meter(pen: Pen, camera: Camera, slice: Slice, side: F64) {
-  shapes.faded(pen, ease(slice.depth, 28.0, 16.0), () => {
+  shapes.faded(pen, slice.detail(28.0, 16.0), () => {
     for half in reverse 0..2 {
       place = 2 * slice.place(side) + half
       spot = camera.slice(slice.meter + (F64(half) + scatter(place, 0)) / 2.0)

@@ -1,7 +1,7 @@
 // Stone walls, which are drawn a meter at a time from the far end.
 import ./camera { Camera, Slice }
 import ./color { Color, hex }
-import ./curves { ease, scatter }
+import ./curves { scatter }
 import ./land
 import ./panel { Panel }
 import ./shapes { Pen, at }
@@ -20,12 +20,12 @@ pub fn draw_meter(pen: Pen, camera: Camera, near: Slice, side: F64) {
   panel = Panel.meter_from(camera, near, wall_line * side)
   panel.fill(pen, stone(side).toward(hex(0x5c5044), 0.24), 0.0, wall_height)
   panel.fill(pen, stone(side).toward(hex(0xb5694a), 0.75), wall_height - 0.12, wall_height)
-  shapes.faded(pen, ease(near.depth, 30.0, 16.0), () => {
+  shapes.faded(pen, near.detail(30.0, 16.0), () => {
     for course in 0..courses { draw_stone(pen, camera, near, side, course) }
   })
 
   if scatter(near.place(side), 3) < 0.14 {
-    shapes.faded(pen, ease(near.depth, 45.0, 30.0), () => draw_ivy(pen, near, side))
+    shapes.faded(pen, near.detail(45.0, 30.0), () => draw_ivy(pen, near, side))
   }
 
   if not is_walled(camera, near.meter - 1.0) { draw_pier(pen, near, side) }

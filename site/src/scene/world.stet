@@ -21,9 +21,10 @@ pub fn draw(pen: Pen, camera: Camera, has_shadows: Bool, cyclists: [Cyclist] = [
   trees.draw_shadows(pen, camera, rows, has_shadows)
   ground.draw_haze(pen, camera, rows)
   for row in reverse rows {
+    if row.slice.haze > 0.995 { continue }
+
     // Things fade in at the edge of sight, so that nothing pops into view.
     opacity = ease(row.slice.depth, F64(sight_meters) - 2.0, F64(sight_meters) - 50.0)
-    if row.slice.haze > 0.995 { continue }
     shapes.faded(pen, opacity, () => above_crest(pen, camera, row, () => {
       draw_roadside(pen, camera, row.slice)
       for cyclist in cyclists {
