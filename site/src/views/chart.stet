@@ -1,4 +1,5 @@
 // The route chart, which lays the rider's speed over the scenery and the hills.
+import widgets/tooltips
 import ../plot { Plot }
 import ../rules/findings { Findings, settling_length }
 import ../rules/ghost
@@ -48,6 +49,7 @@ pub view RouteChart(ride: Ride, findings: Findings, time: F64, on.seek: F64) {
       </svg>
       <Markers ride={ride} scale={@scale} time={time}/>
     </div>
+    <tooltips.Tooltips/>
     <Legend/>
   </figure>
 }
@@ -60,7 +62,11 @@ view Stretches(route: Route) {
       } else {
         "{stretch.scenery.label}, on a hill"
       }
-      <li class="scenery-{stretch.scenery.name}" class.hill={not stretch.is_level()} title={name}>
+      <li
+        class="scenery-{stretch.scenery.name}"
+        class.hill={not stretch.is_level()}
+        data-tip={name}
+      >
         <SceneryIcon scenery={stretch.scenery}/><span class="sr-only">{name}</span>
       </li>
     }

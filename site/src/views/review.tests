@@ -1,4 +1,4 @@
-import test_tabs { BrowserTab, css, wait }
+import test_tabs { BrowserTab, css, role, wait }
 import ../page_steps { open_page, ride_road_seven, speedometer, start_riding }
 
 with test_tabs
@@ -28,6 +28,10 @@ fn check_chart(tab: BrowserTab) {
   // The first fog averaged 27.51 km/h, and at 203.1 m the speed was 26.71.
   expect tab.attribute(css("line.visit[x1='195'][x2='240']"), "y1") == "29.5"
   expect (tab.attribute(css("polyline.speed"), "points") else "").contains(" 203.1,34.9 ")
+
+  tab.hover(css(".stretches li:nth-child(2)"))
+  wait(500ms)
+  expect tab.texts(role(:tooltip)) == ["Stone walls, on a hill"]
 
   // The first hill is a dip of 0.9 m.
   expect (tab.attribute(css(".profile"), "points") else "").contains(" 150.0,98.2 ")
