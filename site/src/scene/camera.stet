@@ -8,6 +8,10 @@ import ./shapes { Point }
 // Anything closer than this many meters is drawn as if it were this far off, which is out of sight.
 const nearest_depth = 0.3
 
+// A gentle slope hardly shows on a screen, where it can't be felt, so hills are drawn twice as
+// tall.
+fn ground_level(route: Route, meter: F64) -> F64 { 2.0 * land.height(route, meter) }
+
 // Where an eye is: how far along the road, how far right of its middle and how high above it.
 pub data Eye { meter: F64, side: F64, height: F64 }
 
@@ -28,7 +32,7 @@ pub data Camera {
 
 pub fn Camera.new(route: Route, eye: Eye, width: F64, height: F64) -> Camera {
   (behind, ahead) = (eye.meter - 3.0, eye.meter + 3.0)
-  slope = (land.height(route, ahead) - land.height(route, behind)) / (ahead - behind)
+  slope = (ground_level(route, ahead) - ground_level(route, behind)) / (ahead - behind)
   focal_length = 0.95 * min(1.2 * width, height)
   mist = land.mist(route, eye.meter)
   Camera {
@@ -37,7 +41,7 @@ pub fn Camera.new(route: Route, eye: Eye, width: F64, height: F64) -> Camera {
     height,
     meter: eye.meter,
     across: land.bend(route, eye.meter) + eye.side,
-    altitude: land.height(route, eye.meter) + eye.height,
+    altitude: ground_level(route, eye.meter) + eye.height,
     heading: (land.bend(route, ahead) - land.bend(route, behind)) / (ahead - behind),
     horizon: 0.45 * height + slope * focal_length,
     focal_length,
@@ -59,7 +63,7 @@ pub fn Camera.slice(self, meter: F64) -> Slice {
     meter,
     depth,
     x: @width / 2.0 + across * scale,
-    y: @horizon + (@altitude - land.height(@route, @meter + depth)) * scale,
+    y: @horizon + (@altitude - ground_level(@route, @meter + depth)) * scale,
     scale,
     haze: 1.0 - (-depth / @visibility).exp(),
     air: @air,

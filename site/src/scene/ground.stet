@@ -80,7 +80,7 @@ fn draw_strip(pen: Pen, rows: [Row], color: Color, left: F64, right: F64) {
 
 // Veils the ground in one wash, which is as thick at each height as the air is to that row.
 pub fn draw_haze(pen: Pen, camera: Camera, rows: [Row]) {
-  (top, bottom) = (camera.horizon.floor(), rows[0].crest)
+  (top, bottom) = (min(camera.horizon, rows[rows.size - 1].crest).floor(), rows[0].crest)
   wash = pen.create_linear_gradient(0, top, 0, bottom)
   for index, row in rows {
     if index < 30 or index % 10 == 0 {
@@ -90,5 +90,5 @@ pub fn draw_haze(pen: Pen, camera: Camera, rows: [Row]) {
   }
 
   pen.fill_style = wash
-  pen.fill_rect(0, top, camera.width, camera.height)
+  pen.fill_rect(0, top, camera.width, camera.height - top)
 }

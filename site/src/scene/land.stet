@@ -16,7 +16,7 @@ pub fn bend(route: Route, meter: F64) -> F64 {
   9.0 * (meter / 95.0 + phase).sin() + 1.2 * (meter / 37.0 + 2.0 * phase).sin()
 }
 
-// This adds up the grades that the bicycle feels, so that a hill looks as steep as it is.
+// This adds up the grades that the bicycle feels.
 pub fn height(route: Route, meter: F64) -> F64 {
   stretch = stretch_at(route, meter) else return 0.0
   length = F64(stretch_meters)

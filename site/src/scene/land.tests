@@ -1,4 +1,4 @@
-test "the road is drawn with the slope that the bicycle feels" {
+test "the land has the slope that the bicycle feels" {
   route = Route(u16(each(0..4)))
   for meter in -10..1000 {
     rise = height(route, F64(meter) + 0.05) - height(route, F64(meter) - 0.05)
