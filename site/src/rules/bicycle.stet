@@ -14,7 +14,7 @@ pub table Effort | push: Int {
 pub data Bicycle { distance: Int, speed: Speed, effort: Effort = :coasting }
 
 pub fn Bicycle.next(self, route: Route, effort: Effort) -> Bicycle {
-  claim result.distance == @distance + result.speed
+  claim result.distance == @distance + result.speed and result.effort == effort
 
   speed = (@speed + effort.push - gravity(route.grade_at(@distance))).clamp(slowest, fastest)
   Bicycle { distance: @distance + speed, speed, effort }
@@ -25,7 +25,7 @@ fn gravity(grade: Grade) -> Int { grade * 7 / 10 }
 
 // On two routes with the same hills the bicycle does just the same, whatever stands beside them.
 pub proof fn scenery_never_changes_speed(bicycle: Bicycle, effort: Effort, a: Route, b: Route) {
-  require every i in 0..stretch_count { a.stretches[i].steepness == b.stretches[i].steepness }
+  require a.has_same_hills(b)
   claim bicycle.next(a, effort) == bicycle.next(b, effort)
 }
 

@@ -19,10 +19,16 @@ pub type Ride {
   pub readonly pace: Pace,
   pub readonly track: List<Bicycle>,
 }
-  claim @track.size > 0
+  claim @track.size > 0 and @track[0] == Bicycle { distance: 0, speed: @pace.speed }
+  // Nothing but `Bicycle.next` moves the bicycle, whichever function adds to the track.
+  claim every i in 1..@track.size { @track[i] == @track[i - 1].next(@route, @track[i].effort) }
+  // The track stops at the finish.
+  claim every i in 0..@track.size - 1 { @track[i].distance < finish_line }
 
 // A ride has a flying start, at exactly its pace.
 pub fn Ride.new(route: Route, pace: Pace) -> Ride {
+  claim identical(result.route, route) and result.pace == pace and result.track.size == 1
+
   Ride { route, pace, track: [Bicycle { distance: 0, speed: pace.speed }] }
 }
 
@@ -47,7 +53,57 @@ pub fn Ride.tick(edit self, effort: Effort) {
 
 // Rides on until the track covers this many seconds from the start.
 pub fn Ride.continue_to(edit self, time: F64, effort: Effort) {
-  while not @is_finished() and @duration() < time { @tick(effort) }
+  claim identical(@route, old @route) and @pace == old @pace
+
+  // What was ridden stays as it was, and all that's added has this effort.
+  claim @track.size >= old @track.size
+  claim every i in 0..old @track.size { @track[i] == (old @track)[i] }
+  claim every i in old @track.size..@track.size { @track[i].effort == effort }
+
+  // Only the clock and the finish decide how many ticks are added.
+  claim @is_finished() or not (seconds(@track.size - 1) < time)
+  claim every i in old @track.size..@track.size { seconds(i - 1) < time }
+  claim terminates
+
+  while not @is_finished() and @duration() < time {
+    decreases finish_line - @bicycle().distance
+
+    @tick(effort)
+  }
+}
+
+// Two whole rides at the same pace, over the same hills and with the same efforts, have the same
+// speed and place at every tick, and finish together. Their scenery may differ in any way.
+pub proof fn scenery_never_changes_a_ride(a: Ride, b: Ride) {
+  require a.pace == b.pace and a.route.has_same_hills(b.route)
+  require every i in 0..min(a.track.size, b.track.size) { a.track[i].effort == b.track[i].effort }
+  claim every i in 0..min(a.track.size, b.track.size) { a.track[i] == b.track[i] }
+  claim if a.is_finished() and b.is_finished() { a.track == b.track }
+
+  // By induction on the ticks.
+  prove every i in 0..min(a.track.size, b.track.size) { a.track[i] == b.track[i] }
+}
+
+// Two such rides that are level with each other stay so through any frame, however long it is.
+pub proof fn scenery_never_changes_a_frame(a: Ride, b: Ride, time: F64, effort: Effort) {
+  require a.pace == b.pace and a.route.has_same_hills(b.route) and a.track == b.track
+  claim continued(a, time, effort).track == continued(b, time, effort).track
+
+  scenery_never_changes_a_ride(continued(a, time, effort), continued(b, time, effort))
+}
+
+spec fn continued(ride: Ride, time: F64, effort: Effort) -> Ride {
+  var later_ride = ride
+  later_ride.continue_to(time, effort)
+  later_ride
+}
+
+// Whatever the rider does, a ride is over in 691.2 seconds, which is 960 m at 5 km/h.
+pub proof fn every_ride_ends(ride: Ride) {
+  claim ride.is_finished() or ride.ticks() < 34_560
+
+  // By induction on the ticks.
+  prove every i in 0..ride.track.size { ride.track[i].distance >= 5_000 * i }
 }
 
 pub fn Ride.duration(self) -> F64 { seconds(@ticks()) }

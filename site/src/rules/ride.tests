@@ -56,3 +56,39 @@ test "a place on the road leads back to the time when the rider was there" {
   expect ride.time_at(-5.0) == 0.0 and ride.time_at(5000.0) == ride.duration()
   expect ride.seconds_pedaled(5.0) == 2.0
 }
+
+// The speed at each tick of a whole ride, worked out from the hills and no scenery. The
+// rider goes round `efforts`, and holds each for a second.
+fn plain_speeds(first: Int, hills: [Int], efforts: [Effort]) -> List<Int> {
+  meter = 180_000
+  var speeds: List<Int> = [first], speed = first, distance = 0
+  while distance < 960 * meter {
+    push = match efforts[(speeds.size - 1) / 50 % efforts.size] {
+      :pedaling => 30
+      :coasting => -20
+      :braking => -90
+    }
+
+    // A hill's slope is a triangle wave, with its peak at 15 m and its trough at 45 m.
+    steepness = if distance < 60 * meter { 0 } else { hills[distance / (60 * meter) - 1] }
+    wave = ((distance + 45 * meter) % (60 * meter) - 30 * meter).abs() - 15 * meter
+    speed = (speed + push - steepness * wave / (15 * meter) * 7 / 10).clamp(5_000, 50_000)
+    distance += speed
+    speeds.push(speed)
+  }
+
+  speeds
+}
+
+test "a whole ride, frame by frame, matches a plain model" (seed: u16, pace: Pace, more: [Effort]) {
+  efforts: List<Effort> = [:pedaling, :coasting] + more
+  var ride = Ride(Route(seed), pace), frame = 0
+  while not ride.is_finished() {
+    ride.continue_to(F64(frame + 1) / 8.0, efforts[frame / 8 % efforts.size])
+    frame += 1
+  }
+
+  hills = ride.route.stretches.map(it => Int(it.steepness))
+  first = [20_000, 25_000, 30_000][Int(pace)]
+  expect ride.track.map(it => Int(it.speed)) == plain_speeds(first, hills, efforts)
+}

@@ -65,6 +65,10 @@ fn hill(scenery: Scenery, edit rng: random.Rng) -> Stretch {
   Stretch { scenery, steepness: if rng.chance(0.6) { steepness } else { -steepness } }
 }
 
+pub spec fn Route.has_same_hills(self, other: Route) -> Bool {
+  every i in 0..stretch_count { @stretches[i].steepness == other.stretches[i].steepness }
+}
+
 pub fn start_of(index: Int) -> Int { lane_length + index * stretch_length }
 
 // This is none in the opening lane, and from the finish line on.
