@@ -1,7 +1,7 @@
 // Estimates what each kind of scenery did to the rider, from the level stretches alone.
 import json { Json }
 import ./bicycle { Bicycle }
-import ./route { Route, start_of, stretch_count }
+import ./route { Route, Stretch, start_of, stretch_count }
 import ./scenery { Scenery }
 import ./units { fastest, slowest, steps_per_meter }
 
@@ -38,7 +38,24 @@ pub fn Effect.leaning(self) -> Leaning {
 pub data Findings { visits: List<Visit>, effects: List<Effect> }
 
 pub fn Findings.of(route: Route, track: [Bicycle]) -> Findings {
+  // A visit is to a level stretch, and is put down to that stretch's own scenery.
+  claim every visit in result.visits {
+    0 <= visit.index < stretch_count
+      and route.stretches[visit.index] == Stretch { scenery: visit.scenery, steepness: 0 }
+  }
+
+  // An effect is the average of its scenery's visits, less the average of them all.
+  claim every effect in result.effects {
+    effect.change
+      == mean_speed(result.visits.filter(it => it.scenery == effect.scenery))
+        - mean_speed(result.visits)
+  }
+
   estimate(route, track.filter(it => is_on_level_stretch(route, it.distance)))
+}
+
+spec fn mean_speed(visits: [Visit]) -> Int {
+  if visits.is_empty() { 0 } else { visits.map(it => it.speed).sum() / visits.size }
 }
 
 // Two rides that agree on the level stretches get the same findings, whatever happened on the hills
@@ -51,6 +68,8 @@ pub proof fn only_level_stretches_count(route: Route, a: [Bicycle], b: [Bicycle]
 
 // A bicycle that's stuck at its lowest or highest speed can't show what the scenery did.
 pub fn Findings.is_fair(self) -> Bool {
+  claim result == every visit in @visits { 6_000 < visit.speed < 49_000 }
+
   @visits.all(visit => slowest + 1_000 < visit.speed < fastest - 1_000)
 }
 

@@ -70,4 +70,28 @@ test "a ride with no pedaling, or nothing else, is no fair test" {
   expect not Findings.of(ride.route, ride.track).is_fair()
 }
 
+test "one level stretch within 1 km/h of either limit makes a ride unfair" {
+  (speed, is_fair) = each((6_000, false), (6_001, true), (48_999, true), (49_000, false))
+  from = each(60, 420, 900)
+  track = track_of(meter => if from <= meter < from + 60 { speed } else { 25_000 })
+  expect Findings.of(Route(7), track).is_fair() == is_fair
+}
+
+test "reaching a limit in the lane, on a hill or for part of a stretch leaves a ride fair" {
+  limit = each(5_000, 50_000)
+  (from, to) = each((0, 60), (120, 180), (180, 230))
+  track = track_of(meter => if from <= meter < to { limit } else { 25_000 })
+  expect Findings.of(Route(7), track).is_fair()
+}
+
+// The table has a column for each pass.
+test "any finished ride has two passes and an effect for each scenery" (seed: u16, effort: Effort) {
+  ride = ridden(Route(seed), _ => effort)
+  findings = Findings.of(ride.route, ride.track)
+  for scenery in Scenery.all {
+    expect findings.visits.count(it => it.scenery == scenery) == 2
+    expect findings.effects.count(it => it.scenery == scenery) == 1
+  }
+}
+
 expect Findings.of(Route(1), []) == Findings { visits: [], effects: [] }

@@ -14,6 +14,12 @@ pub fn Logbook.new() -> Logbook { Logbook { entries: [] } }
 
 // An unfair ride is left out, since its false effects would swamp the rest.
 pub fn Logbook.record(edit self, score: Score, findings: Findings) {
+  claim if findings.is_fair() {
+    @entries == old @entries + [Entry { miss: score.miss, effects: findings.effects }]
+  } else {
+    @entries == old @entries
+  }
+
   if findings.is_fair() {
     @entries.push(Entry { miss: score.miss, effects: findings.effects })
   }
