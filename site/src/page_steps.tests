@@ -49,3 +49,17 @@ pub fn ride_road_seven(tab: BrowserTab) {
 
   tab.resize(1100, 800)
 }
+
+// Pedals flat out from the first screen to the review. The window is too small to paint in until
+// then, which makes this quick.
+pub fn sprint_to_review(tab: BrowserTab) {
+  start_riding(tab)
+  tab.resize(1, 1)
+  tab.key_down("w")
+  for _ in 0..160 {
+    if tab.count(css(".review")) == 0 { wait(500ms) }
+  }
+
+  tab.key_up("w")
+  tab.resize(1100, 800)
+}

@@ -3,6 +3,17 @@ import ./ride { Ride }
 import ./route { finish_line }
 import ./units { meters, meters_per_second }
 
-pub fn meter_at(ride: Ride, time: F64) -> F64 { time * meters_per_second(ride.pace.speed) }
+pub fn meter_at(ride: Ride, time: F64) -> F64 {
+  // No ride lasts 700 seconds.
+  claim if 0.0 <= time <= 700.0 {
+    (3600.0 * result - time * F64(ride.pace.speed)).abs() <= 1e-6
+  }
 
-pub fn finish_time(ride: Ride) -> F64 { meters(finish_line) / meters_per_second(ride.pace.speed) }
+  time * meters_per_second(ride.pace.speed)
+}
+
+pub fn finish_time(ride: Ride) -> F64 {
+  claim (result * F64(ride.pace.speed) - 960.0 * 3600.0).abs() <= 1e-6
+
+  meters(finish_line) / meters_per_second(ride.pace.speed)
+}

@@ -1,5 +1,5 @@
 import test_tabs { BrowserTab, css, role, wait }
-import ../page_steps { open_page, ride_road_seven, speedometer, start_riding }
+import ../page_steps { open_page, ride_road_seven, speedometer, sprint_to_review, start_riding }
 
 with test_tabs
 
@@ -141,6 +141,35 @@ fn check_split_picture(tab: BrowserTab) {
   ghosts_sky = tab.color_at(css("canvas"), 0.25 * width, 1.0)
   riders_sky = tab.color_at(css("canvas"), 0.75 * width, 1.0)
   expect ghosts_sky.b > ghosts_sky.r + 50 and (riders_sky.b - riders_sky.r).abs() < 5
+}
+
+// These figures were worked out separately from this code.
+table Sprint | pace: Int | miss: Str | average: Str | finish: Str | lead: Str | ghost_along: Str {
+  easy       | 20        | "28.0"    | "48.0"       | "97.8"      | "168.5"   | "17.36%"
+  brisk      | 30        | "19.4"    | "49.4"       | "43.4"      | "130.0"   | "26.04%"
+}
+
+test "at another pace, the score, the ghost and the chart all go by that pace" {
+  set_time_limit(3m)
+  sprint = each(Sprint.easy, Sprint.brisk)
+  tab = open_page(address: "/?road=7")
+  tab.click(css(".paces small", text: "{sprint.pace} km/h"))
+  sprint_to_review(tab)
+
+  // Choosing a pace in another tab doesn't change the one that was ridden.
+  open_page().click("Steady 25 km/h")
+  tab.click("Pause")
+  tab.type("Seconds into the replay", "30")
+  expect tab.is_visible("Road 7 at {sprint.pace} km/h")
+  expect tab.texts(css(".stats dd"))
+    == ["{sprint.miss} km/h", "{sprint.average} km/h", "{sprint.finish} s ahead"]
+  expect tab.texts(css(".of-ghost")) == ["Ghost {sprint.pace}.0 km/h"]
+  expect rider_tag(tab) == "You 50.0 km/h {sprint.lead} m ahead"
+
+  pace_line = tab.attribute(css("line.pace"), "y1") else ""
+  expect styles(tab, ".marker.pace") == ["left: {sprint.ghost_along}", "top: {pace_line}%"]
+  expect styles(tab, ".axis small:nth-child(2)") == ["top: {pace_line}%"]
+  expect tab.texts(css(".axis small"))[1] == "{sprint.pace}"
 }
 
 test "a ride joins those already saved, until they're forgotten" {
