@@ -50,11 +50,10 @@ pub fn ride_road_seven(tab: BrowserTab) {
   tab.resize(1100, 800)
 }
 
-// Pedals flat out from the first screen to the review. The window is too small to paint in until
-// then, which makes this quick.
+// Pedals flat out from the first screen to the review, in the smallest window that a tab can have.
 pub fn sprint_to_review(tab: BrowserTab) {
   start_riding(tab)
-  tab.resize(1, 1)
+  tab.resize(100, 100)
   tab.key_down("w")
   for _ in 0..160 {
     if tab.count(css(".review")) == 0 { wait(500ms) }

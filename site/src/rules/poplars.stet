@@ -21,6 +21,12 @@ table spacing(scenery: Scenery) -> Int? {
 }
 
 pub fn stand_at(route: Route, meter: Int) -> Bool {
+  claim result == match route.stretch_at(meter * steps_per_meter)?.scenery {
+    some(:close_poplars) => meter % 5 == 0
+    some(:sparse_poplars) | some(:fog) => meter % 20 == 10
+    else => false
+  }
+
   stretch = route.stretch_at(meter * steps_per_meter) else return false
   gap = spacing(stretch.scenery) else return false
   (meter + 10) % gap == 0

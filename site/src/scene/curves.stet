@@ -25,3 +25,4 @@ pub fn ease(value: F64, from: F64, to: F64) -> F64 {
 pub fn whole(value: F64) -> Int { value.floor().to_int_clamped() }
 
 expect (ease(1.0, 2.0, 4.0), ease(3.0, 2.0, 4.0), ease(1.0, 4.0, 2.0)) == (0.0, 0.5, 1.0)
+expect [-0.5, 59.9, 60.0].map(whole) == [-1, 59, 60]

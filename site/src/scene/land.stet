@@ -8,7 +8,15 @@ fn stretch_at(route: Route, meter: F64) -> Stretch? {
   route.stretch_at(whole(meter) * steps_per_meter)
 }
 
-pub fn scenery_at(route: Route, meter: F64) -> Scenery? { stretch_at(route, meter)?.scenery }
+pub fn scenery_at(route: Route, meter: F64) -> Scenery? {
+  claim every i, stretch in route.stretches {
+    if 60 * i + 60 <= whole(meter) < 60 * i + 120 { result == stretch.scenery }
+  }
+
+  claim if whole(meter) < 60 or whole(meter) >= 960 { result is none }
+
+  stretch_at(route, meter)?.scenery
+}
 
 // How far the middle of the road has wandered to the right.
 pub fn bend(route: Route, meter: F64) -> F64 {

@@ -17,6 +17,8 @@ fn stone(side: F64) -> Color {
 }
 
 pub fn draw_meter(pen: Pen, camera: Camera, near: Slice, side: F64) {
+  proved require land.scenery_at(camera.route, near.meter) == some(:walls)
+
   panel = Panel.meter_from(camera, near, wall_line * side)
   panel.fill(pen, stone(side).toward(hex(0x5c5044), 0.24), 0.0, wall_height)
   panel.fill(pen, stone(side).toward(hex(0xb5694a), 0.75), wall_height - 0.12, wall_height)

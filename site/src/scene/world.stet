@@ -44,6 +44,13 @@ fn above_crest(pen: Pen, camera: Camera, row: Row, paint: fn()) {
 }
 
 fn draw_roadside(pen: Pen, camera: Camera, slice: Slice) {
+  // What belongs at this meter is painted on both sides, and what doesn't is left out.
+  spec here = land.scenery_at(camera.route, slice.meter)
+  claim walls.draw_meter.calls.size == if here == some(:walls) { 2 } else { 0 }
+  claim landmarks.draw_fence.calls.size == if here is none { 2 } else { 0 }
+  claim trees.draw_poplar.calls.size
+    == if poplars.stand_at(camera.route, whole(slice.meter)) { 2 } else { 0 }
+
   scenery = land.scenery_at(camera.route, slice.meter)
   for side in [-1.0, 1.0] {
     landmarks.draw_countryside(pen, camera, slice, side, scenery == some(:fields))
