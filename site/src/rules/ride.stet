@@ -122,6 +122,11 @@ pub fn Ride.meter_at(self, time: F64) -> F64 {
   meters(@track[tick].distance) + (time - seconds(tick)) * meters_per_second(speed)
 }
 
+pub proof fn scenery_never_changes_the_place_shown(a: Ride, b: Ride, time: F64) {
+  require a.pace == b.pace and a.track == b.track
+  claim identical(a.meter_at(time), b.meter_at(time))
+}
+
 // When the rider first got this far, or the end of the ride if they never did.
 pub fn Ride.time_at(self, meter: F64) -> F64 {
   seconds(min(@track.partition_point(it => meters(it.distance) < meter), @ticks()))

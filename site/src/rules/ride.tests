@@ -92,3 +92,11 @@ test "a whole ride, frame by frame, matches a plain model" (seed: u16, pace: Pac
   first = [20_000, 25_000, 30_000][Int(pace)]
   expect ride.track.map(it => Int(it.speed)) == plain_speeds(first, hills, efforts)
 }
+
+test "the rider's place moves at the bicycle's own speed, all along the road" (seed: u16) {
+  ride = ridden(Route(seed), it => if it.speed < 25_000 { :pedaling } else { :coasting })
+  for tick in 0..ride.ticks() by 7 {
+    halfway = F64(ride.track[tick].distance + ride.track[tick + 1].distance) / 360_000.0
+    expect ride.meter_at((F64(tick) + 0.5) / 50.0).is_near(halfway, 1e-9)
+  }
+}

@@ -15,22 +15,26 @@ fn ground_level(route: Route, meter: F64) -> F64 { 2.0 * land.height(route, mete
 // Where an eye is: how far along the road, how far right of its middle and how high above it.
 pub data Eye { meter: F64, side: F64, height: F64 }
 
-pub data Camera {
-  route: read Route,
-  width: F64,
-  height: F64,
-  meter: F64,
-  across: F64,
-  altitude: F64,
-  heading: F64,
-  horizon: F64,
-  focal_length: F64,
-  mist: F64,
-  air: Color,
-  visibility: F64,
+pub type Camera {
+  pub readonly route: read Route,
+  pub readonly width: F64,
+  pub readonly height: F64,
+  pub readonly meter: F64,
+  pub readonly across: F64,
+  pub readonly altitude: F64,
+  pub readonly heading: F64,
+  pub readonly horizon: F64,
+  pub readonly focal_length: F64,
+  pub readonly mist: F64,
+  pub readonly air: Color,
+  pub readonly visibility: F64,
 }
+  // The lens depends on the picture's size alone. A wider one would feign speed.
+  claim identical(@focal_length, 0.95 * min(1.2 * @width, @height))
 
 pub fn Camera.new(route: Route, eye: Eye, width: F64, height: F64) -> Camera {
+  claim identical((result.meter, result.width, result.height), (eye.meter, width, height))
+
   (behind, ahead) = (eye.meter - 3.0, eye.meter + 3.0)
   slope = (ground_level(route, ahead) - ground_level(route, behind)) / (ahead - behind)
   focal_length = 0.95 * min(1.2 * width, height)
@@ -72,6 +76,25 @@ pub fn Camera.slice(self, meter: F64) -> Slice {
 
 pub fn Slice.point(self, side: F64, up: F64 = 0.0) -> Point {
   Point { x: @x + side * @scale, y: @y - up * @scale }
+}
+
+// On two roads with the same hills and bends, each point lands on the same spot of the canvas,
+// whatever the scenery. The seed is what sets the bends.
+pub proof fn scenery_never_changes_perspective(
+  a: Route,
+  b: Route,
+  eye: Eye,
+  width: F64,
+  height: F64,
+  meter: F64,
+  side: F64,
+  up: F64,
+) {
+  require a.seed == b.seed and a.has_same_hills(b)
+  claim identical(
+    Camera(a, eye, width, height).slice(meter).point(side, up: up),
+    Camera(b, eye, width, height).slice(meter).point(side, up: up),
+  )
 }
 
 // A number for this spot beside the road, by which to scatter what stands there. `side` is -1 for

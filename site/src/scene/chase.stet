@@ -23,6 +23,11 @@ pub fn Split.follow(edit self, gap: F64, seconds: F64) {
 }
 
 pub fn draw(screen: Screen, ride: Ride, time: F64, split: Split, has_shadows: Bool) {
+  // The eye keeps its height in every kind of scenery, as it does in the saddle.
+  claim before Camera.new(route, viewpoint) {
+    identical(route, ride.route) and viewpoint.height == 1.9
+  }
+
   cyclists = [ghost_at(ride, time), rider_at(ride, time)]
   hindmost = min(cyclists[0].meter, cyclists[1].meter)
   parting = ease(split.progress, 0.0, 1.0)

@@ -12,6 +12,14 @@ const skin = "#d9a17b"
 const rubber = "#33302e"
 
 pub fn draw_road(screen: Screen, route: Route, meter: F64, has_shadows: Bool) {
+  // The eye is at the rider's place and keeps its height, since a lower one would feign speed.
+  claim before world.draw(_, shown, _) {
+    identical(
+      shown,
+      Camera(route, Eye { meter, side: 0.0, height: 1.5 }, screen.width, screen.height),
+    )
+  }
+
   eye = Eye { meter, side: 0.0, height: 1.5 }
   world.draw(screen.pen, Camera(route, eye, screen.width, screen.height), has_shadows)
 }

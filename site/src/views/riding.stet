@@ -6,7 +6,7 @@ import widgets/dialog
 import ../controls
 import ../game
 import ../rules/bicycle { Effort }
-import ../rules/ride { speedometer_ticks }
+import ../rules/ride { Ride, speedometer_ticks }
 import ../rules/units { km_per_hour, seconds }
 import ../scene/saddle
 import ../scene/screen { FrameClock, Screen }
@@ -18,9 +18,17 @@ fn ride_along(canvas: HTMLCanvasElement) {
   loop {
     game.advance(clock.seconds_until(await Window.next_frame()))
     screen = Screen.of(canvas) else continue
-    saddle.draw_road(screen, game.ride.route, game.ride.meter_at(game.time), settings.has_shadows)
-    saddle.draw_handlebar(screen, controls.effort == :braking)
+    paint(screen, game.ride, game.time)
   }
+}
+
+fn paint(screen: Screen, ride: Ride, time: F64) {
+  claim before saddle.draw_road(_, route, meter) {
+    identical(route, ride.route) and identical(meter, ride.meter_at(time))
+  }
+
+  saddle.draw_road(screen, ride.route, ride.meter_at(time), settings.has_shadows)
+  saddle.draw_handlebar(screen, controls.effort == :braking)
 }
 
 fn coaching() -> Text {
