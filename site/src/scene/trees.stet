@@ -10,6 +10,10 @@ import ./shapes { Pen, Point, at }
 
 const tree_line = 3.7
 const shadow_sight = 45
+
+// A shadow at full strength needs this many pixels from top to bottom to look soft.
+const shadow_room = 48.0
+
 const trunk = [at(-0.22, 0.0), at(-0.12, 3.0), at(0.12, 3.0), at(0.22, 0.0)]
 const sunlit_bark = [at(-0.22, 0.0), at(-0.12, 3.0), at(-0.04, 3.0), at(-0.07, 0.0)]
 
@@ -55,7 +59,7 @@ pub fn draw_shadows(pen: Pen, camera: Camera, rows: [Row], has_shadows: Bool) {
 fn strength(camera: Camera, middle: F64) -> F64 {
   reach = F64(shadow_reach)
   pixels = camera.slice(middle - reach).y - camera.slice(middle + reach).y
-  min(pixels / 32.0, 1.0) * ease(middle - camera.meter, F64(shadow_sight), 25.0)
+  min(pixels / shadow_room, 1.0) * ease(middle - camera.meter, F64(shadow_sight), 25.0)
 }
 
 // Fades from the shadow's middle, at 0, to nothing at -1 and 1.

@@ -1,5 +1,6 @@
 import test_tabs { BrowserTab, css, role, wait }
 import ../page_steps { open_page, ride_road_seven, speedometer, sprint_to_review, start_riding }
+import ../shadow_meter { check_shadows }
 
 with test_tabs
 
@@ -100,6 +101,7 @@ fn road_brightness(tab: BrowserTab) -> Int {
 fn check_shadow_switch_while_paused(tab: BrowserTab) {
   tab.type("Seconds into the replay", "38")
   shaded = road_brightness(tab)
+  check_shadows(tab)
   tab.click("Tree shadows")
   expect road_brightness(tab) > shaded
 }
