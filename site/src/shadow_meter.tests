@@ -38,15 +38,16 @@ fn are_alike(a: Color, b: Color, within: F64) -> Bool {
   [change.red, change.green, change.blue].all(it => it.abs() <= within)
 }
 
-// A trunk, a tuft or a cyclist may cut a shadow off, since it stands in front of it. Some tufts have
-// the verge's own green, so on the verge there's no telling.
+// A trunk, a tuft or a cyclist may cut a shadow off, since it stands in front of it. Some tufts
+// have the verge's own green, so on the verge there's no telling.
 fn are_on_one_surface(a: Sample, b: Sample) -> Bool {
   are_alike(a.bare, b.bare, 2.0) and not are_alike(a.bare, hex(0x7c9c48), 8.0)
 }
 
 fn check_faint_and_soft(samples: [Sample]) {
   expect samples.filter(it => not (0.0 <= it.darkening <= 0.12)) == []
-  steps = List.filled_by(samples.size - 1, i => (samples[i], samples[i + 1]))
+  steps = List
+    .filled_by(samples.size - 1, i => (samples[i], samples[i + 1]))
     .filter(((a, b)) => are_on_one_surface(a, b))
   expect steps.size > samples.size / 2
   expect steps.filter(((a, b)) => (a.darkening - b.darkening).abs() >= 0.025) == []
@@ -72,5 +73,7 @@ pub fn check_shadows(tab: BrowserTab, left: F64 = 0.0, right: F64 = 1.0, at_leas
   far = columns.filter(it => it.darkening >= 0.75 * at_least).min_by(it => whole(it.place.y))
     else panic("a shadow was just found")
   places = List.filled_by(whole(width), i => from + F64(i))
-  check_faint_and_soft(measure(tab, places.map(x => (at(x, far.place.y), at(x, far.place.y + 1.0)))))
+  check_faint_and_soft(
+    measure(tab, places.map(x => (at(x, far.place.y), at(x, far.place.y + 1.0))))
+  )
 }

@@ -45,7 +45,7 @@ pub fn draw(screen: Screen, ride: Ride, time: F64, split: Split, has_shadows: Bo
     camera = Camera(ride.route, eye, max(width, screen.width / 2.0), screen.height)
     shapes.clipped(screen.pen, at(left, 0.0), width, screen.height, () => {
       screen.pen.translate(left + ((width - camera.width) / 2.0).round(), 0)
-      world.draw(screen.pen, camera, has_shadows, cyclists: cyclists)
+      world.draw(screen, camera, has_shadows, cyclists: cyclists)
     })
   }
 

@@ -21,7 +21,7 @@ pub fn draw_road(screen: Screen, route: Route, meter: F64, has_shadows: Bool) {
   }
 
   eye = Eye { meter, side: 0.0, height: 1.5 }
-  world.draw(screen.pen, Camera(route, eye, screen.width, screen.height), has_shadows)
+  world.draw(screen, Camera(route, eye, screen.width, screen.height), has_shadows)
 }
 
 // The unit matches --bar in riding.css, which puts the speedometer on the stem.

@@ -6,8 +6,8 @@ import ./shapes { Pen }
 // A smooth picture matters more here than a sharp one, so a very large canvas gets fewer pixels.
 const most_pixels = 2_600_000.0
 
-// The size is in the canvas's own pixels.
-pub data Screen { pen: Pen, width: F64, height: F64 }
+// The size is in the canvas's own pixels, and `density` of those make one of the page's.
+pub data Screen { pen: Pen, width: F64, height: F64, density: F64 }
 
 // Fits the canvas to the room that it has. This is none while it has no room.
 pub fn Screen.of(canvas: HTMLCanvasElement) -> Screen? {
@@ -18,7 +18,7 @@ pub fn Screen.of(canvas: HTMLCanvasElement) -> Screen? {
   (width, height) = (whole(across * density), whole(down * density))
   if canvas.width != width { canvas.width = width }
   if canvas.height != height { canvas.height = height }
-  Screen { pen, width: F64(width), height: F64(height) }
+  Screen { pen, width: F64(width), height: F64(height), density }
 }
 
 // Measures the time from each frame to the next.

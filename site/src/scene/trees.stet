@@ -6,6 +6,7 @@ import ./color { hex }
 import ./crowns { Foliage }
 import ./curves { blend, ease, scatter, whole }
 import ./ground { Row }
+import ./screen { Screen }
 import ./shapes { Pen, Point, at }
 
 const tree_line = 3.7
@@ -40,7 +41,8 @@ fn draw_leaves(pen: Pen, leaves: [Point], size: F64, highest_seen: F64) {
   }
 }
 
-pub fn draw_shadows(pen: Pen, camera: Camera, rows: [Row], has_shadows: Bool) {
+pub fn draw_shadows(screen: Screen, camera: Camera, rows: [Row], has_shadows: Bool) {
+  pen = screen.pen
   fade = sideways_fade(pen)
   for ahead in -shadow_reach..shadow_sight {
     meter = whole(camera.meter) + ahead
@@ -48,17 +50,17 @@ pub fn draw_shadows(pen: Pen, camera: Camera, rows: [Row], has_shadows: Bool) {
     crest = rows[max(ahead - shadow_reach, 0)].crest
     shapes.faded(
       pen,
-      strength(camera, F64(meter)),
+      strength(camera, F64(meter), screen.density),
       () => draw_shadow(pen, camera, F64(meter), crest, fade),
     )
   }
 }
 
 // Distance or a slope can squeeze a shadow into a few pixels. It fades as that happens, so that it
-// never becomes a hard line.
-fn strength(camera: Camera, middle: F64) -> F64 {
+// never becomes a hard line. It goes by the page's pixels or the canvas's, whichever are larger.
+fn strength(camera: Camera, middle: F64, density: F64) -> F64 {
   reach = F64(shadow_reach)
-  pixels = camera.slice(middle - reach).y - camera.slice(middle + reach).y
+  pixels = (camera.slice(middle - reach).y - camera.slice(middle + reach).y) / max(density, 1.0)
   min(pixels / shadow_room, 1.0) * ease(middle - camera.meter, F64(shadow_sight), 25.0)
 }
 

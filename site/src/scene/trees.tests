@@ -39,3 +39,17 @@ test "shadows are faint and soft in both panes of a split replay" {
   check_shadows(tab, right: 0.5)
   check_shadows(tab, left: 0.5)
 }
+
+test "shadows are as soft on a phone's dense screen, from the saddle and in the replay" {
+  set_time_limit(4m)
+  tab = open_page(address: "/?road=7")
+  tab.set_reduced_motion(true)
+  tab.resize(390, 800, pixel_ratio: 3.0)
+  check_shadows(tab)
+
+  sprint_to_review(tab)
+  tab.resize(390, 800, pixel_ratio: 3.0)
+  tab.type("Seconds into the replay", "40")
+  wait(2s)
+  check_shadows(tab, left: 0.5)
+}

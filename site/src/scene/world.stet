@@ -8,17 +8,19 @@ import ./cyclist { Cyclist }
 import ./ground { Row, sight_meters }
 import ./land
 import ./landmarks
+import ./screen { Screen }
 import ./shapes { Pen, at }
 import ./sky
 import ./trees
 import ./verge
 import ./walls
 
-pub fn draw(pen: Pen, camera: Camera, has_shadows: Bool, cyclists: [Cyclist] = []) {
+pub fn draw(screen: Screen, camera: Camera, has_shadows: Bool, cyclists: [Cyclist] = []) {
+  pen = screen.pen
   rows = ground.rows(camera)
   sky.draw(pen, camera)
   ground.draw(pen, camera, rows)
-  trees.draw_shadows(pen, camera, rows, has_shadows)
+  trees.draw_shadows(screen, camera, rows, has_shadows)
   ground.draw_haze(pen, camera, rows)
   for row in reverse rows {
     if row.slice.haze > 0.995 { continue }
