@@ -1,8 +1,21 @@
+import widgets/dialog
 import ./controls
 import ./game
+import ./history
+import ./scene/chase
+import ./scene/saddle
+import ./scene/trees
+import ./scene/world
 import ./views/review { Review }
 import ./views/riding { Riding }
 import ./views/start { Start }
+
+// The road and its shadows are painted only by the two functions whose claims cover them.
+claim never uses world.draw except [saddle.draw_road, chase.draw]
+claim never uses trees.draw_shadows except [world.draw]
+
+// Saved rides are forgotten only after a yes.
+claim before history.forget() { dialog.confirm returned true }
 
 fn press_key(event: KeyEvent) {
   if game.stage != :riding { return }

@@ -8,6 +8,7 @@ import ./curves { blend, ease }
 import ./cyclist { Cyclist }
 import ./screen { Screen }
 import ./shapes { at }
+import ./trees
 import ./world
 
 const following_meters = 4.2
@@ -23,6 +24,8 @@ pub fn Split.follow(edit self, gap: F64, seconds: F64) {
 }
 
 pub fn draw(screen: Screen, ride: Ride, time: F64, split: Split, has_shadows: Bool) {
+  claim if not has_shadows { trees.draw_shadow never called }
+
   // The eye keeps its height in every kind of scenery, as it does in the saddle.
   claim before Camera.new(route, viewpoint) {
     identical(route, ride.route) and viewpoint.height == 1.9

@@ -5,6 +5,7 @@ import ../rules/route { Route }
 import ./camera { Camera, Eye }
 import ./screen { Screen }
 import ./shapes { Pen, at }
+import ./trees
 import ./world
 
 const paint = "#c8492f"
@@ -12,6 +13,8 @@ const skin = "#d9a17b"
 const rubber = "#33302e"
 
 pub fn draw_road(screen: Screen, route: Route, meter: F64, has_shadows: Bool) {
+  claim if not has_shadows { trees.draw_shadow never called }
+
   // The eye is at the rider's place and keeps its height, since a lower one would feign speed.
   claim before world.draw(_, shown, _) {
     identical(
