@@ -39,10 +39,11 @@ test "after six seconds the speedometer goes, and no number is left on the scree
   tab = open_page()
   start_riding(tab)
   wait(5500ms)
-  expect speedometer(tab) == "19.5"
+  expect speedometer(tab) == "19.5" and tab.count(role(:progressbar)) == 1
   wait(1s)
   expect tab.texts(role(:status)).has("Now keep that pace by sight alone.")
   expect not tab.screen().bytes.any(it => it.is_digit())
+  expect tab.count(role(:progressbar)) == 0
 }
 
 test "the brake wins over the pedals, and letting go of one key leaves another held" {
