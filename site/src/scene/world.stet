@@ -16,6 +16,9 @@ import ./verge
 import ./walls
 
 pub fn draw(screen: Screen, camera: Camera, has_shadows: Bool, cyclists: [Cyclist] = []) {
+  // A second coat would double the shadows' contrast.
+  claim trees.draw_shadows.calls.size == 1
+
   pen = screen.pen
   rows = ground.rows(camera)
   sky.draw(pen, camera)
