@@ -15,23 +15,37 @@ It's written in Stet, whose pages are experimental, and it has been tried only i
 
 ## The rules
 
-The proofs are about the code in site/src/rules, and about calls that return. That the page uses that code rightly, and all that it draws, is only tested.
+The proofs are about calls that return. Those about the picture stop at what each painter is asked to draw, and the pixels are only tested. So is the page's part in passing on the clock, the keys and the settings, and in showing the figures.
 
 **Scenery never changes the bicycle's speed.**
-- Proved: on two roads with the same hills, the same effort moves the bicycle in just the same way, whatever the scenery. On a level stretch only the rider's effort changes the speed.
-- Tested: how much the pedals and brakes do, which way the hills pull, and that the frame rate makes no difference.
+- Proved: two rides with the same pace, hills and efforts have the same speed and place at every tick, and finish together, whatever their scenery. Scenery doesn't change how many ticks a frame adds, either. On a level stretch only the rider's effort changes the speed. Every ride ends within 691.2 seconds of riding.
+- Tested: whole rides at each pace against a plain model that knows no scenery, how much the pedals, brakes and hills do, and that the frame rate makes no difference.
+
+**The picture is honest about speed, so any illusion is the scenery's own.**
+- Proved: the lens depends only on the picture's size, and the eye keeps its height, in the saddle and in the replay. A ride is painted from the rider's place. Scenery changes neither that place nor where the camera puts a point on the canvas.
+- Tested: that the place moves at the bicycle's speed, the arithmetic of the perspective in each kind of scenery, and that the poplars' trunks are painted where it puts them.
 
 **Each tested kind of scenery appears equally often.**
-- Proved: on every road, each of the five kinds has three stretches, of which two are level. No kind comes twice in a row, and the level stretches return in reverse order.
-- Tested: that the trees and the fog are in the stretches that they belong to.
+- Proved: on every road, each of the five kinds has three stretches, of which two are level. No kind comes twice in a row, and the level stretches return in reverse order. A meter of roadside that's painted gets two walls, two fences or two poplars if they belong there, and otherwise none.
+- Tested: that fog keeps to its own stretches. In each of one road's fifteen stretches, the pixels show the walls, wheat, poplars or fog that the review then names.
 
 **An effect is estimated only from level stretches.**
-- Proved: two rides of a road that agree on its level stretches get the same estimates, whatever happened elsewhere. A level stretch has no slope anywhere.
-- Tested: the arithmetic of the estimate, that a steady drift isn't blamed on scenery, and that a whole ride's table, chart and replay match figures that were worked out separately.
+- Proved: two rides of a road that agree on its level stretches get the same estimates, whatever happened elsewhere. A level stretch has no slope anywhere. Each pass is over a level stretch, and is put down to that stretch's scenery. An effect is the average of its scenery's passes, less the average of all passes. A ride is unfair just when a pass is within 1 km/h of a limit, and the logbook takes just the fair ones.
+- Tested: each pass's average speed, that every scenery gets two passes and an effect, that a steady drift isn't blamed on scenery, and that a whole ride's table, chart and replay match figures that were worked out separately.
+
+**The ghost and the score go by the pace that was ridden.**
+- Proved, at every pace: the ghost's place and finishing time, to within rounding, and the score's two averages, which leave out the time with the speedometer.
+- Tested: the review's figures, labels and chart at each of the three paces.
 
 **Tree shadows stay soft and low in contrast at every speed, and can be removed.**
-- Proved, of the shadows that the painter is given: none is more than 12% opaque, each fades to nothing in steps of at most 0.5%, and no two overlap. They're far enough apart that fewer than three go by in a second at top speed. With shadows off there are none.
-- Tested: the painted pixels down the road, standing still and at top speed, and that the switch works on the first screen, in a paused ride and in the replay.
+- Proved, of the shadows that the painter is given: none is more than 12% opaque, each fades to nothing in steps of at most 0.5%, and no two overlap. They're far enough apart that fewer than three go by in a second at top speed. A picture gets one coat of them, and one that's asked for without shadows has none, from the saddle or in the replay.
+- Tested, along columns and rows of pixels: no shadow darkens the ground by more than 12%, or by 2.5% more than at the next pixel. That's measured standing still and at top speed, in fog, on a hill, in windows of several shapes, on a phone's dense screen, and in the replay, whole and split. On the grass verge only the contrast is measured, since tufts break up the shadows there. The switch is tested on the first screen, in a paused ride and in the replay.
+
+**The rest.**
+- Proved: the page's Forget step runs only after a yes.
+- Checked by the compiler: the code can't use the browser's calls for sound.
+- Tested: reduced motion, pausing, the speedometer's going, and two tabs that save a ride at once.
+- Not tested: pausing when the window loses the focus but stays in view, which a page test can't bring about. Hiding the tab is tested.
 
 ## Choices that the brief left open
 
@@ -40,6 +54,7 @@ The proofs are about the code in site/src/rules, and about calls that return. Th
 - The bicycle stays between 5 and 50 km/h, so every ride ends. If a level stretch averages within 1 km/h of either limit, the ride gets no estimates and isn't saved.
 - Drag is the same at every speed, so no rhythm of pedaling pulls you back to the pace.
 - Each hill ends at the height where it began, and is at most 6% steep. Hills are drawn twice as tall as they ride.
+- A shadow fades once distance squeezes it into fewer than 48 of the page's pixels, however dense the screen is.
 - There's no sound, clock or progress bar during a ride, since each would give the speed away.
 - If the device asks for reduced motion, the first screen stands still and the replay waits for Play.
 
