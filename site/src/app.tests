@@ -103,6 +103,16 @@ test "a pause stops the ride and the speedometer's time, and lets go of the peda
   expect not tab.is_visible("Keep riding") and speedometer(tab) == "25.5"
 }
 
+test "holding Escape down leaves the ride paused" {
+  tab = open_page()
+  start_riding(tab)
+  tab.key_down("escape")
+  tab.key_repeat("escape")
+  tab.key_up("escape")
+  wait(2s)
+  expect speedometer(tab) == "25.0" and tab.is_visible("Keep riding")
+}
+
 test "leaving the tab pauses the ride" {
   tab = open_page()
   start_riding(tab)
