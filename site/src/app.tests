@@ -113,6 +113,26 @@ test "holding Escape down leaves the ride paused" {
   expect speedometer(tab) == "25.0" and tab.is_visible("Keep riding")
 }
 
+test "holding a key down does no more than pressing it, in a ride or in a pause" {
+  set_time_limit(2m)
+  focused = each("Pedal", "Pause", "Keep riding", "Tree shadows")
+  tab = open_page()
+  for key in ["escape", "enter", "space", "up", "down"] {
+    tab.reload()
+    tab.click("Start riding")
+    if focused is "Keep riding" | "Tree shadows" { tab.click("Pause") }
+    tab.focus(focused)
+    tab.key_down(key)
+    pressed = tab.screen()
+    for _ in 0..3 {
+      tab.key_repeat(key)
+      expect (key, tab.screen()) == (key, pressed)
+    }
+
+    tab.key_up(key)
+  }
+}
+
 test "leaving the tab pauses the ride" {
   tab = open_page()
   start_riding(tab)
