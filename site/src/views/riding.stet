@@ -59,7 +59,12 @@ pub view Riding() {
 }
 
 view PauseDialog() {
-  <dialog.Dialog aria-label="Paused" on.close={game.resume()}>
+  // The Escape that paused the ride may still be down, and its repeats mustn't close the dialog.
+  <dialog.Dialog
+    aria-label="Paused"
+    on.close={game.resume()}
+    on.keydown={if event.key == "Escape" and event.repeat { event.prevent_default() }}
+  >
     <div class="stack">
       <h2>"Paused"</h2>
       <p>"You'll carry on at the speed that you had."</p>
