@@ -1,11 +1,12 @@
-import test_tabs { wait }
+import test_tabs { BrowserTab, TestColor, css, wait }
 import ../page_steps { open_page, sprint_to_review }
 
 with test_tabs
 
+const slider = "Seconds into the replay"
+
 test "with reduced motion the replay waits for Play, and otherwise it starts by itself" {
   set_time_limit(3m)
-  slider = "Seconds into the replay"
   is_reduced = each(true, false)
   tab = open_page()
   tab.set_reduced_motion(is_reduced)
@@ -22,4 +23,30 @@ test "with reduced motion the replay waits for Play, and otherwise it starts by 
   tab.type(slider, "10")
   wait(3s)
   expect tab.value(slider) == "13"
+}
+
+// The replay of a sprint, waiting at its start. It has enough frames to show a split as it opens.
+fn open_replay() -> BrowserTab {
+  tab = open_page(address: "/?road=7")
+  tab.set_reduced_motion(true)
+  sprint_to_review(tab)
+  tab.resize(500, 500)
+  tab.set_frame_rate(10)
+  wait(1s)
+  tab
+}
+
+// A row of pixels across the roadside and the cyclists, after this long.
+fn picture_after(tab: BrowserTab, time: Duration) -> List<TestColor> {
+  wait(time)
+  var colors = List<TestColor>()
+  for x in 0..450 by 15 { colors.push(tab.color_at(css("canvas"), F64(x), 120.0)) }
+  colors
+}
+
+test "skipping to where the rider is 360 m ahead doesn't fly the picture there" {
+  set_time_limit(3m)
+  tab = open_replay()
+  tab.type(slider, "60")
+  expect picture_after(tab, 100ms) == picture_after(tab, 1s)
 }
