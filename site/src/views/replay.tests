@@ -50,3 +50,43 @@ test "skipping to where the rider is 360 m ahead doesn't fly the picture there" 
   tab.type(slider, "60")
   expect picture_after(tab, 100ms) == picture_after(tab, 1s)
 }
+
+type Skip = to_second(Int) | along_chart(F64) | by_key(Literal) | play_again
+
+fn skip(tab: BrowserTab, way: Skip) {
+  match way {
+    :to_second(second) => tab.type(slider, "{second}")
+    :by_key(key) => tab.press_in(slider, key)
+    :along_chart(share) => {
+      tab.point_at(css(".plot"), share * tab.bounding_box(css(".plot")).width, 20.0)
+      tab.pointer_down()
+      tab.pointer_up()
+    }
+    :play_again => {
+      tab.press_in(slider, "end")
+      wait(1s)
+      tab.click("Play")
+    }
+  }
+}
+
+test "however the replay is skipped, the next frame shows the place, and stays there" {
+  set_time_limit(3m)
+  tab = open_replay()
+
+  // These go by turns to where the cyclists are apart, and to where they're together.
+  skips: List<Skip> = [
+    :to_second(7), :to_second(2), :along_chart(0.7), :along_chart(0.01),
+    :by_key("end"), :by_key("home"), :to_second(40), :play_again,
+  ]
+
+  for is_playing in [false, true] {
+    for way in skips {
+      if is_playing { tab.click("Play") }
+      skip(tab, way)
+      first = picture_after(tab, 100ms)
+      if tab.is_visible("Pause") { tab.click("Pause") }
+      expect (way, first) == (way, picture_after(tab, 1s))
+    }
+  }
+}
