@@ -18,9 +18,18 @@ const crank_per_second = 8.0
 pub data Split { is_apart: Bool = false, progress: F64 = 0.0 }
 
 // The pictures part at a wider gap than they join at, so that they don't flutter in between.
+fn Split.parts_at(self, gap: F64) -> Bool { gap.abs() > if @is_apart { 5.0 } else { 8.0 } }
+
 pub fn Split.follow(edit self, gap: F64, seconds: F64) {
-  @is_apart = gap.abs() > if @is_apart { 5.0 } else { 8.0 }
+  @is_apart = @parts_at(gap)
   @progress = (@progress + seconds * if @is_apart { 1.5 } else { -1.5 }).clamp(0.0, 1.0)
+}
+
+// An opening split carries the leader's camera across the gap. After a skip that may be hundreds of
+// meters, so there it opens or closes at once.
+pub fn Split.cut_to(edit self, gap: F64) {
+  @is_apart = @parts_at(gap)
+  @progress = if @is_apart { 1.0 } else { 0.0 }
 }
 
 pub fn draw(screen: Screen, ride: Ride, time: F64, split: Split, has_shadows: Bool) {

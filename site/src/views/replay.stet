@@ -17,29 +17,35 @@ data Frame { time: F64, split: Split, size: (F64, F64), has_shadows: Bool }
 
 pub view Replay(ride: Ride, findings: Findings) {
   var time = 0.0
+  var split = Split {}
   var is_playing = not prefers_stillness()
   live lead = ride.meter_at(@time) - ghost.meter_at(ride, @time)
 
-  fn seek(wanted: F64) {
+  fn set_time(wanted: F64) {
     @time = wanted.clamp(0.0, ride.duration())
     if @time == ride.duration() { @is_playing = false }
   }
 
+  fn seek(wanted: F64) {
+    set_time(wanted)
+    @split.cut_to(@lead)
+  }
+
   fn play_or_pause() {
-    if @time == ride.duration() { @time = 0.0 }
+    if @time == ride.duration() { seek(0.0) }
     @is_playing = not @is_playing
   }
 
   fn play(canvas: HTMLCanvasElement) {
-    var clock = FrameClock(), split = Split {}, painted: Frame? = none
+    var clock = FrameClock(), painted: Frame? = none
     loop {
       seconds = clock.seconds_until(await Window.next_frame())
-      if @is_playing { seek(@time + seconds) }
-      split.follow(@lead, seconds)
+      if @is_playing { set_time(@time + seconds) }
+      @split.follow(@lead, seconds)
       screen = Screen.of(canvas) else continue
       size = (screen.width, screen.height)
-      frame = Frame { time: @time, split, size, has_shadows: settings.has_shadows }
-      if painted != frame { chase.draw(screen, ride, @time, split, frame.has_shadows) }
+      frame = Frame { time: @time, split: @split, size, has_shadows: settings.has_shadows }
+      if painted != frame { chase.draw(screen, ride, @time, @split, frame.has_shadows) }
       painted = frame
     }
   }
