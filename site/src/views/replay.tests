@@ -90,3 +90,16 @@ test "however the replay is skipped, the next frame shows the place, and stays t
     }
   }
 }
+
+test "the left arrow rewinds a replay that's playing" {
+  set_time_limit(3m)
+  tab = open_replay()
+  tab.type(slider, "50")
+  tab.click("Play")
+  for _ in 0..10 {
+    wait(100ms)
+    tab.press_in(slider, "left")
+  }
+
+  expect tab.value(slider) == "40"
+}
