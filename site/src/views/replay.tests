@@ -103,3 +103,25 @@ test "the left arrow rewinds a replay that's playing" {
 
   expect tab.value(slider) == "40"
 }
+
+test "each arrow moves the slider by one, at any moment of a second and at both ends" {
+  set_time_limit(3m)
+  tab = open_replay()
+
+  // The sprint lasts a little over 73 seconds.
+  for (key, second) in [("end", 74), ("left", 73), ("right", 74), ("home", 0), ("right", 1)] {
+    tab.press_in(slider, key)
+    wait(100ms)
+    expect (key, tab.value(slider)) == (key, "{second}")
+  }
+
+  tab.click("Play")
+  for tenths in 0..10 {
+    for (key, second) in [("left", 29), ("right", 31)] {
+      tab.type(slider, "30")
+      wait(100ms * tenths)
+      tab.press_in(slider, key)
+      expect (tenths, key, tab.value(slider)) == (tenths, key, "{second}")
+    }
+  }
+}
