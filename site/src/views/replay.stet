@@ -20,6 +20,10 @@ pub view Replay(ride: Ride, findings: Findings) {
   var split = Split {}
   var is_playing = not prefers_stillness()
   live lead = ride.meter_at(@time) - ghost.meter_at(ride, @time)
+  live last_second = whole(ride.duration().ceil())
+
+  // This rounds down, so that a step back on the slider leaves the second that's playing.
+  live second = if @time == ride.duration() { @last_second } else { whole(@time) }
 
   fn set_time(wanted: F64) {
     @time = wanted.clamp(0.0, ride.duration())
@@ -75,8 +79,8 @@ pub view Replay(ride: Ride, findings: Findings) {
         type="range"
         aria-label="Seconds into the replay"
         min="0"
-        max={whole(ride.duration().ceil())}
-        value={whole(@time.ceil())}
+        max={@last_second}
+        value={@second}
         on.input={seek(F64(value))}
       />
       <ShadowSwitch/>
