@@ -143,6 +143,19 @@ test "leaving the tab pauses the ride" {
   expect tab.is_visible("Keep riding") and speedometer(tab) == "25.0"
 }
 
+// Tabbing past the last control takes the focus out of the page, which stays in view.
+test "losing the focus pauses the ride, and lets go of the pedals" {
+  tab = open_page()
+  start_riding(tab)
+  tab.key_down("up")
+  tab.focus("Pedal")
+  tab.press("tab")
+  expect tab.is_focused("Pause") and held(tab) == ["Pedal"]
+  tab.press("tab")
+  wait(2s)
+  expect tab.is_visible("Keep riding") and speedometer(tab) == "25.0" and held(tab) == []
+}
+
 test "a ride that's given up leaves nothing behind in the next one" {
   tab = open_page()
   start_riding(tab)
