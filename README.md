@@ -13,25 +13,35 @@ It's written in Stet, whose pages are experimental, and it has been tried only i
     stet prove
     stet release        # writes the site to site/dist
 
+## Open questions for the owner
+
+1. **Should scenery be named for a speed that the rider brought into it?** Today it can be, since a pass counts the speed and not where it was gained. On road 7 at Steady, both of these riders are told "You dawdled in the open fields":
+   - One gains 1.5 km/h on the first hill, and holds their speed on every level stretch.
+   - One never looks, and pedals for 48% of every two seconds. Such a rhythm drifts most in each meter where the bicycle is slowest, so the two passes don't cancel it. At Easy, a drift of just over 5 km/h can be enough.
+
+   The page could name a scenery only when both of its passes lean the same way, or measure the speed gained within each stretch. The first would name fewer effects, and the second couldn't be averaged with the rides already saved.
+2. **Should an effect that shows as 0.5 km/h always be named?** One of 0.46 reads "+0.5 km/h No clear effect", and one of 0.50 reads "+0.5 km/h Hurried". Naming effects from 0.45 would make them agree.
+3. **Should the ghost stop at the finish?** It rides on until the replay ends, so the slowest rider is told that they're over 4,600 m behind on a 960 m road.
+
 ## The rules
 
 The proofs are about calls that return. Those about the picture stop at what each painter is asked to draw, and the pixels are only tested. So is the page's part in passing on the clock, the keys and the settings, and in showing the figures.
 
 **Scenery never changes the bicycle's speed.**
 - Proved: two rides with the same pace, hills and efforts have the same speed and place at every tick, and finish together, whatever their scenery. Scenery doesn't change how many ticks a frame adds, either. On a level stretch only the rider's effort changes the speed. Every ride ends within 691.2 seconds of riding.
-- Tested: whole rides at each pace against a plain model that knows no scenery, how much the pedals, brakes and hills do, and that the frame rate makes no difference.
+- Tested: whole rides at each pace against a plain model that knows no scenery, how much the pedals, brakes and hills do, that no scenery tends to get steeper hills, and that a held key does the same at any frame rate.
 
 **The picture is honest about speed, so any illusion is the scenery's own.**
-- Proved: the lens depends only on the picture's size, and the eye keeps its height, in the saddle and in the replay. A ride is painted from the rider's place. Scenery changes neither that place nor where the camera puts a point on the canvas.
+- Proved: the lens depends only on the picture's size, and the eye keeps its height, in the saddle and in the replay. The view from the saddle is painted from the rider's place. Scenery changes neither that place nor where the camera puts a point on the canvas.
 - Tested: that the place moves at the bicycle's speed, the arithmetic of the perspective in each kind of scenery, and that the poplars' trunks are painted where it puts them.
 
 **Each tested kind of scenery appears equally often.**
 - Proved: on every road, each of the five kinds has three stretches, of which two are level. No kind comes twice in a row, and the level stretches return in reverse order. A meter of roadside that's painted gets two walls, two fences or two poplars if they belong there, and otherwise none.
-- Tested: that fog keeps to its own stretches. In each of one road's fifteen stretches, the pixels show the walls, wheat, poplars or fog that the review then names.
+- Tested: that each kind comes once before a hill and once after one, and that fog keeps to its own stretches. In each of one road's fifteen stretches, the pixels show the walls, wheat, poplars or fog that the review then names.
 
 **An effect is estimated only from level stretches.**
-- Proved: two rides of a road that agree on its level stretches get the same estimates, whatever happened elsewhere. A level stretch has no slope anywhere. Each pass is over a level stretch, and is put down to that stretch's scenery. An effect is the average of its scenery's passes, less the average of all passes. A ride is unfair just when a pass is within 1 km/h of a limit, and the logbook takes just the fair ones.
-- Tested: each pass's average speed, that every scenery gets two passes and an effect, that a steady drift isn't blamed on scenery, and that a whole ride's table, chart and replay match figures that were worked out separately.
+- Proved: two rides of a road that agree on its level stretches get the same estimates. Speed that's carried off a hill does count there (question 1). A level stretch has no slope anywhere. Each pass is over a level stretch, and is put down to that stretch's scenery. An effect is the average of its scenery's passes, less the average of all passes. A ride is unfair just when a pass is within 1 km/h of a limit, and the logbook takes just the fair ones.
+- Tested: each pass's average speed, that every scenery gets two passes and an effect, that a drift that's the same in every meter isn't blamed on scenery, and that a whole ride's table, chart and replay match figures that were worked out separately.
 
 **The ghost and the score go by the pace that was ridden.**
 - Proved, at every pace: the ghost's place and finishing time, to within rounding, and the score's two averages, which leave out the time with the speedometer.
@@ -42,10 +52,9 @@ The proofs are about calls that return. Those about the picture stop at what eac
 - Tested, along columns and rows of pixels: no shadow darkens the ground by more than 12%, or by 2.5% more than at the next pixel. That's measured standing still and at top speed, in fog, on a hill, in windows of several shapes, on a phone's dense screen, and in the replay, whole and split. On the grass verge only the contrast is measured, since tufts break up the shadows there. The switch is tested on the first screen, in a paused ride and in the replay.
 
 **The rest.**
-- Proved: the page's Forget step runs only after a yes.
+- Proved: the page's Forget step runs only after a yes. That saving a ride keeps the earlier ones is only tested.
 - Checked by the compiler: the code can't use the browser's calls for sound.
-- Tested: reduced motion, pausing, the speedometer's going, and two tabs that save a ride at once.
-- Not tested: pausing when the window loses the focus but stays in view, which a page test can't bring about. Hiding the tab is tested.
+- Tested: reduced motion, each way of pausing, keys that repeat, each way of skipping in the replay, the speedometer's going, and two tabs that save a ride at once.
 
 ## Choices that the brief left open
 
@@ -56,6 +65,8 @@ The proofs are about calls that return. Those about the picture stop at what eac
 - Each hill ends at the height where it began, and is at most 6% steep. Hills are drawn twice as tall as they ride.
 - A shadow fades once distance squeezes it into fewer than 48 of the page's pixels, however dense the screen is.
 - There's no sound, clock or progress bar during a ride, since each would give the speed away.
+- The pedals and brakes are read once a frame, so a tap that falls between two frames does nothing.
+- As the replay splits or joins, the leader's camera glides the few meters between the cyclists. A skip cuts straight to the new picture.
 - If the device asks for reduced motion, the first screen stands still and the replay waits for Play.
 
 ## The code

@@ -40,7 +40,7 @@ test "the rest of a level stretch counts, from its 16th meter to its last" {
   expect changes(Findings.of(Route(7), track)) == [80, -20, -20, -20, -20]
 }
 
-test "a steady drift isn't blamed on any scenery" {
+test "a drift that's the same in every meter isn't blamed on any scenery" {
   track = track_of(meter => 20_000 + 10 * meter)
   expect changes(Findings.of(Route(u16(each(0..10))), track)) == [0, 0, 0, 0, 0]
 }

@@ -28,7 +28,7 @@ pub type Route { pub readonly seed: u16, pub readonly stretches: List<Stretch> }
   // The scenery changes with every stretch.
   claim every i in 1..stretch_count { @stretches[i].scenery != @stretches[i - 1].scenery }
   // The level stretches come back in reverse order, so that a rider who slowly drifts off the pace
-  // does so equally in every kind of scenery.
+  // does so about equally in every kind of scenery.
   claim every i in 0..stretch_count {
     if @stretches[i].is_level() { @stretches[stretch_count - 1 - i] == @stretches[i] }
   }
