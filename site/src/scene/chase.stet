@@ -18,7 +18,9 @@ const crank_per_second = 8.0
 pub data Split { is_apart: Bool = false, progress: F64 = 0.0 }
 
 // The pictures part at a wider gap than they join at, so that they don't flutter in between.
-fn Split.parts_at(self, gap: F64) -> Bool { gap.abs() > if @is_apart { 5.0 } else { 8.0 } }
+fn Split.parts_at(self, gap: F64) -> Bool {
+  gap.abs() > if @is_apart { 5.0 } else { 8.0 }
+}
 
 pub fn Split.follow(edit self, gap: F64, seconds: F64) {
   @is_apart = @parts_at(gap)
