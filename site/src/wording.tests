@@ -1,5 +1,7 @@
 import ./rules/findings { Effect, Visit }
+import ./rules/sample_rides { aiming_at }
 import ./rules/scenery { Scenery }
+import ./rules/units { steps_per_meter }
 
 // The changes are for fields, sparse poplars, close poplars, walls and fog.
 fn headline_for(changes: [Int]) -> Text {
@@ -13,6 +15,11 @@ test "the headline names the greatest hurry and the greatest dawdle, if there ar
   expect headline_for([800, -200, -200, -200, -200]) == "You hurried in the open fields."
   expect headline_for([200, 200, 200, 200, -800]) == "You dawdled in the fog."
   expect headline_for([400, 0, 0, 0, -400]) == "None of the scenery fooled you."
+}
+
+test "speed that's gained on the first hill isn't blamed on the open fields" {
+  ride = aiming_at(it => if it.distance < 120 * steps_per_meter { 25_000 } else { 26_500 })
+  expect headline(Findings.of(ride.route, ride.track)) == "No scenery clearly fooled you."
 }
 
 test "the headline blames no scenery for an unfair ride" {

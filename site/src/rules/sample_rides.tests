@@ -16,3 +16,8 @@ pub fn ridden_at(route: Route, wanted: fn(Stretch?) -> Int) -> Ride {
     if excess < 0 { :pedaling } else if excess > 100 { :braking } else { :coasting }
   })
 }
+
+// A rider on road 7 who pedals at each tick when below the speed that they want, and else coasts.
+pub fn aiming_at(wanted: fn(Bicycle) -> Int) -> Ride {
+  ridden(Route(7), it => if it.speed < wanted(it) { :pedaling } else { :coasting })
+}
