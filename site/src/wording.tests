@@ -1,5 +1,6 @@
 import ./rules/findings { Effect, Visit }
-import ./rules/sample_rides { aiming_at }
+import ./rules/route { Route, stretch_length }
+import ./rules/sample_rides { aiming_at, ridden }
 import ./rules/scenery { Scenery }
 import ./rules/units { steps_per_meter }
 
@@ -20,6 +21,23 @@ test "the headline names the greatest hurry and the greatest dawdle, if there ar
 test "speed that's gained on the first hill isn't blamed on the open fields" {
   ride = aiming_at(it => if it.distance < 120 * steps_per_meter { 25_000 } else { 26_500 })
   expect headline(Findings.of(ride.route, ride.track)) == "No scenery clearly fooled you."
+}
+
+test "no headline blames a rider who changes speed only on hills" (seed: u16, aims: [u8]) {
+  route = Route(seed)
+  var wanted = 25_000
+  ride = ridden(route, bicycle => {
+    if route.stretch_at(bicycle.distance) is some(stretch) and not stretch.is_level() {
+      // The aim is from 15 to 40 km/h, and the rider then holds whatever the hill left them with.
+      aim = aims.get(bicycle.distance / stretch_length / 3) else 100
+      wanted = bicycle.speed
+      if bicycle.speed < 15_000 + 100 * Int(aim) { :pedaling } else { :braking }
+    } else {
+      if bicycle.speed < wanted { :pedaling } else { :coasting }
+    }
+  })
+
+  expect not headline(Findings.of(route, ride.track)).starts_with("You ")
 }
 
 test "the headline blames no scenery for an unfair ride" {

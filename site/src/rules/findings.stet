@@ -66,6 +66,25 @@ pub proof fn only_level_stretches_count(route: Route, a: [Bicycle], b: [Bicycle]
   claim Findings.of(route, a) == Findings.of(route, b)
 }
 
+// A rider whose speed varies by less than 0.45 km/h within each level stretch is never told that
+// they hurried or dawdled, whatever they did on the hills.
+pub proof fn a_held_speed_is_never_blamed(route: Route, track: [Bicycle]) {
+  require every i, stretch in route.stretches {
+    every a in track {
+      every b in track {
+        if stretch.steepness == 0 and is_in(i, a) and is_in(i, b) { a.speed - b.speed < 450 }
+      }
+    }
+  }
+
+  spec found = Findings.of(route, track)
+  claim every effect in found.effects { effect.leaning() is not (:hurried | :dawdled) }
+}
+
+spec fn is_in(index: Int, bicycle: Bicycle) -> Bool {
+  start_of(index) <= bicycle.distance < start_of(index + 1)
+}
+
 // A bicycle that's stuck at its lowest or highest speed can't show what the scenery did.
 pub fn Findings.is_fair(self) -> Bool {
   claim result == every visit in @visits { 6_000 < visit.speed < 49_000 }
