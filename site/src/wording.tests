@@ -49,5 +49,10 @@ test "the headline blames no scenery for an unfair ride" {
   expect headline(findings) == "That ride strayed too far to test the scenery."
 }
 
+test "an effect that reads +0.5 km/h isn't called no clear effect" {
+  effect = Effect { scenery: :fog, change: 460 }
+  expect change(effect.change) == "+0.5 km/h" and effect.leaning().label != "No clear effect"
+}
+
 expect [1_260, -50, -49].map(change) == ["+1.3 km/h", "−0.1 km/h", "0.0 km/h"]
 expect [2.0, -0.3, 0.01].map(it => gap(it, "s")) == ["2.0 s ahead", "0.3 s behind", "side by side"]
