@@ -54,5 +54,14 @@ test "an effect that reads +0.5 km/h isn't called no clear effect" {
   expect change(effect.change) == "+0.5 km/h" and effect.leaning().label != "No clear effect"
 }
 
+test "\"No clear effect\" stands beside every figure under 0.5 km/h, and beside no other" {
+  for amount in -2_000..=2_000 {
+    figure = change(amount).replace("+", "").replace("−", "").replace(" km/h", "").to_float()
+      else panic("a change reads as a number")
+    label = Effect { scenery: :fog, change: amount }.leaning().label
+    expect (amount, label == "No clear effect") == (amount, figure < 0.5)
+  }
+}
+
 expect [1_260, -50, -49].map(change) == ["+1.3 km/h", "−0.1 km/h", "0.0 km/h"]
 expect [2.0, -0.3, 0.01].map(it => gap(it, "s")) == ["2.0 s ahead", "0.3 s behind", "side by side"]
