@@ -17,12 +17,14 @@ pub fn gap(lead: F64, unit: Str) -> Text {
 
 pub fn headline(findings: Findings) -> Text {
   if not findings.is_fair() { return "That ride strayed too far to test the scenery." }
-  hurry = findings.effects.first_where(it => it.leaning() == :hurried)?.scenery
-  dawdle = findings.effects.last_where(it => it.leaning() == :dawdled)?.scenery
+  hurry = findings.effects.first_where(it => findings.leaning(it) == :hurried)?.scenery
+  dawdle = findings.effects.last_where(it => findings.leaning(it) == :dawdled)?.scenery
   match (hurry, dawdle) {
     (some(fast), some(slow)) => "You hurried {fast.setting} and dawdled {slow.setting}."
     (some(fast), none) => "You hurried {fast.setting}."
     (none, some(slow)) => "You dawdled {slow.setting}."
+    (none, none) if findings.effects.any(it => findings.leaning(it) == :unconfirmed) =>
+      "No scenery clearly fooled you."
     (none, none) => "None of the scenery fooled you."
   }
 }

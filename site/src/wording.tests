@@ -4,10 +4,20 @@ import ./rules/sample_rides { aiming_at, ridden }
 import ./rules/scenery { Scenery }
 import ./rules/units { steps_per_meter }
 
-// The changes are for fields, sparse poplars, close poplars, walls and fog.
-fn headline_for(changes: [Int]) -> Text {
+// The changes are for fields, sparse poplars, close poplars, walls and fog, and add up to nothing.
+// Each is made within its scenery, unless the speed was `carried` into it.
+fn findings_for(changes: [Int], carried: List<Scenery> = []) -> Findings {
   effects = List.filled_by(5, i => Effect { scenery: Scenery.all[i], change: changes[i] })
-  headline(Findings { visits: [], effects })
+  visits = List.filled_by(10, index => {
+    (scenery, speed) = (Scenery.all[index % 5], 25_000 + changes[index % 5])
+    Visit { index, scenery, entry: if carried.has(scenery) { speed } else { 25_000 }, speed }
+  })
+
+  Findings { visits, effects }
+}
+
+fn headline_for(changes: [Int], carried: List<Scenery> = []) -> Text {
+  headline(findings_for(changes, carried: carried))
 }
 
 test "the headline names the greatest hurry and the greatest dawdle, if there are any" {
@@ -16,6 +26,15 @@ test "the headline names the greatest hurry and the greatest dawdle, if there ar
   expect headline_for([800, -200, -200, -200, -200]) == "You hurried in the open fields."
   expect headline_for([200, 200, 200, 200, -800]) == "You dawdled in the fog."
   expect headline_for([400, 0, 0, 0, -400]) == "None of the scenery fooled you."
+}
+
+test "the headline passes over a scenery that isn't confirmed, however great its effect" {
+  changes = [900, 600, 0, -600, -900]
+  expect headline_for(changes, carried: [:fields, :fog])
+    == "You hurried past the sparse poplars and dawdled between the walls."
+  expect headline_for(changes, carried: [:walls, :fog]) == "You hurried in the open fields."
+  expect headline_for(changes, carried: [:fields, :sparse_poplars, :walls, :fog])
+    == "No scenery clearly fooled you."
 }
 
 test "speed that's gained on the first hill isn't blamed on the open fields" {
@@ -42,7 +61,7 @@ test "no headline blames a rider who changes speed only on hills" (seed: u16, ai
 
 test "the headline blames no scenery for an unfair ride" {
   findings = Findings {
-    visits: [Visit { index: 0, scenery: :fog, speed: 5_000 }],
+    visits: [Visit { index: 0, scenery: :fog, entry: 5_000, speed: 5_000 }],
     effects: [Effect { scenery: :fog, change: -9_000 }],
   }
 
@@ -50,16 +69,20 @@ test "the headline blames no scenery for an unfair ride" {
 }
 
 test "an effect that reads +0.5 km/h isn't called no clear effect" {
-  effect = Effect { scenery: :fog, change: 460 }
-  expect change(effect.change) == "+0.5 km/h" and effect.leaning().label != "No clear effect"
+  findings = findings_for([460, 0, 0, 0, -460])
+  effect = findings.effects[0]
+  expect change(effect.change) == "+0.5 km/h" and findings.leaning(effect).label == "Hurried"
 }
 
 test "\"No clear effect\" stands beside every figure under 0.5 km/h, and beside no other" {
   for amount in -2_000..=2_000 {
     figure = change(amount).replace("+", "").replace("−", "").replace(" km/h", "").to_float()
       else panic("a change reads as a number")
-    label = Effect { scenery: :fog, change: amount }.leaning().label
-    expect (amount, label == "No clear effect") == (amount, figure < 0.5)
+    for carried in [Scenery.fields, Scenery.fog] {
+      findings = findings_for([amount, 0, 0, 0, -amount], carried: [carried])
+      label = findings.leaning(findings.effects[0]).label
+      expect (amount, label == "No clear effect") == (amount, figure < 0.5)
+    }
   }
 }
 

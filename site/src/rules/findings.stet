@@ -1,18 +1,19 @@
 // Estimates what each kind of scenery did to the rider, from the level stretches alone.
 import json { Json }
 import ./bicycle { Bicycle }
-import ./route { Route, Stretch, start_of, stretch_count }
+import ./route { Route, Stretch, lane_length, start_of, stretch_count, stretch_length }
 import ./scenery { Scenery }
 import ./units { fastest, slowest, steps_per_meter }
 
 // The first part of a stretch isn't measured, since the rider is still taking in the change.
 pub const settling_length = 15 * steps_per_meter
 
-// An effect of less than half a km/h is too small to name.
-const least_effect = 500
+// This is the least that reads as 0.5 km/h. Anything less is too small to name.
+const least_effect = 450
 
-// The average speed on one level stretch.
-pub data Visit { key index: Int, scenery: Scenery, speed: Int }
+// One pass over a level stretch. `entry` is the speed at its first tick, and `speed` is the average
+// over the part that's measured.
+pub data Visit { key index: Int, scenery: Scenery, entry: Int, speed: Int }
 
 // `change` is how much faster the rider went in this scenery than on level stretches as a whole.
 pub data Effect { key scenery: Scenery, change: Int }
@@ -20,18 +21,9 @@ pub Effect is Json
 
 pub table Leaning | label: Str {
   hurried         | "Hurried"
+  unconfirmed     | "Not confirmed"
   unclear         | "No clear effect"
   dawdled         | "Dawdled"
-}
-
-pub fn Effect.leaning(self) -> Leaning {
-  if @change >= least_effect {
-    :hurried
-  } else if @change <= -least_effect {
-    :dawdled
-  } else {
-    :unclear
-  }
 }
 
 // The effects run from the greatest hurry to the greatest dawdle.
@@ -42,6 +34,16 @@ pub fn Findings.of(route: Route, track: [Bicycle]) -> Findings {
   claim every visit in result.visits {
     0 <= visit.index < stretch_count
       and route.stretches[visit.index] == Stretch { scenery: visit.scenery, steepness: 0 }
+  }
+
+  // Its entry speed is that of the first tick in the stretch.
+  claim every visit in result.visits {
+    track.first_where(it => is_in(visit.index, it))?.speed == visit.entry
+  }
+
+  // Its average is close to that, if the speed was held there.
+  claim every visit in result.visits {
+    if is_held(visit.index, track) { -450 < visit.speed - visit.entry < 450 }
   }
 
   // An effect is the average of its scenery's visits, less the average of them all.
@@ -66,23 +68,56 @@ pub proof fn only_level_stretches_count(route: Route, a: [Bicycle], b: [Bicycle]
   claim Findings.of(route, a) == Findings.of(route, b)
 }
 
+// An effect alone can come from speed that was gained anywhere. So a scenery is named only if the
+// speed changed in it, the same way on both passes.
+pub fn Findings.leaning(self, effect: Effect) -> Leaning {
+  spec own = @visits.filter(it => it.scenery == effect.scenery)
+  claim (result == :hurried)
+    == (own.size == 2 and every visit in own {
+      visit.speed >= visit.entry + 450 and visit.speed >= mean_speed(@visits) + 450
+    })
+
+  claim (result == :dawdled)
+    == (own.size == 2 and every visit in own {
+      visit.speed <= visit.entry - 450 and visit.speed <= mean_speed(@visits) - 450
+    })
+
+  claim if result is :unconfirmed | :unclear {
+    (result == :unclear) == (-450 < effect.change < 450)
+  }
+
+  passes = @visits.filter(it => it.scenery == effect.scenery)
+  if passes.size == 2 and average(@visits.map(it => it.speed)) is some(usual) {
+    if passes.all(it => it.speed - max(it.entry, usual) >= least_effect) { return :hurried }
+    if passes.all(it => min(it.entry, usual) - it.speed >= least_effect) { return :dawdled }
+  }
+
+  if effect.change.abs() >= least_effect { :unconfirmed } else { :unclear }
+}
+
 // A rider whose speed varies by less than 0.45 km/h within each level stretch is never told that
 // they hurried or dawdled, whatever they did on the hills.
 pub proof fn a_held_speed_is_never_blamed(route: Route, track: [Bicycle]) {
   require every i, stretch in route.stretches {
-    every a in track {
-      every b in track {
-        if stretch.steepness == 0 and is_in(i, a) and is_in(i, b) { a.speed - b.speed < 450 }
-      }
-    }
+    if stretch.steepness == 0 { is_held(i, track) }
   }
 
   spec found = Findings.of(route, track)
-  claim every effect in found.effects { effect.leaning() is not (:hurried | :dawdled) }
+  claim every effect in found.effects { found.leaning(effect) is not (:hurried | :dawdled) }
+}
+
+spec fn is_held(index: Int, track: [Bicycle]) -> Bool {
+  every a in track {
+    every b in track {
+      if is_in(index, a) and is_in(index, b) { a.speed - b.speed < 450 }
+    }
+  }
 }
 
 spec fn is_in(index: Int, bicycle: Bicycle) -> Bool {
-  start_of(index) <= bicycle.distance < start_of(index + 1)
+  lane_length + index * stretch_length
+    <= bicycle.distance
+    < lane_length + (index + 1) * stretch_length
 }
 
 // A bicycle that's stuck at its lowest or highest speed can't show what the scenery did.
@@ -118,10 +153,21 @@ fn estimate(route: Route, level_track: [Bicycle]) -> Findings {
 fn visits_in(route: Route, track: [Bicycle]) -> List<Visit> {
   var visits = List<Visit>()
   for index, stretch in route.stretches {
-    (from, to) = (start_of(index) + settling_length, start_of(index + 1))
-    measured = track.filter(it => from <= it.distance < to)
+    invariant every visit in visits {
+      if is_held(visit.index, track) { -450 < visit.speed - visit.entry < 450 }
+    }
+
+    (from, to) = (start_of(index), start_of(index + 1))
+    entering = track.first_where(it => from <= it.distance < to) else continue
+    measured = track.filter(it => from + settling_length <= it.distance < to)
     speed = average(measured.map(it => Int(it.speed))) else continue
-    visits.push(Visit { index, scenery: stretch.scenery, speed })
+    prove if is_held(index, track) { -450 < speed - entering.speed < 450 } by {
+      if is_held(index, track) {
+        average_is_near(measured.map(it => Int(it.speed)), entering.speed)
+      }
+    }
+
+    visits.push(Visit { index, scenery: stretch.scenery, entry: entering.speed, speed })
   }
 
   visits
@@ -129,4 +175,11 @@ fn visits_in(route: Route, track: [Bicycle]) -> List<Visit> {
 
 pub fn average(numbers: [Int]) -> Int? {
   if numbers.is_empty() { none } else { numbers.sum() / numbers.size }
+}
+
+proof fn average_is_near(speeds: [Int], entry: Int) {
+  require every speed in speeds { -450 < speed - entry < 450 }
+  claim if not speeds.is_empty() { -450 < speeds.sum() / speeds.size - entry < 450 }
+
+  sum_bounds(speeds, it => it, entry - 449, entry + 449)
 }

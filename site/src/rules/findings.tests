@@ -53,15 +53,60 @@ test "a rider who hurries in fog and dawdles between walls is found out" {
   })
 
   findings = Findings.of(ride.route, ride.track)
-  expect findings.effects.map(it => it.leaning())
+  expect findings.effects.map(it => findings.leaning(it))
     == [:hurried, :unclear, :unclear, :unclear, :dawdled]
   expect findings.effects[0].scenery == :fog and findings.effects[4].scenery == :walls
   expect findings.is_fair()
 }
 
-test "an effect is named from half a km/h" {
-  leanings = [500, 499, -499, -500].map(change => Effect { scenery: :fog, change }.leaning())
-  expect leanings == [:hurried, :unclear, :unclear, :dawdled]
+// Road 7 has level fog from 180 m and from 780 m. Each pass is an entry speed, which is held for
+// 15 m, and then the speed that's measured. All the rest is at 25 km/h.
+fn with_fog(first: (Int, Int), second: (Int, Int)) -> Findings {
+  Findings.of(
+    Route(7),
+    track_of(meter => match meter {
+      180..=194 => first.0
+      195..=239 => first.1
+      780..=794 => second.0
+      795..=839 => second.1
+      else => 25_000
+    }),
+  )
+}
+
+// The speeds are given for a hurry, and are also tried as far below 25 km/h, for a dawdle.
+fn check_fog(first: (Int, Int), second: (Int, Int), expected: Leaning) {
+  above = with_fog(first, second)
+  expect above.effects[0].scenery == :fog and above.leaning(above.effects[0]) == expected
+
+  below = with_fog((50_000 - first.0, 50_000 - first.1), (50_000 - second.0, 50_000 - second.1))
+  expect below.effects[4].scenery == :fog
+  expect below.leaning(below.effects[4]) == if expected == :hurried { :dawdled } else { expected }
+}
+
+test "each pass has to be 0.45 km/h beyond its own entry speed" {
+  check_fog((26_550, 27_000), (26_550, 27_000), :hurried)
+  check_fog((26_551, 27_000), (26_550, 27_000), :unconfirmed)
+  check_fog((26_550, 27_000), (26_551, 27_000), :unconfirmed)
+}
+
+// The average of all ten is 25.3 km/h.
+test "each pass has to be 0.45 km/h beyond the average of all ten" {
+  check_fog((25_000, 27_250), (25_000, 25_750), :hurried)
+  check_fog((25_000, 27_251), (25_000, 25_749), :unconfirmed)
+  check_fog((25_000, 25_749), (25_000, 27_251), :unconfirmed)
+}
+
+test "a small effect is unclear, however much the speed changed in the scenery" {
+  check_fog((20_000, 25_550), (20_000, 25_550), :unclear)
+}
+
+test "a pass's entry speed is that of the first tick in its stretch" {
+  track = [(-1, 21_000), (0, 22_000), (1, 23_000), (settling_length, 24_000)].map(
+    ((along, speed)) => Bicycle { distance: start_of(2) + along, speed }
+  )
+  expect Findings.of(Route(7), track).visits
+    == [Visit { index: 2, scenery: :fog, entry: 22_000, speed: 24_000 }]
 }
 
 test "a ride with no pedaling, or nothing else, is no fair test" {

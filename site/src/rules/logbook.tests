@@ -2,7 +2,7 @@ import ./findings { Visit }
 
 fn note(edit logbook: Logbook, miss: Int, fog: Int, speed: Int = 25_000) {
   findings = Findings {
-    visits: [Visit { index: 0, scenery: :fog, speed }],
+    visits: [Visit { index: 0, scenery: :fog, entry: speed, speed }],
     effects: [Effect { scenery: :fog, change: fog }, Effect { scenery: :walls, change: -fog }],
   }
 

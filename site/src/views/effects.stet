@@ -1,19 +1,25 @@
 // The table of what each kind of scenery did.
 import fields
 import extra/data_table
-import ../rules/findings { Effect, Findings }
+import ../rules/findings { Effect, Findings, Leaning }
 import ../rules/logbook { Logbook }
 import ../rules/scenery { Scenery }
 import ../wording
 import ./scenery_icon { SceneryName }
 
-data Row { scenery: Scenery, first: Text, second: Text, change: Int }
+data Row { scenery: Scenery, first: Text, second: Text, change: Int, leaning: Leaning }
 Row is fields.Fields
 
 fn row_for(effect: Effect, findings: Findings) -> Row {
   passes =
     findings.visits.filter(it => it.scenery == effect.scenery).map(it => wording.speed(it.speed))
-  Row { scenery: effect.scenery, first: passes[0], second: passes[1], change: effect.change }
+  Row {
+    scenery: effect.scenery,
+    first: passes[0],
+    second: passes[1],
+    change: effect.change,
+    leaning: findings.leaning(effect),
+  }
 }
 
 pub view EffectsTable(findings: Findings, logbook: Logbook) {
@@ -38,9 +44,16 @@ pub view EffectsTable(findings: Findings, logbook: Logbook) {
     view cell(row, field) {
       match field {
         "scenery" => <SceneryName scenery={row.scenery}/>
-        "change" => <EffectBar effect={Effect { scenery: row.scenery, change: row.change }}/>
+        "change" => {
+          <span class="effect {row.leaning.name}">
+            <EffectBar change={row.change}/> " " <span class="leaning">{row.leaning.label}</span>
+          </span>
+        }
         "usual" => {
-          if logbook.usual_effect(row.scenery) is some(usual) { <EffectBar effect={usual}/> }
+          // A saved ride keeps its effects and not its passes, so there's no verdict to give.
+          if logbook.usual_effect(row.scenery) is some(usual) {
+            <span class="effect"><EffectBar change={usual.change}/></span>
+          }
         }
         else => "{@table.cell_text(row, field)}"
       }
@@ -51,13 +64,11 @@ pub view EffectsTable(findings: Findings, logbook: Logbook) {
 // A bar that goes left for a dawdle and right for a hurry, and is full at this change.
 const widest_change = 4_000
 
-view EffectBar(effect: Effect) {
-  live percent = 50 * effect.change.clamp(-widest_change, widest_change) / widest_change
+view EffectBar(change: Int) {
+  live percent = 50 * change.clamp(-widest_change, widest_change) / widest_change
 
-  <span class="effect {effect.leaning().name}">
-    <span class="gauge">
-      <span style.left="{50 + min(@percent, 0)}%" style.width="{@percent.abs()}%"></span>
-    </span>
-    <b>{wording.change(effect.change)}</b> " " <span class="leaning">{effect.leaning().label}</span>
+  <span class="gauge">
+    <span style.left="{50 + min(@percent, 0)}%" style.width="{@percent.abs()}%"></span>
   </span>
+  <b>{wording.change(change)}</b>
 }

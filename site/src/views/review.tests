@@ -182,9 +182,9 @@ test "a ride joins those already saved, until they're forgotten" {
   ride_road_seven(tab)
   expect tab.is_visible("Over 2 rides") and tab.is_visible("0.8 km/h off")
   fog = css("tbody tr:first-child .effect")
-  expect tab.texts(fog) == ["+2.6 km/h Hurried", "−0.7 km/h Dawdled"]
+  expect tab.texts(fog) == ["+2.6 km/h Hurried", "−0.7 km/h"]
   expect styles(tab, ".hurried .gauge span") == ["left: 50%", "width: 32%"]
-  expect styles(tab, "tr:first-child .dawdled .gauge span") == ["left: 42%", "width: 8%"]
+  expect styles(tab, "tr:first-child td:last-child .gauge span") == ["left: 42%", "width: 8%"]
 
   tab.resize(360, 700)
   expect not tab.overflows_horizontally(css("html"))
