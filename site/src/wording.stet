@@ -1,8 +1,10 @@
 // Puts a ride's numbers into words.
-import ./rules/findings { Findings }
+import ./rules/findings { Findings, Visit }
 import ./rules/units { km_per_hour }
 
 pub fn speed(value: Int) -> Text { "{km_per_hour(value).to_fixed(1)} km/h" }
+
+pub fn pass(visit: Visit) -> Text { "{km_per_hour(visit.entry).to_fixed(1)} → {speed(visit.speed)}" }
 
 pub fn change(value: Int) -> Text {
   sign = if value.abs() < 50 { "" } else if value > 0 { "+" } else { "−" }

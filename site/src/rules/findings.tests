@@ -1,13 +1,5 @@
 import ./bicycle { Effort }
-import ./sample_rides { ridden, ridden_at }
-
-// A track with one entry in the middle of each meter.
-fn track_of(speed_at: fn(Int) -> Int) -> List<Bicycle> {
-  List.filled_by(960, meter => Bicycle {
-    distance: meter * steps_per_meter + steps_per_meter / 2,
-    speed: speed_at(meter),
-  })
-}
+import ./sample_rides { ridden, ridden_at, track_of, with_fog }
 
 fn changes(findings: Findings) -> List<Int> { findings.effects.map(it => it.change) }
 
@@ -57,21 +49,6 @@ test "a rider who hurries in fog and dawdles between walls is found out" {
     == [:hurried, :unclear, :unclear, :unclear, :dawdled]
   expect findings.effects[0].scenery == :fog and findings.effects[4].scenery == :walls
   expect findings.is_fair()
-}
-
-// Road 7 has level fog from 180 m and from 780 m. Each pass is an entry speed, which is held for
-// 15 m, and then the speed that's measured. All the rest is at 25 km/h.
-fn with_fog(first: (Int, Int), second: (Int, Int)) -> Findings {
-  Findings.of(
-    Route(7),
-    track_of(meter => match meter {
-      180..=194 => first.0
-      195..=239 => first.1
-      780..=794 => second.0
-      795..=839 => second.1
-      else => 25_000
-    }),
-  )
 }
 
 // The speeds are given for a hurry, and are also tried as far below 25 km/h, for a dawdle.

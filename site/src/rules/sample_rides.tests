@@ -1,7 +1,9 @@
 // Rides for other tests to use. All are at 25 km/h.
 import ./bicycle { Bicycle, Effort }
+import ./findings { Findings }
 import ./ride { Ride }
 import ./route { Route, Stretch }
+import ./units { steps_per_meter }
 
 pub fn ridden(route: Route, choose: fn(Bicycle) -> Effort) -> Ride {
   var ride = Ride(route, :steady)
@@ -20,4 +22,27 @@ pub fn ridden_at(route: Route, wanted: fn(Stretch?) -> Int) -> Ride {
 // A rider on road 7 who pedals at each tick when below the speed that they want, and else coasts.
 pub fn aiming_at(wanted: fn(Bicycle) -> Int) -> Ride {
   ridden(Route(7), it => if it.speed < wanted(it) { :pedaling } else { :coasting })
+}
+
+// A track with one entry in the middle of each meter.
+pub fn track_of(speed_at: fn(Int) -> Int) -> List<Bicycle> {
+  List.filled_by(960, meter => Bicycle {
+    distance: meter * steps_per_meter + steps_per_meter / 2,
+    speed: speed_at(meter),
+  })
+}
+
+// Road 7 has level fog from 180 m and from 780 m. Each pass is an entry speed, which is held for
+// 15 m, and then the speed that's measured. All the rest is at 25 km/h.
+pub fn with_fog(first: (Int, Int), second: (Int, Int)) -> Findings {
+  Findings.of(
+    Route(7),
+    track_of(meter => match meter {
+      180..=194 => first.0
+      195..=239 => first.1
+      780..=794 => second.0
+      795..=839 => second.1
+      else => 25_000
+    }),
+  )
 }

@@ -11,8 +11,7 @@ data Row { scenery: Scenery, first: Text, second: Text, change: Int, leaning: Le
 Row is fields.Fields
 
 fn row_for(effect: Effect, findings: Findings) -> Row {
-  passes =
-    findings.visits.filter(it => it.scenery == effect.scenery).map(it => wording.speed(it.speed))
+  passes = findings.visits.filter(it => it.scenery == effect.scenery).map(wording.pass)
   Row {
     scenery: effect.scenery,
     first: passes[0],

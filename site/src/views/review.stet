@@ -31,9 +31,15 @@ pub view Review(ride: Ride) {
       if @findings.is_fair() {
         <EffectsTable findings={@findings} logbook={history.rides}/>
         <p class="muted">
-          "You passed each kind of scenery twice on level road. Its effect is your speed there, "
-          "against your own average over all ten level stretches. Hills are left out, and so are "
-          "the first 15 m of each stretch. Two passes are only a hint, so ride again to see what holds."
+          "You passed each kind of scenery twice on level road. A pass shows your speed as you "
+          "entered, and then your average after the first 15 m. The effect is the average of the two "
+          "passes, against your own average over all ten. Hills are left out."
+        </p>
+        <p class="muted">
+          "You hurried only if each pass was at least 0.45 km/h above both its entry speed and the "
+          "average of all ten, and dawdled only if each was as far below both. Any other effect of "
+          "0.45 km/h or more is not confirmed, since you may have brought that speed in with you, or "
+          "changed it only once. Two passes are only a hint, so ride again to see what holds."
         </p>
       } else {
         <p>

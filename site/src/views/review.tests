@@ -9,12 +9,13 @@ fn check_summary(tab: BrowserTab) {
   expect tab.is_visible("Road 7 at 25 km/h") and tab.attribute("this link", "href") == "?road=7"
   expect tab.texts(css(".stats dd")) == ["1.5 km/h", "25.1 km/h", "0.7 s ahead", "1.5 km/h off"]
   expect tab.texts(css("tbody td")).chunks(4).map(row => row.join(" | ")) == [
-    "Fog | 27.5 km/h | 27.9 km/h | +2.6 km/h Hurried",
-    "Close poplars | 25.6 km/h | 25.3 km/h | +0.3 km/h No clear effect",
-    "Open fields | 25.0 km/h | 25.1 km/h | −0.1 km/h No clear effect",
-    "Sparse poplars | 25.0 km/h | 25.1 km/h | −0.1 km/h No clear effect",
-    "Stone walls | 22.4 km/h | 22.2 km/h | −2.8 km/h Dawdled",
+    "Fog | 21.6 → 27.5 km/h | 25.4 → 27.9 km/h | +2.6 km/h Hurried",
+    "Close poplars | 28.9 → 25.6 km/h | 28.3 → 25.3 km/h | +0.3 km/h No clear effect",
+    "Open fields | 25.5 → 25.0 km/h | 23.9 → 25.1 km/h | −0.1 km/h No clear effect",
+    "Sparse poplars | 25.0 → 25.0 km/h | 23.0 → 25.1 km/h | −0.1 km/h No clear effect",
+    "Stone walls | 24.4 → 22.4 km/h | 25.1 → 22.2 km/h | −2.8 km/h Dawdled",
   ]
+  expect tab.screen().contains("0.45 km/h above both its entry speed and the average of all ten")
 }
 
 // The ride ranged from 20.1 to 30.4 km/h, so the axis has 20 at a height of 80, and 31 at 6.
@@ -186,8 +187,13 @@ test "a ride joins those already saved, until they're forgotten" {
   expect styles(tab, ".hurried .gauge span") == ["left: 50%", "width: 32%"]
   expect styles(tab, "tr:first-child td:last-child .gauge span") == ["left: 42%", "width: 8%"]
 
-  tab.resize(360, 700)
-  expect not tab.overflows_horizontally(css("html"))
+  // Only this ride's column has a verdict's color.
+  expect tab.texts(css(".hurried, .dawdled")) == ["+2.6 km/h Hurried", "−2.8 km/h Dawdled"]
+
+  for (width, height) in [(844, 390), (800, 360), (667, 375), (320, 568), (360, 700)] {
+    tab.resize(width, height)
+    expect not tab.overflows_horizontally(css("html, div:has(> table), td"))
+  }
 
   tab.click("Forget 2 saved rides")
   tab.press("escape")
