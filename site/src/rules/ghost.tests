@@ -1,5 +1,6 @@
 import ./ride { Pace }
 import ./route { Route }
+import ./sample_rides { ridden }
 
 test "the ghost holds the ride's own pace, whatever the rider does" {
   (pace, meters_in_36_seconds, finish) =
@@ -8,4 +9,9 @@ test "the ghost holds the ride's own pace, whatever the rider does" {
   ride.continue_to(40.0, :pedaling)
   expect meter_at(ride, 0.0) == 0.0 and meter_at(ride, 36.0).is_near(meters_in_36_seconds, 1e-9)
   expect finish_time(ride).is_near(finish, 1e-9)
+}
+
+test "a rider who never pedals doesn't end up kilometers behind on a road of 960 m" {
+  ride = ridden(Route(7), _ => :coasting)
+  expect meter_at(ride, ride.duration()) == 960.0
 }
