@@ -4,8 +4,9 @@ import ./route { finish_line }
 import ./units { meters, meters_per_second }
 
 pub fn meter_at(ride: Ride, time: F64) -> F64 {
-  // No ride lasts 700 seconds.
-  claim if 0.0 <= time <= 700.0 {
+  claim not (result > 960.0)
+  claim if time >= finish_time(ride) { result == 960.0 }
+  claim if 0.0 <= time <= finish_time(ride) {
     (3600.0 * result - time * F64(ride.pace.speed)).abs() <= 1e-6
   }
 
