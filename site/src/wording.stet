@@ -1,10 +1,14 @@
 // Puts a ride's numbers into words.
 import ./rules/findings { Findings, Visit }
+import ./rules/ghost
+import ./rules/ride { Ride }
 import ./rules/units { km_per_hour }
 
 pub fn speed(value: Int) -> Text { "{km_per_hour(value).to_fixed(1)} km/h" }
 
-pub fn pass(visit: Visit) -> Text { "{km_per_hour(visit.entry).to_fixed(1)} → {speed(visit.speed)}" }
+pub fn pass(visit: Visit) -> Text {
+  "{km_per_hour(visit.entry).to_fixed(1)} → {speed(visit.speed)}"
+}
 
 pub fn change(value: Int) -> Text {
   sign = if value.abs() < 50 { "" } else if value > 0 { "+" } else { "−" }
@@ -16,6 +20,8 @@ pub fn gap(lead: F64, unit: Str) -> Text {
   if lead.abs() < 0.05 { return "side by side" }
   "{lead.abs().to_fixed(1)} {unit} {if lead > 0.0 { "ahead" } else { "behind" }}"
 }
+
+pub fn finishing_gap(ride: Ride) -> Text { gap(ghost.finish_time(ride) - ride.duration(), "s") }
 
 pub fn headline(findings: Findings) -> Text {
   if not findings.is_fair() { return "That ride strayed too far to test the scenery." }

@@ -1,7 +1,8 @@
-// The ghost starts beside the rider, and holds the pace exactly, uphill and down.
+// The ghost starts beside the rider, and holds the pace exactly, uphill and down, until it stops on
+// the finish line.
 import ./ride { Ride }
 import ./route { finish_line }
-import ./units { meters, meters_per_second }
+import ./units { meters, seconds }
 
 pub fn meter_at(ride: Ride, time: F64) -> F64 {
   claim not (result > 960.0)
@@ -10,11 +11,14 @@ pub fn meter_at(ride: Ride, time: F64) -> F64 {
     (3600.0 * result - time * F64(ride.pace.speed)).abs() <= 1e-6
   }
 
-  time * meters_per_second(ride.pace.speed)
+  meters(finish_line) * min(time / finish_time(ride), 1.0)
 }
 
+pub fn has_finished(ride: Ride, time: F64) -> Bool { time >= finish_time(ride) }
+
+// Each pace takes a whole number of ticks. Counting those keeps a dead heat with the rider exact.
 pub fn finish_time(ride: Ride) -> F64 {
   claim (result * F64(ride.pace.speed) - 960.0 * 3600.0).abs() <= 1e-6
 
-  meters(finish_line) / meters_per_second(ride.pace.speed)
+  seconds(finish_line / ride.pace.speed)
 }

@@ -15,3 +15,9 @@ test "a rider who never pedals doesn't end up kilometers behind on a road of 960
   ride = ridden(Route(7), _ => :coasting)
   expect meter_at(ride, ride.duration()) == 960.0
 }
+
+test "the ghost has finished on the very tick when a rider at its pace would" {
+  (pace, ticks) = each((Pace.easy, 8_640), (Pace.steady, 6_912), (Pace.brisk, 5_760))
+  ride = Ride(Route(7), pace)
+  expect has_finished(ride, seconds(ticks)) and not has_finished(ride, seconds(ticks - 1))
+}

@@ -132,6 +132,11 @@ pub fn Ride.time_at(self, meter: F64) -> F64 {
   seconds(min(@track.partition_point(it => meters(it.distance) < meter), @ticks()))
 }
 
+// The rider crosses the line partway through the last tick.
+pub fn Ride.is_finished_at(self, time: F64) -> Bool {
+  @is_finished() and (time >= @duration() or @meter_at(time) >= meters(finish_line))
+}
+
 pub fn Ride.seconds_pedaled(self, time: F64) -> F64 {
   seconds(@track[..@tick_at(time) + 1].count(it => it.effort == :pedaling))
 }

@@ -57,6 +57,13 @@ test "a place on the road leads back to the time when the rider was there" {
   expect ride.seconds_pedaled(5.0) == 2.0
 }
 
+test "the rider has finished from the moment when they cross the line" {
+  ride = ridden(Route(7), _ => :pedaling)
+  end = ride.duration()
+  expect ride.is_finished_at(end) and not ride.is_finished_at(end - 0.02)
+  expect ride.meter_at(end - 0.001) > 960.0 and ride.is_finished_at(end - 0.001)
+}
+
 // The speed at each tick of a whole ride, worked out from the hills and no scenery. The
 // rider goes round `efforts`, and holds each for a second.
 fn plain_speeds(first: Int, hills: [Int], efforts: [Effort]) -> List<Int> {

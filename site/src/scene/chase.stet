@@ -70,7 +70,8 @@ pub fn draw(screen: Screen, ride: Ride, time: F64, split: Split, has_shadows: Bo
 
 fn ghost_at(ride: Ride, time: F64) -> Cyclist {
   meter = ghost.meter_at(ride, time)
-  Cyclist { meter, side: -0.75, crank: crank_per_second * time, is_ghost: true }
+  crank = crank_per_second * min(time, ghost.finish_time(ride))
+  Cyclist { meter, side: -0.75, crank, is_ghost: true }
 }
 
 // The rider's pedals turn only while they were really pedaling.

@@ -20,6 +20,7 @@ pub view Replay(ride: Ride, findings: Findings) {
   var split = Split {}
   var is_playing = not prefers_stillness()
   live lead = ride.meter_at(@time) - ghost.meter_at(ride, @time)
+  live has_ghost_finished = ghost.has_finished(ride, @time)
   live last_second = whole(ride.duration().ceil())
 
   // This rounds down, so that a step back on the slider leaves the second that's playing.
@@ -61,10 +62,19 @@ pub view Replay(ride: Ride, findings: Findings) {
         aria-label="You and the ghost on the road"
         on.mount={await play(element)}
       ></canvas>
-      <p class="tag of-ghost"><b>"Ghost"</b> " {wording.speed(ride.pace.speed)}"</p>
+      <p class="tag of-ghost">
+        <b>"Ghost"</b>
+        if @has_ghost_finished { " Finished" } else { " {wording.speed(ride.pace.speed)}" }
+      </p>
       <p class="tag of-rider">
         <b>"You"</b> " {wording.speed(ride.bicycle_at(@time).speed)} "
-        <small>{wording.gap(@lead, "m")}</small>
+        <small>
+          if @has_ghost_finished and ride.is_finished_at(@time) {
+            {wording.finishing_gap(ride)}
+          } else {
+            {wording.gap(@lead, "m")}
+          }
+        </small>
       </p>
     </div>
     <div class="transport">

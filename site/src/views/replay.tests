@@ -1,5 +1,5 @@
 import test_tabs { BrowserTab, TestColor, css, wait }
-import ../page_steps { open_page, sprint_to_review }
+import ../page_steps { open_page, sprint_to_review, start_riding }
 
 with test_tabs
 
@@ -124,4 +124,41 @@ test "each arrow moves the slider by one, at any moment of a second and at both 
       expect (tenths, key, tab.value(slider)) == (tenths, key, "{second}")
     }
   }
+}
+
+fn tags_at(tab: BrowserTab, second: Int) -> List<Text> {
+  tab.type(slider, "{second}")
+  wait(1s)
+  tab.texts(css(".of-ghost, .of-rider small"))
+}
+
+// A bar of the page's own color stands between two panes.
+fn is_split(tab: BrowserTab) -> Bool {
+  middle = tab.color_at(css("canvas"), tab.bounding_box(css("canvas")).width / 2.0, 2.0)
+  (middle.r, middle.g, middle.b) == (0xfb, 0xf6, 0xea)
+}
+
+test "the ghost waits at the finish for a rider who never pedals, until the replay is rewound" {
+  set_time_limit(5m)
+  tab = open_page(address: "/?road=7")
+  tab.set_reduced_motion(true)
+  start_riding(tab)
+  tab.resize(100, 100)
+  wait(634s)
+  tab.resize(700, 500)
+  expect tags_at(tab, 100) == ["Ghost 25.0 km/h", "492.2 m behind"]
+  expect tags_at(tab, 300) == ["Ghost Finished", "478.4 m behind"] and is_split(tab)
+  expect tags_at(tab, 632) == ["Ghost Finished", "1.2 m behind"] and not is_split(tab)
+
+  tab.click("Play")
+  wait(2s)
+  expect tab.texts(css(".of-ghost, .of-rider small")) == ["Ghost Finished", "494.6 s behind"]
+  expect tab.texts(css(".stats dd"))[2] == "494.6 s behind" and tab.is_visible("Play")
+  expect tags_at(tab, 100) == ["Ghost 25.0 km/h", "492.2 m behind"] and is_split(tab)
+}
+
+// The sprint takes 73.2 seconds, in which the ghost goes 508.3 m.
+test "a rider who wins ends the replay some meters ahead of a ghost that's still riding" {
+  set_time_limit(3m)
+  expect tags_at(open_replay(), 74) == ["Ghost 25.0 km/h", "451.9 m ahead"]
 }

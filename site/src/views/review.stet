@@ -3,7 +3,6 @@ import widgets/dialog
 import ../game
 import ../history
 import ../rules/findings { Findings }
-import ../rules/ghost
 import ../rules/ride { Ride }
 import ../rules/score { Score }
 import ../wording
@@ -54,12 +53,11 @@ pub view Review(ride: Ride) {
 
 view Figures(ride: Ride) {
   score = Score.of(ride.pace, ride.track) else return
-  lead = ghost.finish_time(ride) - ride.duration()
 
   <dl class="stats">
     <div><dt>"Off the pace, on average"</dt><dd>{wording.speed(score.miss)}</dd></div>
     <div><dt>"Average speed by sight"</dt><dd>{wording.speed(score.average_speed)}</dd></div>
-    <div><dt>"Finish against the ghost"</dt><dd>{wording.gap(lead, "s")}</dd></div>
+    <div><dt>"Finish against the ghost"</dt><dd>{wording.finishing_gap(ride)}</dd></div>
     if history.rides.best_miss() is some(best) {
       <div><dt>"Your closest ride yet"</dt><dd>"{wording.speed(best)} off"</dd></div>
     }
