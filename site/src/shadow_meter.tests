@@ -8,7 +8,7 @@ import ./scene/shapes { Point, at }
 // The browser dithers a gradient, so each place on a line is the average of two neighbors.
 type Line = List<(Point, Point)>
 
-data Sample { place: Point, darkening: F64, bare: Color }
+pub data Sample { place: Point, darkening: F64, bare: Color }
 
 fn colors_along(tab: BrowserTab, line: Line) -> List<Color> {
   var colors = List<Color>()
@@ -39,7 +39,7 @@ fn are_alike(a: Color, b: Color, within: F64) -> Bool {
 }
 
 // A trunk, a tuft or a cyclist may cut a shadow off, since it stands in front of it. Some tufts
-// have the verge's own green, so on the verge there's no telling.
+// have the verge's own green, so colors can't tell there, and `check_open_ground` is for the verge.
 fn are_on_one_surface(a: Sample, b: Sample) -> Bool {
   are_alike(a.bare, b.bare, 2.0) and not are_alike(a.bare, hex(0x7c9c48), 8.0)
 }
@@ -76,4 +76,14 @@ pub fn check_shadows(tab: BrowserTab, left: F64 = 0.0, right: F64 = 1.0, at_leas
   check_faint_and_soft(
     measure(tab, places.map(x => (at(x, far.place.y), at(x, far.place.y + 1.0))))
   )
+}
+
+// Goes along places in one row of pixels where nothing stands in front of the ground, so that every
+// step counts, whatever the surface.
+pub fn check_open_ground(tab: BrowserTab, places: [Point]) -> List<Sample> {
+  samples = measure(tab, places.map(it => (it, at(it.x, it.y + 1.0))))
+  expect samples.filter(it => not (0.0 <= it.darkening <= 0.12)) == []
+  steps = List.filled_by(samples.size - 1, i => (samples[i], samples[i + 1]))
+  expect steps.filter(((a, b)) => (a.darkening - b.darkening).abs() >= 0.025) == []
+  samples
 }

@@ -1,6 +1,8 @@
-import test_tabs { wait }
+import test_tabs { BrowserTab, wait }
 import ../page_steps { hold_key, open_page, sprint_to_review, start_riding }
-import ../shadow_meter { check_shadows }
+import ../rules/route { Route }
+import ../shadow_meter { check_open_ground, check_shadows }
+import ./camera { Eye }
 
 with test_tabs
 
@@ -52,4 +54,73 @@ test "shadows are as soft on a phone's dense screen, from the saddle and in the 
   tab.type("Seconds into the replay", "40")
   wait(2s)
   check_shadows(tab, left: 0.5)
+}
+
+// The first screen starts at 254 m on road 7, and at Brisk it rolls 6 m in 18 of these frames.
+fn stand_at_260_meters() -> BrowserTab {
+  tab = open_page()
+  tab.set_reduced_motion(true)
+  tab.resize(1200, 600)
+  tab.click("Brisk 30 km/h")
+  tab.set_frame_rate(25)
+  wait(1s)
+  tab.set_reduced_motion(false)
+  wait(720ms)
+  tab.set_reduced_motion(true)
+  tab.set_frame_rate(2)
+  tab
+}
+
+// Whether something that stands at `foot`, and is this many pixels wide and tall, may hide a place.
+fn may_hide(place: Point, foot: Point, width: F64, height: F64) -> Bool {
+  (place.x - foot.x).abs() < width / 2.0 + 1.5 and -2.5 < foot.y - place.y < height + 2.5
+}
+
+// Some tufts have the verge's own green, so this goes by where the tufts and the trunks stand.
+fn is_open_ground(camera: Camera, side: F64, place: Point) -> Bool {
+  for meter in 261..272 {
+    slice = camera.slice(F64(meter))
+    foot = slice.point(3.7 * side)
+    if meter % 5 == 0 and may_hide(place, foot, 0.5 * slice.scale, 3.0 * slice.scale) {
+      return false
+    }
+
+    for half in 0..2 {
+      tuft = 2 * slice.place(side) + half
+      spot = camera.slice(F64(meter) + (F64(half) + scatter(tuft, 0)) / 2.0)
+      size = spot.scale * blend(0.5, 1.0, scatter(tuft, 6))
+      root = spot.point(side * blend(2.42, 2.7, scatter(tuft, 4)))
+      has_flower = scatter(tuft, 7) < 1.0 / 3.0
+      if may_hide(place, root, 0.34 * size, size * if has_flower { 0.48 } else { 0.3 }) {
+        return false
+      }
+    }
+  }
+
+  true
+}
+
+test "shadows are soft right across both verges, from the road's shoulder out into the field" {
+  set_time_limit(4m)
+  tab = stand_at_260_meters()
+  route = Route(7)
+  camera = Camera(route, Eye { meter: 260.0, side: 0.0, height: 1.5 }, 1200.0, 600.0)
+  for side in [-1.0, 1.0] {
+    // Each 10 cm has to be seen in shadow, or the tufts could be hiding an edge.
+    var seen = Set<Int>()
+    for meter in [264.1, 264.4, 264.7, 265.0, 265.3, 265.6, 265.9, 269.5, 270.4] {
+      slice = camera.slice(meter)
+      shoulder = at(slice.point(2.27 * side).x.floor(), slice.y.floor())
+      places = List
+        .filled_by(whole(1.7 * slice.scale), i => at(shoulder.x + side * F64(i), shoulder.y))
+        .filter(it => is_open_ground(camera, side, it))
+      for sample in check_open_ground(tab, places) {
+        if sample.darkening > 0.04 {
+          seen.add(whole(10.0 * (sample.place.x - slice.x).abs() / slice.scale))
+        }
+      }
+    }
+
+    expect List.filled_by(16, i => 23 + i).filter(it => not seen.has(it)) == []
+  }
 }
