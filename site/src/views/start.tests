@@ -1,4 +1,4 @@
-import test_tabs { BrowserTab, TestColor, css, wait }
+import test_tabs { BrowserTab, TestColor, css, open_blank_tab, wait }
 import ../page_steps { open_page }
 
 with test_tabs
@@ -20,3 +20,16 @@ test "the first screen rolls by, and stands still once the device asks for reduc
   still = trunks_soon(tab)
   expect trunks_soon(tab) == still
 }
+
+// The paces and Start riding have to show whole, and the page mustn't have scrolled to show them.
+fn check_fits(width: Int, height: Int, address: Str = "/") {
+  tab = open_blank_tab()
+  tab.resize(width, height)
+  tab.set_frame_rate(2)
+  tab.visit(address)
+  boxes = tab.bounding_boxes(css(".paces button, .go"))
+  expect boxes.size == 4 and tab.bounding_box(css(".start")).y == 0.0
+  expect boxes.filter(it => it.y + it.height > F64(height) or it.x + it.width > F64(width)) == []
+}
+
+test "the paces and Start riding show whole at 800 by 360" { check_fits(800, 360) }
