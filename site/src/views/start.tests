@@ -30,6 +30,16 @@ fn check_fits(width: Int, height: Int, address: Str = "/") {
   boxes = tab.bounding_boxes(css(".paces button, .go"))
   expect boxes.size == 4 and tab.bounding_box(css(".start")).y == 0.0
   expect boxes.filter(it => it.y + it.height > F64(height) or it.x + it.width > F64(width)) == []
+  tab.close()
 }
 
 test "the paces and Start riding show whole at 800 by 360" { check_fits(800, 360) }
+
+// A link to a road adds a line above the paces.
+test "the paces and Start riding show whole on any phone, whichever way up, even after a link" {
+  set_time_limit(2m)
+  for (short, long) in [(320, 568), (360, 640), (360, 800), (375, 667), (430, 932), (500, 620)] {
+    check_fits(long, short, address: "/?road=65535")
+    check_fits(short, long, address: "/?road=65535")
+  }
+}
