@@ -63,7 +63,7 @@ kbd {
   .start {
     align-items: end;
     justify-content: center;
-    padding: 30dvh 0.75rem 0.75rem;
+    padding: clamp(0.5rem, 100dvh - 30rem, 30dvh) 0.75rem 0.75rem;
   }
 
   canvas {
@@ -73,5 +73,27 @@ kbd {
 
   section {
     padding: 1.25rem;
+  }
+}
+
+/* A phone that's held sideways has little height. */
+@media (max-height: 30rem) {
+  .start {
+    padding-block: 0.5rem;
+  }
+
+  section {
+    --gap: 0.5rem;
+    max-width: 24rem;
+    padding: 0.75rem 1rem;
+    font-size: 0.875rem;
+  }
+
+  h1 {
+    font-size: 1.5rem;
+  }
+
+  .paces button {
+    padding: 0.25rem;
   }
 }
