@@ -16,3 +16,10 @@ test "no leaf floats a whole leaf's width from the side of the first poplar" {
   crown = of(0, :shaded)
   expect crown.leaves.filter(it => it.y > 3.0 and clearance(crown, it) > 0.15) == []
 }
+
+// A leaf grows from nothing as its tree comes near, so only its middle is sure to be painted.
+test "the middle of every leaf touches its crown, in every layer of every tree" {
+  crown = of(each(0..variety), each(Foliage.shaded, Foliage.middle, Foliage.sunlit))
+  expect crown.leaves.size == 56
+  expect crown.leaves.filter(it => clearance(crown, it) > 1e-9) == []
+}
