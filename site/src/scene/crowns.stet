@@ -1,6 +1,6 @@
 // The shapes of the poplars' crowns, in meters. They're grown once, when the page is built.
 import math { pi }
-import ./curves { blend, scatter }
+import ./curves { blend, scatter, whole }
 import ./shapes { Point, at }
 
 // The sun is on the left, so each lighter layer of leaves is narrower and leans that way.
@@ -27,12 +27,21 @@ fn grow(tree: Int, layer: Foliage) -> Crown {
     on_edge(layer, 1.0 - F64(step) / 36.0, blend(0.7, 1.1, scatter(place, step + 40)))
   })
 
+  // Leaves grow from the outline itself, by turns on the left and the right, up from the foot.
+  outline = left + right
   leaves = List.filled_by(56, leaf => {
-    side = F64(leaf % 2 * 2 - 1)
-    on_edge(layer, F64(leaf) / 96.0, side * blend(0.75, 1.2, scatter(place, leaf + 80)))
+    steps = 36.0 * (F64(leaf) + 2.0 * scatter(place, leaf + 80)) / 96.0
+    on_outline(outline, if leaf % 2 == 0 { steps } else { F64(outline.size) - steps })
   })
 
-  Crown { outline: left + right, leaves }
+  Crown { outline, leaves }
+}
+
+// The point that's this many corners round an outline.
+fn on_outline(outline: [Point], steps: F64) -> Point {
+  (from, to) = (outline[whole(steps)], outline[(whole(steps) + 1) % outline.size])
+  share = steps - steps.floor()
+  at(blend(from.x, to.x, share), blend(from.y, to.y, share))
 }
 
 // `up` runs from the crown's foot at 0 to its tip at 1, and `across` from -1 to 1.
