@@ -12,6 +12,24 @@ pub fn open_page(address: Str = "/") -> BrowserTab {
   tab
 }
 
+// A still view from the saddle on road 7, at 1200 by 600. The first screen starts at 254 m, and at
+// Brisk it rolls a meter in 120 ms. The way from there has to take a whole number of frames.
+pub fn stand_at(meter: F64, frames_per_second: Int = 2) -> BrowserTab {
+  tab = open_page()
+  tab.set_reduced_motion(true)
+  tab.click("Brisk 30 km/h")
+  tab.resize(100, 100)
+  tab.set_frame_rate(frames_per_second)
+  wait(1s)
+  tab.set_reduced_motion(false)
+  wait(Duration.from_ms((120.0 * (meter - 254.0)).to_int_clamped()))
+  tab.set_reduced_motion(true)
+  tab.resize(1200, 600)
+  tab.set_frame_rate(2)
+  wait(1s)
+  tab
+}
+
 // Starts a ride, and waits out the run-up.
 pub fn start_riding(tab: BrowserTab) {
   tab.click("Start riding")

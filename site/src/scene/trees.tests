@@ -1,5 +1,5 @@
-import test_tabs { BrowserTab, wait }
-import ../page_steps { hold_key, open_page, sprint_to_review, start_riding }
+import test_tabs { wait }
+import ../page_steps { hold_key, open_page, sprint_to_review, stand_at, start_riding }
 import ../rules/route { Route }
 import ../shadow_meter { check_open_ground, check_shadows }
 import ./camera { Eye }
@@ -56,21 +56,6 @@ test "shadows are as soft on a phone's dense screen, from the saddle and in the 
   check_shadows(tab, left: 0.5)
 }
 
-// The first screen starts at 254 m on road 7, and at Brisk it rolls 6 m in 18 of these frames.
-fn stand_at_260_meters() -> BrowserTab {
-  tab = open_page()
-  tab.set_reduced_motion(true)
-  tab.resize(1200, 600)
-  tab.click("Brisk 30 km/h")
-  tab.set_frame_rate(25)
-  wait(1s)
-  tab.set_reduced_motion(false)
-  wait(720ms)
-  tab.set_reduced_motion(true)
-  tab.set_frame_rate(2)
-  tab
-}
-
 // Whether something that stands at `foot`, and is this many pixels wide and tall, may hide a place.
 fn may_hide(place: Point, foot: Point, width: F64, height: F64) -> Bool {
   (place.x - foot.x).abs() < width / 2.0 + 1.5 and -2.5 < foot.y - place.y < height + 2.5
@@ -102,7 +87,7 @@ fn is_open_ground(camera: Camera, side: F64, place: Point) -> Bool {
 
 test "shadows are soft right across both verges, from the road's shoulder out into the field" {
   set_time_limit(4m)
-  tab = stand_at_260_meters()
+  tab = stand_at(260.0, frames_per_second: 25)
   route = Route(7)
   camera = Camera(route, Eye { meter: 260.0, side: 0.0, height: 1.5 }, 1200.0, 600.0)
   for side in [-1.0, 1.0] {

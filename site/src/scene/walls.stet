@@ -4,7 +4,7 @@ import ./color { Color, hex }
 import ./curves { scatter }
 import ./land
 import ./panel { Panel }
-import ./shapes { Pen, at }
+import ./shapes { Pen, Point, at }
 
 const wall_line = 2.75
 const courses = 6
@@ -26,9 +26,11 @@ pub fn draw_meter(pen: Pen, camera: Camera, near: Slice, side: F64) {
     for course in 0..courses { draw_stone(pen, camera, near, side, course) }
   })
 
-  if scatter(near.place(side), 3) < 0.14 {
-    shapes.faded(pen, near.detail(45.0, 30.0), () => draw_ivy(pen, near, side))
-  }
+  shapes.faded(pen, near.detail(45.0, 30.0), () => {
+    for sprig in ivy(camera, near, side) {
+      shapes.oval(pen, near.tint(sprig.green), sprig.center, sprig.radius_x, sprig.radius_y)
+    }
+  })
 
   if not is_walled(camera, near.meter - 1.0) { draw_pier(pen, near, side) }
 }
@@ -60,14 +62,21 @@ fn draw_pier(pen: Pen, slice: Slice, side: F64) {
   })
 }
 
-fn draw_ivy(pen: Pen, slice: Slice, side: F64) {
-  plant = slice.place(side)
-  shapes.placed(pen, slice.point(wall_line * side, up: wall_height), slice.scale, () => {
-    for sprig in 0..14 {
-      drop = scatter(plant, sprig + 20).powi(2)
-      center = at((scatter(plant, sprig + 40) - 0.5) * 0.5 * (1.1 - drop), 0.14 - drop)
-      green = hex(0x3c6a3e).toward(hex(0x7fa24a), scatter(plant, sprig + 60))
-      shapes.oval(pen, slice.tint(green), center, 0.15 - 0.09 * drop, 0.14 - 0.05 * drop)
+// An oval of ivy, in the canvas's pixels.
+data Sprig { center: Point, radius_x: F64, radius_y: F64, green: Color }
+
+// The ivy that's painted with the meter of wall from `near`, if there's any.
+fn ivy(camera: Camera, near: Slice, side: F64) -> List<Sprig> {
+  plant = near.place(side)
+  if scatter(plant, 3) >= 0.14 { return [] }
+  List.filled_by(14, sprig => {
+    drop = scatter(plant, sprig + 20).powi(2)
+    across = (scatter(plant, sprig + 40) - 0.5) * 0.5 * (1.1 - drop)
+    Sprig {
+      center: near.point(wall_line * side + across, up: wall_height + 0.14 - drop),
+      radius_x: (0.15 - 0.09 * drop) * near.scale,
+      radius_y: (0.14 - 0.05 * drop) * near.scale,
+      green: hex(0x3c6a3e).toward(hex(0x7fa24a), scatter(plant, sprig + 60)),
     }
   })
 }
