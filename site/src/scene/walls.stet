@@ -1,7 +1,7 @@
 // Stone walls, which are drawn a meter at a time from the far end.
 import ./camera { Camera, Slice }
 import ./color { Color, hex }
-import ./curves { scatter }
+import ./curves { blend, scatter }
 import ./land
 import ./panel { Panel }
 import ./shapes { Pen, Point, at }
@@ -65,17 +65,22 @@ fn draw_pier(pen: Pen, slice: Slice, side: F64) {
 // An oval of ivy, in the canvas's pixels.
 data Sprig { center: Point, radius_x: F64, radius_y: F64, green: Color }
 
-// The ivy that's painted with the meter of wall from `near`, if there's any.
+// The ivy that's painted with the meter of wall from `near`, if there's any. It hangs on the meter
+// beyond, against the wall's face, where the nearer pieces that are still to come can't reach it.
 fn ivy(camera: Camera, near: Slice, side: F64) -> List<Sprig> {
   plant = near.place(side)
-  if scatter(plant, 3) >= 0.14 { return [] }
+  if scatter(plant, 3) >= 0.14 or not is_walled(camera, near.meter + 1.0) { return [] }
+  length = blend(0.6, 1.1, scatter(plant, 20))
   List.filled_by(14, sprig => {
-    drop = scatter(plant, sprig + 20).powi(2)
-    across = (scatter(plant, sprig + 40) - 0.5) * 0.5 * (1.1 - drop)
+    drop = (F64(sprig) / 13.0).powi(2)
+    spread = 1.1 - drop
+    slice = camera.slice(near.meter + 1.4 + 0.7 * spread * (scatter(plant, sprig + 40) - 0.5))
+    radius = 0.15 - 0.07 * drop
+    standoff = radius + 0.12 * spread * scatter(plant, sprig + 21)
     Sprig {
-      center: near.point(wall_line * side + across, up: wall_height + 0.14 - drop),
-      radius_x: (0.15 - 0.09 * drop) * near.scale,
-      radius_y: (0.14 - 0.05 * drop) * near.scale,
+      center: slice.point((wall_line - standoff) * side, up: wall_height + 0.07 - length * drop),
+      radius_x: radius * slice.scale,
+      radius_y: (0.14 - 0.03 * drop) * slice.scale,
       green: hex(0x3c6a3e).toward(hex(0x7fa24a), scatter(plant, sprig + 60)),
     }
   })
