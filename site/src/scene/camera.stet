@@ -2,6 +2,7 @@
 import ../rules/route { Route }
 import ./color { Color, hex }
 import ./curves { blend, ease, whole }
+import ./fog { Bank }
 import ./land
 import ./shapes { Point }
 
@@ -28,6 +29,7 @@ pub type Camera {
   pub readonly mist: F64,
   pub readonly air: Color,
   pub readonly visibility: F64,
+  pub readonly bank: Bank?,
 }
   // The lens depends on the picture's size alone. A wider one would feign speed.
   claim identical(@focal_length, 0.95 * min(1.2 * @width, @height))
@@ -50,14 +52,25 @@ pub fn Camera.new(route: Route, eye: Eye, width: F64, height: F64) -> Camera {
     horizon: 0.45 * height + slope * focal_length,
     focal_length,
     mist,
-    air: hex(0xf3e6c8).toward(hex(0xdde2df), mist),
-    visibility: blend(520.0.ln(), 11.0.ln(), mist).exp(),
+    air: hex(0xf3e6c8).toward(fog.gray, mist),
+    visibility: blend(520.0.ln(), fog.visibility.ln(), mist).exp(),
+    bank: Bank.ahead_of(route, eye.meter),
   }
 }
 
 // A slice across the road, as the camera sees it. `x` and `y` are the middle of the road on the
-// canvas, `scale` is in pixels to the meter, and `haze` is how much of it the air hides.
-pub data Slice { meter: F64, depth: F64, x: F64, y: F64, scale: F64, haze: F64, air: Color }
+// canvas, `scale` is in pixels to the meter, and `haze` is how much of it the air hides. A bank of
+// fog hides the share `fog` of the rest.
+pub data Slice {
+  meter: F64,
+  depth: F64,
+  x: F64,
+  y: F64,
+  scale: F64,
+  haze: F64,
+  air: Color,
+  fog: F64,
+}
 
 pub fn Camera.slice(self, meter: F64) -> Slice {
   depth = max(meter - @meter, nearest_depth)
@@ -71,6 +84,7 @@ pub fn Camera.slice(self, meter: F64) -> Slice {
     scale,
     haze: 1.0 - (-depth / @visibility).exp(),
     air: @air,
+    fog: @bank?.cover(@meter, @visibility, max(meter, @meter)) else 0.0,
   }
 }
 
@@ -108,4 +122,8 @@ pub fn Slice.detail(self, far: F64, near: F64) -> F64 {
 }
 
 // A color as it looks through the air.
-pub fn Slice.tint(self, color: Color) -> Text { color.toward(@air, @haze).css() }
+pub fn Slice.tint(self, color: Color) -> Text {
+  color.toward(@air, @haze).toward(fog.gray, @fog).css()
+}
+
+pub fn Slice.is_hidden(self) -> Bool { (1.0 - @haze) * (1.0 - @fog) < 0.005 }

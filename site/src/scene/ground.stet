@@ -78,9 +78,14 @@ fn draw_strip(pen: Pen, rows: [Row], color: Color, left: F64, right: F64) {
   pen.fill()
 }
 
+// The highest row of pixels that has any ground in it.
+pub fn skyline(camera: Camera, rows: [Row]) -> F64 {
+  min(camera.horizon, rows[rows.size - 1].crest).floor()
+}
+
 // Veils the ground in one wash, which is as thick at each height as the air is to that row.
 pub fn draw_haze(pen: Pen, camera: Camera, rows: [Row]) {
-  (top, bottom) = (min(camera.horizon, rows[rows.size - 1].crest).floor(), rows[0].crest)
+  (top, bottom) = (skyline(camera, rows), rows[0].crest)
   wash = pen.create_linear_gradient(0, top, 0, bottom)
   for index, row in rows {
     if index < 30 or index % 10 == 0 {

@@ -1,7 +1,7 @@
 // The shape of the land and the air over it, in meters.
-import ../rules/route { Route, Stretch, stretch_meters }
+import ../rules/route { Route, Stretch, start_of, stretch_meters }
 import ../rules/scenery { Scenery }
-import ../rules/units { steps_per_meter }
+import ../rules/units { meters, steps_per_meter }
 import ./curves { blend, ease, whole }
 
 fn stretch_at(route: Route, meter: F64) -> Stretch? {
@@ -41,10 +41,26 @@ table mist_in(scenery: Scenery?) -> F64 {
   _             => 0.12
 }
 
-// From 0 in the clearest air to 1 in fog. It changes in the first meters of a stretch, which aren't
-// measured.
+// The air changes over this many meters at the start of a stretch, which aren't measured.
+pub const changing_meters = 14.0
+
+// From 0 in the clearest air to 1 in fog.
 pub fn mist(route: Route, meter: F64) -> F64 {
   length = F64(stretch_meters)
   before = mist_in(scenery_at(route, meter - length))
-  blend(before, mist_in(scenery_at(route, meter)), ease(meter.floor_mod(length), 0.0, 14.0))
+  blend(
+    before,
+    mist_in(scenery_at(route, meter)),
+    ease(meter.floor_mod(length), 0.0, changing_meters),
+  )
+}
+
+// Where the next stretch of fog begins. It's still the next until its air has closed in.
+pub fn next_fog(route: Route, meter: F64) -> F64? {
+  for index, stretch in route.stretches {
+    edge = meters(start_of(index))
+    if stretch.scenery == :fog and meter < edge + changing_meters { return edge }
+  }
+
+  none
 }

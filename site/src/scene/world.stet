@@ -5,6 +5,7 @@ import ../rules/units { meters }
 import ./camera { Camera, Slice }
 import ./curves { ease, whole }
 import ./cyclist { Cyclist }
+import ./fog
 import ./ground { Row, sight_meters }
 import ./land
 import ./landmarks
@@ -22,11 +23,13 @@ pub fn draw(screen: Screen, camera: Camera, has_shadows: Bool, cyclists: [Cyclis
   pen = screen.pen
   rows = ground.rows(camera)
   sky.draw(pen, camera)
+  fog.draw_billows(pen, camera)
   ground.draw(pen, camera, rows)
   trees.draw_shadows(screen, camera, rows, has_shadows)
   ground.draw_haze(pen, camera, rows)
+  fog.draw_on_ground(pen, camera, rows)
   for row in reverse rows {
-    if row.slice.haze > 0.995 { continue }
+    if row.slice.is_hidden() { continue }
 
     // Things fade in at the edge of sight, so that nothing pops into view.
     opacity = ease(row.slice.depth, F64(sight_meters) - 2.0, F64(sight_meters) - 50.0)
