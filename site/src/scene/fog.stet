@@ -7,7 +7,7 @@ import ./color { hex }
 import ./curves { blend, ease, scatter, whole }
 import ./ground { Row, sight_meters }
 import ./land { changing_meters }
-import ./shapes { Pen }
+import ./shapes { Pen, at }
 
 pub const gray = hex(0xdde2df)
 
@@ -17,10 +17,15 @@ pub const visibility = 11.0
 // The bank is drawn as if it stood this far into its stretch, where it hides nearly everything.
 const heart_meters = 30.0
 
+// It's solid to this height from side to side, and its billows rise above that.
+const solid_meters = 7.5
+
 // `edge` is the meter where its stretch begins. `opacity` fades it in at the edge of sight.
 pub data Bank { edge: F64, opacity: F64 }
 
+// There's none to see from deep in another fog.
 pub fn Bank.ahead_of(route: Route, meter: F64) -> Bank? {
+  if land.mist(route, meter) >= 1.0 { return none }
   edge = try land.next_fog(route, meter)
   opacity = ease(edge - meter, F64(sight_meters), F64(sight_meters) - 50.0)
   if opacity > 0.0 { Bank { edge, opacity } } else { none }
@@ -46,15 +51,26 @@ pub fn draw_billows(pen: Pen, camera: Camera) {
   bank = camera.bank else return
   heart = camera.slice(bank.edge + heart_meters)
   shapes.faded(pen, bank.opacity, () => {
-    top = heart.point(0.0, up: 15.0).y
+    // Gradients are slow to paint, so they're kept to the part that isn't solid.
+    top = heart.point(0.0, up: 2.0 * solid_meters).y
+    solid = heart.point(0.0, up: solid_meters).y.round()
+    shapes.block(pen, gray.css(), at(0.0, solid), camera.width, camera.horizon + 2.0 - solid)
     pen.fill_style = thinning(pen.create_linear_gradient(0, heart.y, 0, top))
-    pen.fill_rect(0, top, camera.width, camera.horizon + 2.0 - top)
+    pen.fill_rect(0, top, camera.width, solid - top)
 
     pen.fill_style = thinning(pen.create_radial_gradient(0, 0, 0, 0, 0, 1))
     for billow in -5..=5 {
       luck = if billow == 0 { 1.0 } else { scatter(whole(bank.edge) + billow, 0).powi(2) }
       radius = blend(17.0, 28.0, luck) * heart.scale
-      shapes.placed(pen, heart.point(23.0 * F64(billow)), radius, () => pen.fill_rect(-1, 0, 2, 1))
+
+      // Until the bank has faded in, its solid part wouldn't hide where a billow stops.
+      low = if bank.opacity < 1.0 { 0.0 } else { (heart.y - solid) / radius }
+      shapes.placed(
+        pen,
+        heart.point(23.0 * F64(billow)),
+        radius,
+        () => pen.fill_rect(-1, low, 2, 1.0 - low),
+      )
     }
   })
 }
@@ -76,8 +92,10 @@ pub fn draw_on_ground(pen: Pen, camera: Camera, rows: [Row]) {
   first = seen.find_last_where(it => it.slice.fog <= 0.0) else 0
   (top, bottom) = (ground.skyline(camera, rows), seen[first].crest + 1.0)
   wash = pen.create_linear_gradient(0, top, 0, bottom)
-  for row in reverse seen[first..] {
-    wash.add_color_stop((row.crest - top) / (bottom - top), gray.css(opacity: row.slice.fog))
+  for index, row in reverse seen[first..] {
+    if index < 8 or (index % 4 == 0 and index < 70) {
+      wash.add_color_stop((row.crest - top) / (bottom - top), gray.css(opacity: row.slice.fog))
+    }
   }
 
   pen.fill_style = wash
