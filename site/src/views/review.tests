@@ -1,5 +1,7 @@
 import test_tabs { BrowserTab, css, role, wait }
-import ../page_steps { open_page, ride_road_seven, speedometer, sprint_to_review, start_riding }
+import ../page_steps {
+  hold_key, open_page, ride_road_seven, speedometer, sprint_to_review, start_riding,
+}
 import ../shadow_meter { check_shadows }
 
 with test_tabs
@@ -124,6 +126,23 @@ test "a finished ride is summed up, charted and replayed, and another can follow
   expect speedometer(tab) == "24.0"
 }
 
+test "a rhythm that drifts is shown as not confirmed, without a verdict's color, and is saved" {
+  set_time_limit(3m)
+  tab = open_page(address: "/?road=7")
+  start_riding(tab)
+  tab.resize(100, 100)
+  for _ in 0..16 {
+    hold_key(tab, "w", 3s)
+    wait(3500ms)
+  }
+
+  tab.resize(360, 700)
+  expect tab.texts(css("h1")) == ["No scenery clearly fooled you."]
+  expect tab.texts(css("tbody tr:last-child td"))
+    == ["Open fields", "28.1 → 28.7 km/h", "42.6 → 41.2 km/h", "−0.5 km/h Not confirmed"]
+  expect tab.count(css(".hurried, .dawdled")) == 0 and tab.is_visible("Forget 1 saved ride")
+}
+
 test "pedaling flat out gets an explanation, and no table" {
   set_time_limit(3m)
   tab = open_page()
@@ -190,7 +209,7 @@ test "a ride joins those already saved, until they're forgotten" {
   // Only this ride's column has a verdict's color.
   expect tab.texts(css(".hurried, .dawdled")) == ["+2.6 km/h Hurried", "−2.8 km/h Dawdled"]
 
-  for (width, height) in [(844, 390), (800, 360), (667, 375), (320, 568), (360, 700)] {
+  for (width, height) in [(844, 390), (800, 360), (769, 360), (667, 375), (320, 568), (360, 700)] {
     tab.resize(width, height)
     expect not tab.overflows_horizontally(css("html, div:has(> table), td"))
   }
