@@ -4,7 +4,7 @@ Hold a bicycle at one speed while poplars, walls, fog and open fields change how
 
 Choose a pace and start. The bicycle holds the pace for three seconds, you get six more with the speedometer, and then you ride the rest of 960 m by sight. Hold **↑** or **W** to pedal and **↓** or **S** to brake, or hold the buttons on screen. **Escape** pauses, and so does leaving the window.
 
-Afterward, a ghost rides the steady pace beside your replay, and the picture splits in two if you drift apart. A chart, which you can drag along, lays your speed over the route, and a table says which scenery made you hurry or dawdle. Your browser keeps your results, so later rides show what holds up. An address that ends in `?road=7` offers that road.
+Afterward, a ghost rides the steady pace beside your replay, and the picture splits in two if you drift apart. The ghost waits at the finish line, and once you've both finished, the gap is given in seconds. A chart, which you can drag along, lays your speed over the route, and a table says which scenery made you hurry or dawdle. Your browser keeps your results, so later rides show what holds up. An address that ends in `?road=7` offers that road.
 
 It's written in Stet, whose pages are experimental, and it has been tried only in Chromium.
 
@@ -13,15 +13,17 @@ It's written in Stet, whose pages are experimental, and it has been tried only i
     stet prove
     stet release        # writes the site to site/dist
 
-## Open questions for the owner
+## When a scenery is named
 
-1. **Should scenery be named for a speed that the rider brought into it?** Today it can be, since a pass counts the speed and not where it was gained. On road 7 at Steady, both of these riders are told "You dawdled in the open fields":
-   - One gains 1.5 km/h on the first hill, and holds their speed on every level stretch.
-   - One never looks, and pedals for 48% of every two seconds. Such a rhythm drifts most in each meter where the bicycle is slowest, so the two passes don't cancel it. At Easy, a drift of just over 5 km/h can be enough.
+You pass each kind of scenery twice on level road. A pass's entry speed is your speed at the first tick in its stretch, and the pass's own speed is your average after the first 15 m. The scenery's effect is the average of its two passes, less the average of all ten.
 
-   The page could name a scenery only when both of its passes lean the same way, or measure the speed gained within each stretch. The first would name fewer effects, and the second couldn't be averaged with the rides already saved.
-2. **Should an effect that shows as 0.5 km/h always be named?** One of 0.46 reads "+0.5 km/h No clear effect", and one of 0.50 reads "+0.5 km/h Hurried". Naming effects from 0.45 would make them agree.
-3. **Should the ghost stop at the finish?** It rides on until the replay ends, so the slowest rider is told that they're over 4,600 m behind on a 960 m road.
+- **Hurried:** each of its passes is at least 0.45 km/h above both its own entry speed and the average of all ten. **Dawdled** is the same, below.
+- **Not confirmed:** it's neither, and its effect is 0.45 km/h or more either way, which reads as 0.5 or more.
+- **No clear effect:** its effect is smaller than that.
+
+The headline gives the greatest hurry and the greatest dawdle among those that are named. The column over several rides is the mean of their effects, and has no verdict.
+
+The rule has limits. Chance can still get a scenery named, since two passes are only a hint and the page makes no test of significance. A scenery that follows another with the same pull can be missed, because you enter it at the speed that it would have led you to. And speed that's carried off a hill still counts in an effect's figure.
 
 ## The rules
 
@@ -37,32 +39,37 @@ The proofs are about calls that return. Those about the picture stop at what eac
 
 **Each tested kind of scenery appears equally often.**
 - Proved: on every road, each of the five kinds has three stretches, of which two are level. No kind comes twice in a row, and the level stretches return in reverse order. A meter of roadside that's painted gets two walls, two fences or two poplars if they belong there, and otherwise none.
-- Tested: that each kind comes once before a hill and once after one, and that fog keeps to its own stretches. In each of one road's fifteen stretches, the pixels show the walls, wheat, poplars or fog that the review then names.
+- Tested: that each kind comes once before a hill and once after one, and that the air around the rider is foggy only in fog's own stretches and while it clears after one. The way to a bank of fog is clear, what's beyond it is hidden, and in one view its pixels are checked to be soft. In each of one road's fifteen stretches, the pixels show the walls, wheat, poplars or fog that the review then names.
 
 **An effect is estimated only from level stretches.**
-- Proved: two rides of a road that agree on its level stretches get the same estimates. Speed that's carried off a hill does count there (question 1). A level stretch has no slope anywhere. Each pass is over a level stretch, and is put down to that stretch's scenery. An effect is the average of its scenery's passes, less the average of all passes. A ride is unfair just when a pass is within 1 km/h of a limit, and the logbook takes just the fair ones.
+- Proved: two rides of a road that agree on its level stretches get the same estimates. A level stretch has no slope anywhere. Each pass is over a level stretch, and is put down to that stretch's scenery. An effect is the average of its scenery's passes, less the average of all passes. A ride is unfair just when a pass is within 1 km/h of a limit, and the logbook takes just the fair ones.
 - Tested: each pass's average speed, that every scenery gets two passes and an effect, that a drift that's the same in every meter isn't blamed on scenery, and that a whole ride's table, chart and replay match figures that were worked out separately.
 
+**Scenery is blamed only for what happened in it.**
+- Proved: if your speed varies by less than 0.45 km/h within each level stretch, no scenery is called Hurried or Dawdled, whatever you did on the hills. Each of the four verdicts is given just when the rule above says, with averages rounded down to 0.001 km/h. An entry speed is that of the first tick in the stretch.
+- Tested: the headline, also for riders who do anything on the hills, and that "No clear effect" stands beside just the figures under 0.5. So are the table's words, which of them get a color, that it fits a phone, and that rides saved before there were entry speeds still count.
+
 **The ghost and the score go by the pace that was ridden.**
-- Proved, at every pace: the ghost's place and finishing time, to within rounding, and the score's two averages, which leave out the time with the speedometer.
-- Tested: the review's figures, labels and chart at each of the three paces.
+- Proved, at every pace: the ghost holds the pace up to the finish, to within rounding, never passes the line, and stands on it from its finishing time on. That time is right, and so are the score's two averages, which leave out the time with the speedometer.
+- Tested: the review's figures, labels and chart at each of the three paces, and the ghost's pedals, both tags and the split once the ghost has finished.
 
 **Tree shadows stay soft and low in contrast at every speed, and can be removed.**
 - Proved, of the shadows that the painter is given: none is more than 12% opaque, each fades to nothing in steps of at most 0.5%, and no two overlap. They're far enough apart that fewer than three go by in a second at top speed. A picture gets one coat of them, and one that's asked for without shadows has none, from the saddle or in the replay.
-- Tested, along columns and rows of pixels: no shadow darkens the ground by more than 12%, or by 2.5% more than at the next pixel. That's measured standing still and at top speed, in fog, on a hill, in windows of several shapes, on a phone's dense screen, and in the replay, whole and split. On the grass verge only the contrast is measured, since tufts break up the shadows there. The switch is tested on the first screen, in a paused ride and in the replay.
+- Tested, along columns and rows of pixels: no shadow darkens the ground by more than 12%, or by 2.5% more than at the next pixel. That's measured standing still and at top speed, in fog, on a hill, in windows of several shapes, on a phone's dense screen, and in the replay, whole and split. Tufts break up the shadows on the grass verges, so there softness is measured between the tufts, right across both verges, in one view from the saddle among the close poplars. The switch is tested on the first screen, in a paused ride and in the replay.
 
 **The rest.**
 - Proved: the page's Forget step runs only after a yes. That saving a ride keeps the earlier ones is only tested.
 - Checked by the compiler: the code can't use the browser's calls for sound.
-- Tested: reduced motion, each way of pausing, keys that repeat, each way of skipping in the replay, the speedometer's going, and two tabs that save a ride at once.
+- Tested: reduced motion, each way of pausing, keys that repeat, each way of skipping in the replay, the speedometer's going, and two tabs that save a ride at once. So are that each leaf touches its crown, that no nearer wall covers any ivy, and that the paces and Start riding show whole on a phone, either way up.
 
 ## Choices that the brief left open
 
-- A scenery's effect is your average speed on its two level stretches, less your average on all ten. The first 15 m of each is left out, and an effect under 0.5 km/h isn't named. Two passes are a hint, and the page makes no test of significance.
 - The fenced lane where you have the speedometer isn't one of the tested kinds.
 - The bicycle stays between 5 and 50 km/h, so every ride ends. If a level stretch averages within 1 km/h of either limit, the ride gets no estimates and isn't saved.
 - Drag is the same at every speed, so no rhythm of pedaling pulls you back to the pace.
 - Each hill ends at the height where it began, and is at most 6% steep. Hills are drawn twice as tall as they ride.
+- A bank of fog comes into sight from 230 m. It lies across the whole landscape and is as tall as the poplars, so it fills most of the sky ahead in the last meters before its stretch.
+- A rider who beats the ghost ends the replay with a gap in meters, since the ghost hasn't finished.
 - A shadow fades once distance squeezes it into fewer than 48 of the page's pixels, however dense the screen is.
 - There's no sound, clock or progress bar during a ride, since each would give the speed away.
 - The pedals and brakes are read once a frame, so a tap that falls between two frames does nothing.

@@ -92,6 +92,8 @@ pub fn draw_on_ground(pen: Pen, camera: Camera, rows: [Row]) {
   first = seen.find_last_where(it => it.slice.fog <= 0.0) else 0
   (top, bottom) = (ground.skyline(camera, rows), seen[first].crest + 1.0)
   wash = pen.create_linear_gradient(0, top, 0, bottom)
+
+  // Each stop slows the wash, and only the first few rows are far apart. By the 70th it's solid.
   for index, row in reverse seen[first..] {
     if index < 8 or (index % 4 == 0 and index < 70) {
       wash.add_color_stop((row.crest - top) / (bottom - top), gray.css(opacity: row.slice.fog))
