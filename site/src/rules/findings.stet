@@ -180,6 +180,4 @@ pub fn average(numbers: [Int]) -> Int? {
 proof fn average_is_near(speeds: [Int], entry: Int) {
   require every speed in speeds { -450 < speed - entry < 450 }
   claim if not speeds.is_empty() { -450 < speeds.sum() / speeds.size - entry < 450 }
-
-  sum_bounds(speeds, it => it, entry - 449, entry + 449)
 }
