@@ -4,7 +4,7 @@ Hold a bicycle at one speed while poplars, walls, fog and open fields change how
 
 Choose a pace and start. The bicycle holds the pace for three seconds, you get six more with the speedometer, and then you ride the rest of 960 m by sight. Hold **↑** or **W** to pedal and **↓** or **S** to brake, or hold the buttons on screen. **Escape** pauses, and so does leaving the window.
 
-Afterward, a ghost rides the steady pace beside your replay, and the picture splits in two if you drift apart. The ghost waits at the finish line, and once you've both finished, the gap is given in seconds. A chart, which you can drag along, lays your speed over the route, and a table says which scenery made you hurry or dawdle. Your browser keeps your results, so later rides show what holds up. An address that ends in `?road=7` offers that road.
+Afterward, a ghost rides the steady pace beside your replay, and the picture splits in two if you drift apart. The ghost waits at the finish line, and once you've both finished, the gap is given in seconds. A chart, which you can drag along, lays your speed over the route, and a table says which scenery made you hurry or dawdle. Your browser keeps your rides in a logbook, which shows what fools you road after road. An address that ends in `?road=7` offers that road on the first screen, until you've ridden it to the end.
 
 It's written in Stet, whose pages are experimental, and it has been tried only in Chromium.
 
@@ -21,9 +21,27 @@ You pass each kind of scenery twice on level road. A pass's entry speed is your 
 - **Not confirmed:** it's neither, and its effect is 0.45 km/h or more either way, which reads as 0.5 or more.
 - **No clear effect:** its effect is smaller than that.
 
-The headline gives the greatest hurry and the greatest dawdle among those that are named. The column over several rides is the mean of their effects, and has no verdict.
+The headline gives the greatest hurry and the greatest dawdle among those that are named.
 
 The rule has limits. Chance can still get a scenery named, since two passes are only a hint and the page makes no test of significance. A scenery that follows another with the same pull can be missed, because you enter it at the speed that it would have led you to. And speed that's carried off a hill still counts in an effect's figure.
+
+## The logbook
+
+Each finished ride that gets estimates is saved with its road, pace, date and time, and what you did at every tick. Rides stay in the order saved, whatever the device's clock says. If the browser refuses a save, the review says so. A ride that can't be read loses no others.
+
+"Logbook", on the first screen and the review, shows one pace at a time, and looking at another changes no setting. Each ride can be opened for its whole review and replay, which saves nothing. It can be ridden again, which also chooses its pace, or forgotten, which asks first. Forgetting all covers every pace.
+
+At each pace, only a road's earliest saved ride counts, since on a repeat you've seen the answers. Later ones are marked "Repeat", and forgetting the earliest makes the next one count. Each scenery shows the counted rides' effects, their mean, and a tally of those rides' own verdicts. Its margin is the gap between its hurries and its dawdles.
+
+- **Too few roads:** there are under three.
+- **Usually hurried** or **Usually dawdled:** the margin that way is at least 3, and at least a quarter of the roads.
+- **No pattern:** anything else.
+
+Each half of the headline takes the named scenery with the widest margin, then the mean farthest that way, then the legend's order. From two roads on, the review's last column has the logbook's mean and verdict at the ride's pace. "Your closest ride yet" goes by that pace too, repeats included. In an opened ride, both go by the logbook as it is now.
+
+This rule has limits too. Chance can still name a scenery: the page makes no test of significance, and it judges five sceneries afresh after every ride. And a weak pull can be missed, since a ride adds to the tally only when both its passes clear 0.45 km/h, however steady the mean is.
+
+Rides that were saved before there was a logbook screen have no pace or passes, so they count toward none of this. "Earlier rides" shows their number, closest ride and mean effects, with no verdict. Forgetting all removes them too.
 
 ## The rules
 
