@@ -1,11 +1,11 @@
 // Keeps the logbook in the browser.
 import storage
 import ./rules/findings { Findings }
-import ./rules/logbook { Logbook }
+import ./rules/earlier { EarlierRides }
 import ./rules/ride { Ride }
 import ./rules/score { Score }
 
-live saved = storage.slot("logbook", Logbook())
+live saved = storage.slot("logbook", EarlierRides())
 
 pub live rides = @saved.value
 
@@ -15,4 +15,4 @@ pub fn record(ride: Ride) {
   @saved.change(it => it.record(score, findings))
 }
 
-pub fn forget() { @saved.set(Logbook()) }
+pub fn forget() { @saved.set(EarlierRides()) }

@@ -2,7 +2,7 @@
 import fields
 import extra/data_table
 import ../rules/findings { Effect, Findings, Leaning }
-import ../rules/logbook { Logbook }
+import ../rules/earlier { EarlierRides }
 import ../rules/scenery { Scenery }
 import ../wording
 import ./scenery_icon { SceneryName }
@@ -21,7 +21,7 @@ fn row_for(effect: Effect, findings: Findings) -> Row {
   }
 }
 
-pub view EffectsTable(findings: Findings, logbook: Logbook) {
+pub view EffectsTable(findings: Findings, logbook: EarlierRides) {
   live columns = [
     data_table.column("scenery", "Scenery", sortable: false),
     data_table.column("first", "First pass", sortable: false, numeric: true),

@@ -81,7 +81,7 @@ test "a ride that was saved before passes had entry speeds still opens, and coun
     \{"scenery":"walls","change":153},\{"scenery":"close_poplars","change":147},
     \{"scenery":"fog","change":147},\{"scenery":"fields","change":-602}]}]}
     """
-  var logbook = json.decode<Logbook>(saved)
+  var logbook = json.decode<EarlierRides>(saved)
   ride = fooled_ride()
   logbook.record(Score.of(ride.pace, ride.track) else panic("it's finished"), findings_of(ride))
   expect logbook.entries.size == 2

@@ -1,6 +1,6 @@
 import ./findings { Visit }
 
-fn note(edit logbook: Logbook, miss: Int, fog: Int, speed: Int = 25_000) {
+fn note(edit logbook: EarlierRides, miss: Int, fog: Int, speed: Int = 25_000) {
   findings = Findings {
     visits: [Visit { index: 0, scenery: :fog, entry: speed, speed }],
     effects: [Effect { scenery: :fog, change: fog }, Effect { scenery: :walls, change: -fog }],
@@ -10,7 +10,7 @@ fn note(edit logbook: Logbook, miss: Int, fog: Int, speed: Int = 25_000) {
 }
 
 test "the logbook averages each scenery over the fair rides, and knows the smallest miss" {
-  var logbook = Logbook()
+  var logbook = EarlierRides()
   note(edit logbook, 900, 2_000)
   note(edit logbook, 1_400, -600)
   note(edit logbook, 100, 9_000, speed: 50_000)
@@ -19,4 +19,4 @@ test "the logbook averages each scenery over the fair rides, and knows the small
   expect logbook.usual_effect(:walls)?.change == -700
 }
 
-expect Logbook().best_miss() is none and Logbook().usual_effect(:fog) is none
+expect EarlierRides().best_miss() is none and EarlierRides().usual_effect(:fog) is none
