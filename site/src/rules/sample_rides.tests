@@ -1,7 +1,7 @@
-// Rides for other tests to use. All are at 25 km/h.
+// Rides for other tests to use. They are at 25 km/h unless they take a pace.
 import ./bicycle { Bicycle, Effort }
 import ./findings { Findings }
-import ./ride { Ride }
+import ./ride { Pace, Ride }
 import ./route { Route, Stretch }
 import ./units { steps_per_meter }
 
@@ -45,4 +45,26 @@ pub fn with_fog(first: (Int, Int), second: (Int, Int)) -> Findings {
       else => 25_000
     }),
   )
+}
+
+// How far above the pace a rider aims in fog, and as far below it between walls, hills included.
+pub table Rider | in_fog: Int {
+  a             | 2_000
+  b             | -2_000
+  e             | 0
+}
+
+pub fn Rider.ride(self, seed: u16, pace: Pace = :steady) -> Ride {
+  var ride = Ride(Route(seed), pace)
+  while not ride.is_finished() {
+    excess = match ride.route.stretch_at(ride.bicycle().distance)?.scenery {
+      some(:fog) => @in_fog
+      some(:walls) => -@in_fog
+      else => 0
+    }
+
+    ride.tick(if ride.bicycle().speed < pace.speed + excess { :pedaling } else { :coasting })
+  }
+
+  ride
 }
