@@ -106,7 +106,7 @@ pub proof fn a_held_speed_is_never_blamed(route: Route, track: [Bicycle]) {
   claim every effect in found.effects { found.leaning(effect) is not (:hurried | :dawdled) }
 }
 
-spec fn is_held(index: Int, track: [Bicycle]) -> Bool {
+pub spec fn is_held(index: Int, track: [Bicycle]) -> Bool {
   every a in track {
     every b in track {
       if is_in(index, a) and is_in(index, b) { a.speed - b.speed < 450 }

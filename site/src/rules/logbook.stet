@@ -80,7 +80,7 @@ spec fn earliest_rides(entries: [Entry], pace: Pace) -> [Entry] {
   }
 }
 
-spec fn has_ridden(entries: [Entry], seed: u16, pace: Pace) -> Bool {
+pub spec fn has_ridden(entries: [Entry], seed: u16, pace: Pace) -> Bool {
   any entry in entries { entry.seed == seed and entry.pace == pace }
 }
 
