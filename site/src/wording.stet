@@ -1,6 +1,7 @@
 // Puts a ride's numbers into words.
 import ./rules/findings { Findings, Visit }
 import ./rules/ghost
+import ./rules/patterns { Pattern, fewest_roads, strongest }
 import ./rules/ride { Ride }
 import ./rules/units { km_per_hour }
 
@@ -34,5 +35,26 @@ pub fn headline(findings: Findings) -> Text {
     (none, none) if findings.effects.any(it => findings.leaning(it) == :unconfirmed) =>
       "No scenery clearly fooled you."
     (none, none) => "None of the scenery fooled you."
+  }
+}
+
+pub fn tally(pattern: Pattern) -> Text {
+  roads = pattern.roads().with_noun("road", "roads")
+  "Hurried on {pattern.hurries}, dawdled on {pattern.dawdles}, of {roads}"
+}
+
+pub fn logbook_headline(patterns: [Pattern]) -> Text {
+  missing = fewest_roads - (patterns.first()?.roads() else 0)
+  if missing > 0 {
+    return "Ride {missing.with_noun("more road", "more roads")} to see what holds."
+  }
+
+  hurry = strongest(patterns, :usually_hurried)?.scenery
+  dawdle = strongest(patterns, :usually_dawdled)?.scenery
+  match (hurry, dawdle) {
+    (some(fast), some(slow)) => "You usually hurry {fast.setting} and dawdle {slow.setting}."
+    (some(fast), none) => "You usually hurry {fast.setting}."
+    (none, some(slow)) => "You usually dawdle {slow.setting}."
+    (none, none) => "No scenery keeps fooling you."
   }
 }

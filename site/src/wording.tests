@@ -1,6 +1,11 @@
 import ./rules/findings { Effect, Visit }
+import ./rules/logbook { Entry, Logbook }
+import ./rules/patterns { patterns_at }
+import ./rules/ride { Pace }
 import ./rules/route { Route, stretch_length }
+import ./rules/sample_logbooks { after_ride, morning, three_roads, without }
 import ./rules/sample_rides { aiming_at, ridden }
+import ./rules/saved_ride { SavedRide }
 import ./rules/scenery { Scenery }
 import ./rules/units { steps_per_meter }
 
@@ -42,10 +47,9 @@ test "speed that's gained on the first hill isn't blamed on the open fields" {
   expect headline(Findings.of(ride.route, ride.track)) == "No scenery clearly fooled you."
 }
 
-test "no headline blames a rider who changes speed only on hills" (seed: u16, aims: [u8]) {
-  route = Route(seed)
+fn ride_changing_on_hills(route: Route, aims: [u8]) -> Ride {
   var wanted = 25_000
-  ride = ridden(route, bicycle => {
+  ridden(route, bicycle => {
     if route.stretch_at(bicycle.distance) is some(stretch) and not stretch.is_level() {
       // The aim is from 15 to 40 km/h, and the rider then holds whatever the hill left them with.
       aim = aims.get(bicycle.distance / stretch_length / 3) else 100
@@ -55,7 +59,11 @@ test "no headline blames a rider who changes speed only on hills" (seed: u16, ai
       if bicycle.speed < wanted { :pedaling } else { :coasting }
     }
   })
+}
 
+test "no headline blames a rider who changes speed only on hills" (seed: u16, aims: [u8]) {
+  route = Route(seed)
+  ride = ride_changing_on_hills(route, aims)
   expect not headline(Findings.of(route, ride.track)).starts_with("You ")
 }
 
@@ -88,3 +96,79 @@ test "\"No clear effect\" stands beside every figure under 0.5 km/h, and beside 
 
 expect [1_260, -50, -49].map(change) == ["+1.3 km/h", "−0.1 km/h", "0.0 km/h"]
 expect [2.0, -0.3, 0.01].map(it => gap(it, "s")) == ["2.0 s ahead", "0.3 s behind", "side by side"]
+
+fn reading(logbook: Logbook, scenery: Scenery, pace: Pace = :steady) -> Text {
+  pattern = patterns_at(logbook, pace)[Int(scenery)]
+  "{change(pattern.mean)} | {tally(pattern)} | {pattern.verdict().label}"
+}
+
+fn summary(logbook: Logbook, pace: Pace = :steady) -> Text {
+  closest = logbook.best_miss(pace) else panic("this pace has rides")
+  "{logbook_headline(patterns_at(logbook, pace))} | {speed(closest)}"
+}
+
+test "a scenery gets its verdict on the third road" {
+  var logbook = after_ride(after_ride(Logbook([]), :a, 7), :a, 8)
+  expect reading(logbook, :fog)
+    == "+2.0 km/h | Hurried on 2, dawdled on 0, of 2 roads | Too few roads"
+  expect summary(logbook).starts_with("Ride 1 more road to see what holds. |")
+
+  logbook = after_ride(logbook, :a, 9)
+  expect Scenery.all.map(it => reading(logbook, it)) == [
+    "0.0 km/h | Hurried on 0, dawdled on 0, of 3 roads | No pattern",
+    "0.0 km/h | Hurried on 0, dawdled on 0, of 3 roads | No pattern",
+    "0.0 km/h | Hurried on 0, dawdled on 0, of 3 roads | No pattern",
+    "−1.9 km/h | Hurried on 0, dawdled on 3, of 3 roads | Usually dawdled",
+    "+2.0 km/h | Hurried on 3, dawdled on 0, of 3 roads | Usually hurried",
+  ]
+  expect summary(logbook) == "You usually hurry in the fog and dawdle between the walls. | 0.7 km/h"
+}
+
+test "repeats change only the closest ride, until the earliest is forgotten" {
+  var logbook = after_ride(after_ride(three_roads(), :b, 7), :e, 7)
+  expect patterns_at(logbook, :steady) == patterns_at(three_roads(), :steady)
+  expect summary(logbook) == "You usually hurry in the fog and dawdle between the walls. | 0.1 km/h"
+
+  logbook = without(logbook, "a 7 steady")
+  expect reading(logbook, :fog) == "+0.7 km/h | Hurried on 2, dawdled on 1, of 3 roads | No pattern"
+  expect summary(logbook) == "No scenery keeps fooling you. | 0.1 km/h"
+}
+
+test "a dawdle cancels a hurry" {
+  logbook = after_ride(three_roads(), :b, 10)
+  expect reading(logbook, :fog) == "+1.0 km/h | Hurried on 3, dawdled on 1, of 4 roads | No pattern"
+  expect reading(after_ride(logbook, :a, 11), :fog)
+    == "+1.2 km/h | Hurried on 4, dawdled on 1, of 5 roads | Usually hurried"
+}
+
+test "three hurries are a pattern in twelve roads, but not in thirteen" {
+  var logbook = three_roads()
+  for seed in 10..=18 { logbook = after_ride(logbook, :e, u16(seed)) }
+  expect reading(logbook, :fog)
+    .ends_with("| Hurried on 3, dawdled on 0, of 12 roads | Usually hurried")
+  expect reading(after_ride(logbook, :e, 19), :fog).ends_with(" of 13 roads | No pattern")
+}
+
+test "each pace is judged by itself" {
+  logbook = after_ride(three_roads(), :a, 7, pace: :brisk, at: morning - 365 * 24h)
+  expect summary(logbook, pace: :brisk) == "Ride 2 more roads to see what holds. | 0.8 km/h"
+  expect reading(logbook, :fog, pace: :brisk).ends_with(", of 1 road | Too few roads")
+  expect patterns_at(logbook, :steady) == patterns_at(three_roads(), :steady)
+  expect patterns_at(logbook, :easy) == []
+}
+
+test "either half of the logbook's headline can stand alone" {
+  fog = Pattern { scenery: :fog, changes: [0, 0, 0], mean: 0, hurries: 0, dawdles: 0 }
+  expect logbook_headline([Pattern { ..fog, hurries: 3 }]) == "You usually hurry in the fog."
+  expect logbook_headline([Pattern { ..fog, dawdles: 3 }]) == "You usually dawdle in the fog."
+}
+
+test "no road adds to the tally of a rider who changes speed only on hills" (seed: u8, aims: [u8]) {
+  logbook = Logbook(List.filled_by(3, i => i).filter_map(i => {
+    ride = ride_changing_on_hills(Route(u16(i + seed)), aims)
+    Entry.of("{i}", try SavedRide.of(ride, i, morning))
+  }))
+
+  expect patterns_at(logbook, :steady).all(it => it.hurries == 0 and it.dawdles == 0)
+  expect not logbook_headline(patterns_at(logbook, :steady)).starts_with("You ")
+}
