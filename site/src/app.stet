@@ -15,7 +15,7 @@ claim never uses world.draw except [saddle.draw_road, chase.draw]
 claim never uses trees.draw_shadows except [world.draw]
 
 // Saved rides are forgotten only after a yes.
-claim before history.forget() { dialog.confirm returned true }
+claim before history.forget_all() { dialog.confirm returned true }
 
 fn press_key(event: KeyEvent) {
   if game.stage != :riding { return }

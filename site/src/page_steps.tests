@@ -1,7 +1,11 @@
 // Steps that the page tests share.
+import json
 import test_tabs { BrowserTab, css, open_blank_tab, wait }
-import ./rules/ride { Ride }
+import ./rules/ride { Pace, Ride }
 import ./rules/route { Route }
+import ./rules/sample_logbooks { morning }
+import ./rules/sample_rides { Rider }
+import ./rules/saved_ride { SavedRide }
 
 // A small window and few frames keep the tests quick.
 pub fn open_page(address: Str = "/") -> BrowserTab {
@@ -79,4 +83,21 @@ pub fn sprint_to_review(tab: BrowserTab) {
 
   tab.key_up("w")
   tab.resize(1100, 800)
+}
+
+// Saves a ride as another tab would, since steering one tick by tick takes too long in a page. Each
+// is ridden an hour after the one before, and its key sorts before that one's.
+pub fn store_ride(tab: BrowserTab, number: Size, rider: Rider, seed: u16, pace: Pace = :steady) {
+  saved = SavedRide.of(rider.ride(seed, pace: pace), number, morning + number * 1h)
+    else panic("these riders are fair")
+  tab.store_file(ride_key(number), json.encode(saved).bytes)
+}
+
+pub fn ride_key(number: Size) -> Text { "rides/{9_999 - number}" }
+
+// Two rides, as the page saved them before it had a logbook screen.
+pub fn store_earlier_rides(tab: BrowserTab) {
+  first = `{"miss":800,"effects":[{"scenery":"fog","change":2000}]}`
+  second = `{"miss":1400,"effects":[{"scenery":"fog","change":-600}]}`
+  tab.store(:local, "logbook", "\{\"entries\":[{first},{second}]}")
 }

@@ -1,8 +1,7 @@
-// Past rides, which together say more about a kind of scenery than any one of them can.
+// Rides that were saved before the logbook kept a pace or passes. None is added any more.
 import json { Json }
-import ./findings { Effect, Findings, average }
+import ./findings { Effect, average }
 import ./scenery { Scenery }
-import ./score { Score }
 
 pub data EarlierRide { miss: Int, effects: List<Effect> }
 pub EarlierRide is Json
@@ -11,19 +10,6 @@ pub type EarlierRides { pub readonly entries: List<EarlierRide> }
 pub EarlierRides is Json
 
 pub fn EarlierRides.new() -> EarlierRides { EarlierRides { entries: [] } }
-
-// An unfair ride is left out, since its false effects would swamp the rest.
-pub fn EarlierRides.record(edit self, score: Score, findings: Findings) {
-  claim if findings.is_fair() {
-    @entries == old @entries + [EarlierRide { miss: score.miss, effects: findings.effects }]
-  } else {
-    @entries == old @entries
-  }
-
-  if findings.is_fair() {
-    @entries.push(EarlierRide { miss: score.miss, effects: findings.effects })
-  }
-}
 
 pub fn EarlierRides.best_miss(self) -> Int? { @entries.map(it => it.miss).min() }
 

@@ -1,22 +1,26 @@
-import ./findings { Visit }
-
-fn note(edit logbook: EarlierRides, miss: Int, fog: Int, speed: Int = 25_000) {
-  findings = Findings {
-    visits: [Visit { index: 0, scenery: :fog, entry: speed, speed }],
+fn ride(miss: Int, fog: Int) -> EarlierRide {
+  EarlierRide {
+    miss,
     effects: [Effect { scenery: :fog, change: fog }, Effect { scenery: :walls, change: -fog }],
   }
-
-  logbook.record(Score { miss, average_speed: speed }, findings)
 }
 
-test "the logbook averages each scenery over the fair rides, and knows the smallest miss" {
-  var logbook = EarlierRides()
-  note(edit logbook, 900, 2_000)
-  note(edit logbook, 1_400, -600)
-  note(edit logbook, 100, 9_000, speed: 50_000)
-  expect logbook.entries.size == 2 and logbook.best_miss() == 900
-  expect logbook.usual_effect(:fog)?.change == 700
-  expect logbook.usual_effect(:walls)?.change == -700
+test "earlier rides give each scenery's mean, and the smallest miss" {
+  rides = EarlierRides { entries: [ride(900, 2_000), ride(1_400, -600)] }
+  expect rides.best_miss() == 900
+  expect rides.usual_effect(:fog)?.change == 700
+  expect rides.usual_effect(:walls)?.change == -700
 }
 
 expect EarlierRides().best_miss() is none and EarlierRides().usual_effect(:fog) is none
+
+test "a ride that was saved before passes had entry speeds still opens" {
+  saved = """
+    \{"entries":[\{"miss":1400,"effects":[\{"scenery":"sparse_poplars","change":153},
+    \{"scenery":"walls","change":153},\{"scenery":"close_poplars","change":147},
+    \{"scenery":"fog","change":147},\{"scenery":"fields","change":-602}]}]}
+    """
+  rides = json.decode<EarlierRides>(saved)
+  expect rides.entries.size == 1 and rides.best_miss() == 1_400
+  expect Scenery.all.filter_map(it => rides.usual_effect(it)?.change) == [-602, 153, 147, 153, 147]
+}

@@ -6,11 +6,13 @@
   color: var(--muted-foreground);
 }
 
-.hurried {
+.hurried,
+.usually_hurried {
   color: var(--rider);
 }
 
-.dawdled {
+.dawdled,
+.usually_dawdled {
   color: var(--slow);
 }
 
@@ -37,4 +39,37 @@ b {
   position: absolute;
   inset-block: 0;
   background: currentColor;
+}
+
+/* Two columns of effects don't fit on one line each, so the verdict goes under its figure. */
+@media (min-width: 48.01rem) {
+  .paired {
+    display: inline-grid;
+    gap: 0 0.7rem;
+    padding-block: 0.2rem;
+    line-height: 1.35;
+  }
+
+  .paired b {
+    text-align: left;
+  }
+
+  .paired .leaning {
+    min-width: 7.4em;
+    font-size: 0.9em;
+  }
+
+  .paired .gauge {
+    width: clamp(6rem, 10vw, 7rem);
+  }
+}
+
+@media (min-width: 64rem) {
+  .paired {
+    grid-template-columns: auto auto;
+  }
+
+  .paired .gauge {
+    grid-row: span 2;
+  }
 }

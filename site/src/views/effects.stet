@@ -2,7 +2,7 @@
 import fields
 import extra/data_table
 import ../rules/findings { Effect, Findings, Leaning }
-import ../rules/earlier { EarlierRides }
+import ../rules/patterns { Pattern }
 import ../rules/scenery { Scenery }
 import ../wording
 import ./scenery_icon { SceneryName }
@@ -21,7 +21,8 @@ fn row_for(effect: Effect, findings: Findings) -> Row {
   }
 }
 
-pub view EffectsTable(findings: Findings, logbook: EarlierRides) {
+pub view EffectsTable(findings: Findings, patterns: List<Pattern>) {
+  live roads = patterns.first()?.roads() else 0
   live columns = [
     data_table.column("scenery", "Scenery", sortable: false),
     data_table.column("first", "First pass", sortable: false, numeric: true),
@@ -29,9 +30,9 @@ pub view EffectsTable(findings: Findings, logbook: EarlierRides) {
     data_table.column("change", "This ride", sortable: false),
     data_table.column(
       "usual",
-      "Over {logbook.entries.size} rides",
+      "Over {@roads} roads",
       sortable: false,
-      hidden: logbook.entries.size < 2,
+      hidden: @roads < 2,
       numeric: true,
       has_data: false,
     ),
@@ -44,14 +45,16 @@ pub view EffectsTable(findings: Findings, logbook: EarlierRides) {
       match field {
         "scenery" => <SceneryName scenery={row.scenery}/>
         "change" => {
-          <span class="effect {row.leaning.name}">
+          <span class="effect {row.leaning.name}" class.paired={@roads >= 2}>
             <EffectBar change={row.change}/> " " <span class="leaning">{row.leaning.label}</span>
           </span>
         }
         "usual" => {
-          // A saved ride keeps its effects and not its passes, so there's no verdict to give.
-          if logbook.usual_effect(row.scenery) is some(usual) {
-            <span class="effect"><EffectBar change={usual.change}/></span>
+          if patterns.first_where(it => it.scenery == row.scenery) is some(pattern) {
+            <span class="effect paired {pattern.verdict().name}">
+              <EffectBar change={pattern.mean}/> " "
+              <span class="leaning">{pattern.verdict().label}</span>
+            </span>
           }
         }
         else => "{@table.cell_text(row, field)}"

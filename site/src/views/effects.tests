@@ -1,8 +1,6 @@
-import json
 import ../rules/ride { Ride }
 import ../rules/route { Route }
 import ../rules/sample_rides { aiming_at, with_fog }
-import ../rules/score { Score }
 import ../rules/units { steps_per_meter }
 
 fn findings_of(ride: Ride) -> Findings { Findings.of(ride.route, ride.track) }
@@ -73,18 +71,4 @@ test "an entry speed can change the verdict, and leaves the figure as it was" {
   expect verdict(:fog, with_fog((26_550, 27_000), (26_550, 27_000))) == "+1.6 km/h Hurried"
   expect verdict(:fog, with_fog((26_551, 27_000), (26_550, 27_000))) == "+1.6 km/h Not confirmed"
   expect verdict(:fog, with_fog((26_550, 27_000), (26_551, 27_000))) == "+1.6 km/h Not confirmed"
-}
-
-test "a ride that was saved before passes had entry speeds still opens, and counts" {
-  saved = """
-    \{"entries":[\{"miss":1400,"effects":[\{"scenery":"sparse_poplars","change":153},
-    \{"scenery":"walls","change":153},\{"scenery":"close_poplars","change":147},
-    \{"scenery":"fog","change":147},\{"scenery":"fields","change":-602}]}]}
-    """
-  var logbook = json.decode<EarlierRides>(saved)
-  ride = fooled_ride()
-  logbook.record(Score.of(ride.pace, ride.track) else panic("it's finished"), findings_of(ride))
-  expect logbook.entries.size == 2
-  expect Scenery.all.filter_map(it => logbook.usual_effect(it)?.change)
-    == [-300, 77, 76, -922, 1_068]
 }

@@ -3,6 +3,7 @@ import widgets/dialog
 import ../game
 import ../history
 import ../rules/findings { Findings }
+import ../rules/patterns { patterns_at }
 import ../rules/ride { Ride }
 import ../rules/score { Score }
 import ../wording
@@ -28,7 +29,7 @@ pub view Review(ride: Ride) {
     <section class="stack">
       <h2>"What the scenery did"</h2>
       if @findings.is_fair() {
-        <EffectsTable findings={@findings} logbook={history.rides}/>
+        <EffectsTable findings={@findings} patterns={patterns_at(history.rides, ride.pace)}/>
         <p class="muted">
           "You passed each kind of scenery twice on level road. A pass shows your speed as you "
           "entered, and then your average after the first 15 m. The effect is the average of the two "
@@ -58,7 +59,7 @@ view Figures(ride: Ride) {
     <div><dt>"Off the pace, on average"</dt><dd>{wording.speed(score.miss)}</dd></div>
     <div><dt>"Average speed by sight"</dt><dd>{wording.speed(score.average_speed)}</dd></div>
     <div><dt>"Finish against the ghost"</dt><dd>{wording.finishing_gap(ride)}</dd></div>
-    if history.rides.best_miss() is some(best) {
+    if history.rides.best_miss(ride.pace) is some(best) {
       <div><dt>"Your closest ride yet"</dt><dd>"{wording.speed(best)} off"</dd></div>
     }
   </dl>
@@ -68,12 +69,12 @@ action forget_rides() {
   skip if running
 
   if await dialog.confirm("Forget all your rides?", accept: "Forget them", is_destructive: true) {
-    history.forget()
+    history.forget_all()
   }
 }
 
 view Footer(seed: u16) {
-  live count = history.rides.entries.size
+  live count = history.ride_count
 
   <footer class="row muted">
     <p>

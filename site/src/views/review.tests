@@ -1,6 +1,7 @@
 import test_tabs { BrowserTab, css, role, wait }
 import ../page_steps {
-  hold_key, open_page, ride_road_seven, speedometer, sprint_to_review, start_riding,
+  hold_key, open_page, ride_key, ride_road_seven, speedometer, sprint_to_review, start_riding,
+  store_earlier_rides, store_ride,
 }
 import ../shadow_meter { check_shadows }
 
@@ -194,32 +195,39 @@ test "at another pace, the score, the ghost and the chart all go by that pace" {
   expect tab.texts(css(".axis small"))[1] == "{sprint.pace}"
 }
 
-test "a ride joins those already saved, until they're forgotten" {
+test "a ride joins the roads at its pace, until all are forgotten" {
   set_time_limit(4m)
   tab = open_page()
-  earlier = `{"entries": [{"miss": 800, "effects": [{"scenery": "fog", "change": -4000}]}]}`
-  tab.store(:local, "logbook", earlier)
+  store_earlier_rides(tab)
+  store_ride(tab, 0, :a, 8)
+  store_ride(tab, 1, :a, 9)
+  store_ride(tab, 2, :e, 7, pace: :brisk)
   ride_road_seven(tab)
-  expect tab.is_visible("Over 2 rides") and tab.is_visible("0.8 km/h off")
+  expect tab.is_visible("Over 3 roads") and tab.is_visible("0.7 km/h off")
   fog = css("tbody tr:first-child .effect")
-  expect tab.texts(fog) == ["+2.6 km/h Hurried", "−0.7 km/h"]
+  expect tab.texts(fog) == ["+2.6 km/h Hurried", "+2.2 km/h Usually hurried"]
   expect styles(tab, ".hurried .gauge span") == ["left: 50%", "width: 32%"]
-  expect styles(tab, "tr:first-child td:last-child .gauge span") == ["left: 42%", "width: 8%"]
+  expect styles(tab, ".usually_dawdled .gauge span") == ["left: 23%", "width: 27%"]
 
-  // Only this ride's column has a verdict's color.
+  // Only a scenery that's named has a verdict's color.
   expect tab.texts(css(".hurried, .dawdled")) == ["+2.6 km/h Hurried", "−2.8 km/h Dawdled"]
+  expect tab.texts(css(".usually_hurried, .usually_dawdled"))
+    == ["+2.2 km/h Usually hurried", "−2.2 km/h Usually dawdled"]
 
-  for (width, height) in [(844, 390), (800, 360), (769, 360), (667, 375), (320, 568), (360, 700)] {
+  for (width, height) in [
+    (1024, 768), (844, 390), (800, 360), (769, 360), (667, 375), (320, 568), (360, 700),
+  ] {
     tab.resize(width, height)
     expect not tab.overflows_horizontally(css("html, div:has(> table), td"))
   }
 
-  tab.click("Forget 2 saved rides")
+  tab.click("Forget 6 saved rides")
   tab.press("escape")
-  tab.click("Forget 2 saved rides")
+  tab.click("Forget 6 saved rides")
   tab.click("Forget them")
-  expect tab.texts(fog) == ["+2.6 km/h Hurried"] and not tab.is_visible("0.8 km/h off")
+  expect tab.texts(fog) == ["+2.6 km/h Hurried"] and not tab.is_visible("0.7 km/h off")
   expect tab.stored(:local, "logbook") == `{"entries":[]}`
+  expect not tab.screen().contains("saved ride") and tab.stored_file(ride_key(2)) is none
 
   tab.click("Change pace")
   expect tab.is_visible("Start riding") and not tab.screen().contains("Your link")
