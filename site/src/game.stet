@@ -14,6 +14,11 @@ pub type Stage = choosing | riding | paused | reviewing
 pub var stage = Stage.choosing
 pub var ride = Ride(Route(0), :steady)
 
+// What the logbook calls the ride in the review. An unfair ride has no id.
+var ride_id: Text? = none
+
+pub live is_save_refused = @ride_id is some(id) and history.is_refused(id)
+
 // Seconds since the start, which are negative during the run-up.
 pub var time = 0.0
 
@@ -37,7 +42,7 @@ pub fn advance(seconds: F64) {
 }
 
 fn finish() {
-  history.record(@ride)
+  @ride_id = history.record(@ride)
   @linked_seed = none
   @stage = :reviewing
 }

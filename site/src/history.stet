@@ -11,17 +11,37 @@ import ./rules/saved_ride { SavedRide }
 live saved = storage.records<SavedRide>("rides")
 live saved_earlier = storage.slot("logbook", EarlierRides())
 
+// The rides that this tab has finished, and that aren't yet known to be on disk.
+var unsaved_ids = Set<Text>()
+
 live entries = @saved.all.map((id, ride) => Entry.of(id, ride))
 
-pub live rides = Logbook(@entries)
+pub live rides = Logbook(@entries.filter(it => not is_refused(it.id)))
 pub live earlier_rides = @saved_earlier.value
 
 // All that `forget_all` would remove.
 pub live ride_count = @rides.entries.size + @saved.unreadable.size + @earlier_rides.entries.size
 
-pub fn record(ride: Ride) {
-  saved_ride = SavedRide.of(ride, Logbook(@entries).next_number(), Clock.now()) else return
-  @saved.set(page.uuid(), saved_ride)
+// Returns the ride's id, or none if it isn't the kind that's saved.
+pub fn record(ride: Ride) -> Text? {
+  saved_ride = try SavedRide.of(ride, Logbook(@entries).next_number(), Clock.now())
+  id = page.uuid()
+  @unsaved_ids.add(id)
+
+  // Without the other rides, there's no telling which number would put this one after them.
+  if not (@saved.is_loading or @saved.is_unavailable) { @saved.set(id, saved_ride) }
+  id
+}
+
+// Storage holds on to a ride that it couldn't write, and tries again with the next change.
+pub fn is_refused(id: Str) -> Bool {
+  @unsaved_ids.has(id) and (@saved.has_failed or not @saved.all.has(id))
+}
+
+task notice_saves {
+  run while @saved.is_saved and @unsaved_ids.any(id => @saved.all.has(id))
+
+  @unsaved_ids.retain(id => not @saved.all.has(id))
 }
 
 pub fn forget_all() {

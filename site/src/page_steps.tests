@@ -85,6 +85,18 @@ pub fn sprint_to_review(tab: BrowserTab) {
   tab.resize(1100, 800)
 }
 
+// Rides road 7 at Steady from the run-up to the review, in a rhythm that drifts but stays fair.
+pub fn ride_in_rhythm(tab: BrowserTab) {
+  tab.resize(100, 100)
+  wait(3s)
+  for _ in 0..16 {
+    hold_key(tab, "w", 3s)
+    wait(3500ms)
+  }
+
+  tab.resize(1100, 800)
+}
+
 // Saves a ride as another tab would, since steering one tick by tick takes too long in a page. Each
 // is ridden an hour after the one before, and its key sorts before that one's.
 pub fn store_ride(tab: BrowserTab, number: Size, rider: Rider, seed: u16, pace: Pace = :steady) {

@@ -24,6 +24,12 @@ pub view Review(ride: Ride) {
         <button on.click={game.return_to_start()}>"Change pace"</button>
       </div>
     </header>
+    if game.is_save_refused {
+      <p class="alert warning" role="alert">
+        "This ride couldn't be saved, so it isn't in your logbook. Your browser's storage may be "
+        "full or turned off."
+      </p>
+    }
     <Replay ride={ride} findings={@findings}/>
     <Figures ride={ride}/>
     <section class="stack">

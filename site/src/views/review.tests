@@ -1,7 +1,7 @@
 import test_tabs { BrowserTab, css, role, wait }
 import ../page_steps {
-  hold_key, open_page, ride_key, ride_road_seven, speedometer, sprint_to_review, start_riding,
-  store_earlier_rides, store_ride,
+  hold_key, open_page, ride_in_rhythm, ride_key, ride_road_seven, speedometer, sprint_to_review,
+  start_riding, store_earlier_rides, store_ride,
 }
 import ../shadow_meter { check_shadows }
 
@@ -130,18 +130,14 @@ test "a finished ride is summed up, charted and replayed, and another can follow
 test "a rhythm that drifts is shown as not confirmed, without a verdict's color, and is saved" {
   set_time_limit(3m)
   tab = open_page(address: "/?road=7")
-  start_riding(tab)
-  tab.resize(100, 100)
-  for _ in 0..16 {
-    hold_key(tab, "w", 3s)
-    wait(3500ms)
-  }
-
+  tab.click("Start riding")
+  ride_in_rhythm(tab)
   tab.resize(360, 700)
   expect tab.texts(css("h1")) == ["No scenery clearly fooled you."]
   expect tab.texts(css("tbody tr:last-child td"))
     == ["Open fields", "28.1 → 28.7 km/h", "42.6 → 41.2 km/h", "−0.5 km/h Not confirmed"]
   expect tab.count(css(".hurried, .dawdled")) == 0 and tab.is_visible("Forget 1 saved ride")
+  expect not tab.screen().contains("couldn't be saved")
 }
 
 test "pedaling flat out gets an explanation, and no table" {
