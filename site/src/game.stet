@@ -2,7 +2,7 @@
 import router
 import ./controls
 import ./history
-import ./rules/ride { Ride }
+import ./rules/ride { Pace, Ride }
 import ./rules/route { Route }
 import ./settings
 
@@ -27,9 +27,20 @@ pub var linked_seed = seed_in_address()
 
 fn seed_in_address() -> u16? { u16.of(try (try router.query("road")).to_int()) }
 
-pub fn start() {
+fn random_seed() -> u16 { u16(Random.below(65_536)) }
+
+pub fn start() { set_off(@linked_seed else random_seed(), settings.pace) }
+
+pub fn ride_new_road() { set_off(random_seed(), settings.pace) }
+
+pub fn ride_again(seed: u16, pace: Pace) {
+  settings.choose_pace(pace)
+  set_off(seed, pace)
+}
+
+fn set_off(seed: u16, pace: Pace) {
   controls.release_all()
-  @ride = Ride(Route(@linked_seed else u16(Random.below(65_536))), settings.pace)
+  @ride = Ride(Route(seed), pace)
   @time = -run_up
   @stage = :riding
 }
@@ -43,7 +54,7 @@ pub fn advance(seconds: F64) {
 
 fn finish() {
   @ride_id = history.record(@ride)
-  @linked_seed = none
+  if @linked_seed == @ride.route.seed { @linked_seed = none }
   @stage = :reviewing
 }
 

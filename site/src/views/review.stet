@@ -20,7 +20,8 @@ pub view Review(ride: Ride) {
         <h1 tabindex="-1" autofocus>{wording.headline(@findings)}</h1>
       </hgroup>
       <div class="row">
-        <button class="primary" on.click={game.start()}>"Ride a new road"</button>
+        <button class="primary" on.click={game.ride_new_road()}>"Ride a new road"</button>
+        <button on.click={game.ride_again(ride.route.seed, ride.pace)}>"Ride again"</button>
         <button on.click={game.return_to_start()}>"Change pace"</button>
       </div>
     </header>

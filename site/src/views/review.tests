@@ -189,6 +189,12 @@ test "at another pace, the score, the ghost and the chart all go by that pace" {
   expect styles(tab, ".marker.pace") == ["left: {sprint.ghost_along}", "top: {pace_line}%"]
   expect styles(tab, ".axis small:nth-child(2)") == ["top: {pace_line}%"]
   expect tab.texts(css(".axis small"))[1] == "{sprint.pace}"
+
+  tab.click("Ride again")
+  expect speedometer(tab) == "{sprint.pace}.0"
+  tab.click("Pause")
+  tab.click("Give up this ride")
+  expect tab.texts(css(".paces [aria-pressed=true] small")) == ["{sprint.pace} km/h"]
 }
 
 test "a ride joins the roads at its pace, until all are forgotten" {
