@@ -6,6 +6,7 @@ import ./scene/chase
 import ./scene/saddle
 import ./scene/trees
 import ./scene/world
+import ./views/logbook { LogbookScreen }
 import ./views/review { Review }
 import ./views/riding { Riding }
 import ./views/start { Start }
@@ -34,6 +35,7 @@ view Page() {
       :choosing => <Start/>
       :riding | :paused => <Riding/>
       :reviewing => <Review ride={game.ride}/>
+      :reading_logbook(pace) => <LogbookScreen first_pace={pace}/>
     }
   </main>
 }

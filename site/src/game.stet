@@ -9,9 +9,10 @@ import ./settings
 // For this many seconds before the start, the bicycle holds the pace by itself.
 const run_up = 3.0
 
-pub type Stage = choosing | riding | paused | reviewing
+pub type Stage = choosing | riding | paused | reviewing | reading_logbook(first_pace: Pace)
 
 pub var stage = Stage.choosing
+var stage_before_logbook = Stage.choosing
 pub var ride = Ride(Route(0), :steady)
 
 // What the logbook calls the ride in the review. An unfair ride has no id.
@@ -76,3 +77,10 @@ task pause_when_away {
 }
 
 pub fn return_to_start() { @stage = :choosing }
+
+pub fn open_logbook(first_pace: Pace) {
+  @stage_before_logbook = @stage
+  @stage = :reading_logbook(first_pace)
+}
+
+pub fn close_logbook() { @stage = @stage_before_logbook }

@@ -18,6 +18,8 @@ live entries = @saved.all.map((id, ride) => Entry.of(id, ride))
 
 pub live rides = Logbook(@entries.filter(it => not is_refused(it.id)))
 pub live earlier_rides = @saved_earlier.value
+pub live is_loading = @saved.is_loading
+pub live is_unavailable = @saved.is_unavailable
 
 // All that `forget_all` would remove.
 pub live ride_count = @rides.entries.size + @saved.unreadable.size + @earlier_rides.entries.size
@@ -29,7 +31,7 @@ pub fn record(ride: Ride) -> Text? {
   @unsaved_ids.add(id)
 
   // Without the other rides, there's no telling which number would put this one after them.
-  if not (@saved.is_loading or @saved.is_unavailable) { @saved.set(id, saved_ride) }
+  if not (@is_loading or @is_unavailable) { @saved.set(id, saved_ride) }
   id
 }
 

@@ -107,6 +107,13 @@ pub fn store_ride(tab: BrowserTab, number: Size, rider: Rider, seed: u16, pace: 
 
 pub fn ride_key(number: Size) -> Text { "rides/{9_999 - number}" }
 
+// Rider A has ridden roads 7, 8 and 9 at Steady.
+pub fn open_with_three_roads(address: Str = "/") -> BrowserTab {
+  tab = open_page(address: address)
+  for number in 0..3 { store_ride(tab, number, :a, u16(7 + number)) }
+  tab
+}
+
 // Two rides, as the page saved them before it had a logbook screen.
 pub fn store_earlier_rides(tab: BrowserTab) {
   first = `{"miss":800,"effects":[{"scenery":"fog","change":2000}]}`

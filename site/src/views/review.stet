@@ -23,6 +23,7 @@ pub view Review(ride: Ride) {
         <button class="primary" on.click={game.ride_new_road()}>"Ride a new road"</button>
         <button on.click={game.ride_again(ride.route.seed, ride.pace)}>"Ride again"</button>
         <button on.click={game.return_to_start()}>"Change pace"</button>
+        <button on.click={game.open_logbook(ride.pace)}>"Logbook"</button>
       </div>
     </header>
     if game.is_save_refused {

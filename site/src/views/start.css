@@ -44,9 +44,19 @@ em {
   box-shadow: inset 0 0 0 1px var(--primary);
 }
 
-.go {
-  width: 100%;
+.ways-on {
+  display: grid;
+  grid-template-columns: repeat(3, 1fr);
+  gap: 0.5rem;
+}
+
+.ways-on button {
   min-height: 3rem;
+  padding-inline: 0.5rem;
+}
+
+.go {
+  grid-column: span 2;
   font-size: 1.1rem;
 }
 

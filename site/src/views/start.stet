@@ -51,7 +51,10 @@ pub view Start() {
           </button>
         }
       </div>
-      <button class="primary go" autofocus on.click={game.start()}>"Start riding"</button>
+      <div class="ways-on">
+        <button class="primary go" autofocus on.click={game.start()}>"Start riding"</button>
+        <button on.click={game.open_logbook(settings.pace)}>"Logbook"</button>
+      </div>
       <p class="muted keys">
         "Hold " <kbd>"↑"</kbd> " to pedal and " <kbd>"↓"</kbd>
         " to brake, or use the buttons on screen. A ride takes two or three minutes."

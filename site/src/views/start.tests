@@ -21,14 +21,15 @@ test "the first screen rolls by, and stands still once the device asks for reduc
   expect trunks_soon(tab) == still
 }
 
-// The paces and Start riding have to show whole, and the page mustn't have scrolled to show them.
+// The paces, Start riding and Logbook have to show whole, and the page mustn't have scrolled to
+// show them.
 fn check_fits(width: Int, height: Int, address: Str = "/") {
   tab = open_blank_tab()
   tab.resize(width, height)
   tab.set_frame_rate(2)
   tab.visit(address)
-  boxes = tab.bounding_boxes(css(".paces button, .go"))
-  expect boxes.size == 4 and tab.bounding_box(css(".start")).y == 0.0
+  boxes = tab.bounding_boxes(css(".paces button, .ways-on button"))
+  expect boxes.size == 5 and tab.bounding_box(css(".start")).y == 0.0
   expect boxes.filter(it => it.y + it.height > F64(height) or it.x + it.width > F64(width)) == []
   tab.close()
 }

@@ -1,0 +1,83 @@
+// The saved rides, and what holds over them, at one pace at a time.
+import icons { Icon }
+import widgets/tabs
+import ../game
+import ../history
+import ../rules/logbook { Logbook }
+import ../rules/patterns { patterns_at }
+import ../rules/ride { Pace }
+import ../wording
+import ./patterns_table { PatternsTable }
+
+pub view LogbookScreen(first_pace: Pace) {
+  var pace = first_pace
+
+  <div class="logbook">
+    <header>
+      <h1 tabindex="-1" autofocus>"Logbook"</h1>
+      <tabs.Tabs
+        id="pace"
+        class="pace-tabs"
+        aria-label="Pace"
+        items={Pace.all}
+        selected={@pace}
+        on.select={@pace = value}
+      >
+        view label(pace) { {pace.label} " " <small>"{pace.speed / 1000} km/h"</small> }
+      </tabs.Tabs>
+      <button class="back" on.click={game.close_logbook()}>
+        <Icon name={icons.arrow_left}/>"Back"
+      </button>
+    </header>
+    <tabs.Panel id="pace" class="panel">
+      if history.is_loading {
+        <p class="empty">"Opening your logbook…"</p>
+      } else if history.is_unavailable {
+        <p class="empty">"Your browser wouldn't let the logbook be read."</p>
+      } else {
+        <AtPace key={@pace.name} logbook={history.rides} pace={@pace}/>
+      }
+    </tabs.Panel>
+  </div>
+}
+
+view AtPace(logbook: Logbook, pace: Pace) {
+  live rides = logbook.rides_at(pace)
+  live counted = logbook.counted(pace)
+  live patterns = patterns_at(logbook, pace)
+
+  if logbook.best_miss(pace) is some(best) {
+    <h2 class="headline">{wording.logbook_headline(@patterns)}</h2>
+    <dl class="stats">
+      <div><dt>"Rides"</dt><dd>"{@rides.size}"</dd></div>
+      <div><dt>"Roads that count"</dt><dd>"{@counted.size}"</dd></div>
+      <div><dt>"Your closest ride"</dt><dd>"{wording.speed(best)} off"</dd></div>
+    </dl>
+    <section class="stack">
+      <h2>"What holds"</h2>
+      <PatternsTable patterns={@patterns}/>
+      <Rule/>
+    </section>
+  } else {
+    <div class="empty">
+      <Icon name={icons.bike}/>
+      <h2>"No rides at {pace.label} yet."</h2>
+      <p>"Finish a road at {pace.speed / 1000} km/h, and it will be here."</p>
+    </div>
+  }
+}
+
+view Rule() {
+  <div class="rule muted">
+    <p>
+      "Only your earliest saved ride of each road counts, since on a repeat you've seen the answers. "
+      "A dot is one road's effect, and the solid line is their mean. The tally is of those rides' "
+      "own verdicts."
+    </p>
+    <p>
+      "From three roads on, a scenery is named when its hurries outnumber its dawdles, or the other "
+      "way round, by at least 3 and by at least a quarter of the roads. Chance can still name a "
+      "scenery, and a weak pull can be missed."
+    </p>
+  </div>
+}

@@ -1,0 +1,66 @@
+import test_tabs { BrowserTab, css, role }
+import ../page_steps { open_page, open_with_three_roads, store_ride }
+
+with test_tabs
+
+const fooled = "You usually hurry in the fog and dawdle between the walls."
+
+fn headline(tab: BrowserTab) -> Text { tab.texts(css(".headline")).join("") }
+
+fn shown_pace(tab: BrowserTab) -> Text { tab.texts(css("[role=tab][aria-selected=true]")).join("") }
+
+fn sceneries(tab: BrowserTab) -> List<Text> {
+  tab.texts(css(".patterns td:not(:has(.dots))")).chunks(4).map(row => row.join(" | "))
+}
+
+test "the logbook gives each scenery's mean, verdict and tally, and colors only those it names" {
+  tab = open_page()
+  tab.click("Logbook")
+  expect tab.is_visible("No rides at Steady yet.") and tab.count(css("table, .headline")) == 0
+
+  for number in 0..2 { store_ride(tab, number, :a, u16(7 + number)) }
+  expect headline(tab) == "Ride 1 more road to see what holds."
+  expect sceneries(tab)[0]
+    == "Fog | +2.0 km/h | Too few roads | Hurried on 2, dawdled on 0, of 2 roads"
+  expect tab.count(css(".usually_hurried, .usually_dawdled")) == 0
+
+  store_ride(tab, 2, :a, 9)
+  expect headline(tab) == fooled and tab.texts(css(".stats dd")) == ["3", "3", "0.7 km/h off"]
+  rows = sceneries(tab)
+  expect rows[0] == "Fog | +2.0 km/h | Usually hurried | Hurried on 3, dawdled on 0, of 3 roads"
+  expect rows[1..4].all(
+    it => it.ends_with("| 0.0 km/h | No pattern | Hurried on 0, dawdled on 0, of 3 roads")
+  )
+  expect rows[4]
+    == "Stone walls | −1.9 km/h | Usually dawdled | Hurried on 0, dawdled on 3, of 3 roads"
+  expect tab.texts(css(":is(.usually_hurried, .usually_dawdled):not(.dots)"))
+    == ["+2.0 km/h", "Usually hurried", "−1.9 km/h", "Usually dawdled"]
+  expect tab.screen().contains("by at least 3 and by at least a quarter of the roads")
+}
+
+// Fog's effects are +1.989, +1.976, +1.949 and −2.001 km/h, on a scale from −3 to +3.
+test "each road that counts has a dot at its effect, and a repeat has none" {
+  tab = open_with_three_roads()
+  store_ride(tab, 3, :b, 10)
+  store_ride(tab, 4, :e, 7)
+  tab.click("Logbook")
+  fog = ".patterns tr:first-child"
+  expect tab.count(css(".dots circle")) == 20
+    and tab.texts(css("{fog} .dots small")) == ["−3", "+3"]
+  places = [1, 2, 3, 4].filter_map(n => tab.attribute(css("{fog} circle:nth-of-type({n})"), "cx"))
+  expect places == ["83.2%", "82.9%", "82.5%", "16.7%"]
+  expect tab.attribute(css("{fog} .mean"), "x1") == "66.3%"
+}
+
+test "the logbook starts at the chosen pace, and looking at another changes no setting" {
+  tab = open_with_three_roads()
+  tab.click("Easy 20 km/h")
+  tab.click("Logbook")
+  expect shown_pace(tab) == "Easy 20 km/h" and tab.is_visible("No rides at Easy yet.")
+  tab.click(role(:tab, "Steady 25 km/h"))
+  expect headline(tab) == fooled
+  tab.click("Back")
+  expect tab.texts(css(".paces [aria-pressed=true]")) == ["Easy 20 km/h"]
+  tab.click("Logbook")
+  expect shown_pace(tab) == "Easy 20 km/h"
+}
