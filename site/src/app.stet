@@ -16,7 +16,11 @@ claim never uses world.draw except [saddle.draw_road, chase.draw]
 claim never uses trees.draw_shadows except [world.draw]
 
 // Saved rides are forgotten only after a yes.
+claim before history.forget(_) { dialog.confirm returned true }
 claim before history.forget_all() { dialog.confirm returned true }
+
+// Only finishing a ride saves one, so opening a ride can't.
+claim never uses history.record except [game.advance]
 
 fn press_key(event: KeyEvent) {
   if game.stage != :riding { return }
@@ -37,5 +41,6 @@ view Page() {
       :reviewing => <Review ride={game.ride}/>
       :reading_logbook(pace) => <LogbookScreen first_pace={pace}/>
     }
+    <dialog.ConfirmDialog/>
   </main>
 }

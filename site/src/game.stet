@@ -84,3 +84,11 @@ pub fn open_logbook(first_pace: Pace) {
 }
 
 pub fn close_logbook() { @stage = @stage_before_logbook }
+
+// Returns false if the ride can't be played back.
+pub fn open_ride(id: Str) -> Bool {
+  @ride = history.open(id) else return false
+  @ride_id = id
+  @stage = :reviewing
+  true
+}

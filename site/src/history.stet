@@ -46,6 +46,11 @@ task notice_saves {
   @unsaved_ids.retain(id => not @saved.all.has(id))
 }
 
+// This is none if the ride has been damaged.
+pub fn open(id: Str) -> Ride? { (try @saved.all.get(id)).open() }
+
+pub fn forget(id: Str) { @saved.remove(id) }
+
 pub fn forget_all() {
   for id in @saved.all.keys() + @saved.unreadable { @saved.remove(id) }
   @saved_earlier.set(EarlierRides())

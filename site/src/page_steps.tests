@@ -120,3 +120,8 @@ pub fn store_earlier_rides(tab: BrowserTab) {
   second = `{"miss":1400,"effects":[{"scenery":"fog","change":-600}]}`
   tab.store(:local, "logbook", "\{\"entries\":[{first},{second}]}")
 }
+
+// A button of the ride that's this far down the logbook's list, counting from 1.
+pub fn ride_button(row: Int, label: Str) -> Text {
+  css(".rides tbody tr:nth-child({row}) button", text: label)
+}

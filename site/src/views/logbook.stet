@@ -8,6 +8,7 @@ import ../rules/patterns { patterns_at }
 import ../rules/ride { Pace }
 import ../wording
 import ./patterns_table { PatternsTable }
+import ./rides { RideList }
 
 pub view LogbookScreen(first_pace: Pace) {
   var pace = first_pace
@@ -57,6 +58,10 @@ view AtPace(logbook: Logbook, pace: Pace) {
       <h2>"What holds"</h2>
       <PatternsTable patterns={@patterns}/>
       <Rule/>
+    </section>
+    <section class="stack">
+      <h2>"Your rides"</h2>
+      <RideList rides={@rides} counted={@counted}/>
     </section>
   } else {
     <div class="empty">

@@ -63,7 +63,9 @@ circle {
   }
 
   .tally {
+    display: block;
     font-size: 0.9em;
+    line-height: 1.25;
     white-space: normal;
   }
 }
@@ -78,6 +80,7 @@ circle {
 
   .patterns :global(tbody td) {
     display: block;
+    padding: 0;
     grid-column: 1 / -1;
   }
 

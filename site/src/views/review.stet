@@ -94,6 +94,5 @@ view Footer(seed: u16) {
         "Forget {@count.with_noun("saved ride", "saved rides")}"
       </button>
     }
-    <dialog.ConfirmDialog/>
   </footer>
 }

@@ -1,0 +1,73 @@
+.road {
+  padding-top: 0.3rem;
+}
+
+.badge {
+  margin-inline-start: 0.25rem;
+}
+
+.date {
+  display: block;
+  padding-bottom: 0.3rem;
+  color: var(--muted-foreground);
+  font-weight: normal;
+}
+
+.story {
+  white-space: normal;
+}
+
+.actions {
+  display: flex;
+  justify-content: end;
+  gap: 0.25rem;
+}
+
+/* On a phone, a ride's card has its figure beside its road, and no labels. */
+@media (max-width: 48rem) {
+  .rides :global(tbody tr) {
+    display: grid;
+    grid-template-columns: minmax(0, 1fr) auto;
+    gap: 0.2rem 0.6rem;
+  }
+
+  .rides :global(tbody td) {
+    display: block;
+    position: static;
+    margin: 0;
+    padding: 0;
+    grid-column: 1 / -1;
+  }
+
+  .rides :global(tbody td::before) {
+    display: none;
+  }
+
+  .rides :global(tbody td:nth-child(1)) {
+    grid-area: 1 / 1;
+  }
+
+  .rides :global(tbody td:nth-child(2)) {
+    grid-row: 2;
+  }
+
+  .rides :global(tbody td:nth-child(3)) {
+    grid-area: 1 / 2;
+    font-size: 1rem;
+  }
+
+  .rides :global(tbody td:nth-child(4)) {
+    grid-row: 3;
+    margin-top: 0.3rem;
+  }
+
+  .road,
+  .date {
+    padding: 0;
+  }
+
+  .actions button {
+    flex: 1;
+    min-height: 2.5rem;
+  }
+}
