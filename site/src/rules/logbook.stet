@@ -68,6 +68,12 @@ pub fn Logbook.counted(self, pace: Pace) -> List<Entry> {
   counted
 }
 
+// The ids of this pace's rides that don't count.
+pub fn Logbook.repeats(self, pace: Pace) -> Set<Text> {
+  counted_ids = Set.of(@counted(pace).map(it => it.id))
+  Set.of(@rides_at(pace).map(it => it.id).filter(id => not counted_ids.has(id)))
+}
+
 spec fn earliest_rides(entries: [Entry], pace: Pace) -> [Entry] {
   claim every entry in result { entries.has(entry) }
 

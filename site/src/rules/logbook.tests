@@ -47,6 +47,10 @@ test "a logbook agrees with a plain list, whatever the clock says" (steps: [Step
       rides = model.filter(it => it.pace == pace)
       expect logbook.rides_at(pace) == rides
       expect logbook.best_miss(pace) == rides.map(it => it.miss).sorted().first()
+      for ride in rides {
+        expect logbook.repeats(pace).has(ride.id) != logbook.counted(pace).has(ride)
+      }
+
       expect logbook.counted(pace)
         == rides.filter(ride => rides.first_where(it => it.seed == ride.seed)?.id == ride.id)
     }

@@ -8,6 +8,7 @@ import ../rules/patterns { patterns_at }
 import ../rules/ride { Pace }
 import ../wording
 import ./patterns_table { PatternsTable }
+import ./progress { ProgressChart }
 import ./rides { RideList }
 
 pub view LogbookScreen(first_pace: Pace) {
@@ -44,14 +45,14 @@ pub view LogbookScreen(first_pace: Pace) {
 
 view AtPace(logbook: Logbook, pace: Pace) {
   live rides = logbook.rides_at(pace)
-  live counted = logbook.counted(pace)
+  live repeats = logbook.repeats(pace)
   live patterns = patterns_at(logbook, pace)
 
   if logbook.best_miss(pace) is some(best) {
     <h2 class="headline">{wording.logbook_headline(@patterns)}</h2>
     <dl class="stats">
       <div><dt>"Rides"</dt><dd>"{@rides.size}"</dd></div>
-      <div><dt>"Roads that count"</dt><dd>"{@counted.size}"</dd></div>
+      <div><dt>"Roads that count"</dt><dd>"{@rides.size - @repeats.size}"</dd></div>
       <div><dt>"Your closest ride"</dt><dd>"{wording.speed(best)} off"</dd></div>
     </dl>
     <section class="stack">
@@ -60,8 +61,12 @@ view AtPace(logbook: Logbook, pace: Pace) {
       <Rule/>
     </section>
     <section class="stack">
+      <h2>"Off the pace"</h2>
+      <ProgressChart rides={@rides} repeats={@repeats}/>
+    </section>
+    <section class="stack">
       <h2>"Your rides"</h2>
-      <RideList rides={@rides} counted={@counted}/>
+      <RideList rides={@rides} repeats={@repeats}/>
     </section>
   } else {
     <div class="empty">

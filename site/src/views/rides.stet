@@ -22,27 +22,26 @@ data Row {
 
 Row is fields.Fields
 
-fn rows_for(rides: [Entry], counted: [Entry]) -> List<Row> {
-  counted_ids = Set.of(counted.map(it => it.id))
+fn rows_for(rides: [Entry], repeats: Set<Text>) -> List<Row> {
   rides.reversed().map(ride => Row {
     id: ride.id,
     seed: ride.seed,
     pace: ride.pace,
-    is_repeat: not counted_ids.has(ride.id),
+    is_repeat: repeats.has(ride.id),
     saved_at: ride.saved_at,
     miss: ride.miss,
     headline: wording.headline(ride.findings),
   })
 }
 
-pub view RideList(rides: List<Entry>, counted: List<Entry>) {
+pub view RideList(rides: List<Entry>, repeats: Set<Text>) {
   live columns = [
     data_table.column("saved_at", "Ride", sortable: false),
     data_table.column("headline", "What happened", sortable: false),
     data_table.column("miss", "Off the pace", sortable: false),
     data_table.actions_column("What to do with it", width: 250),
   ]
-  live rows = rows_for(rides, counted)
+  live rows = rows_for(rides, repeats)
   live table = data_table.table(@rows, row => row.id, @columns)
 
   <data_table.Table table={@table} label="Your rides, newest first" class="rides">
