@@ -7,6 +7,8 @@ import ../rules/logbook { Logbook }
 import ../rules/patterns { patterns_at }
 import ../rules/ride { Pace }
 import ../wording
+import ./earlier_rides { EarlierSection }
+import ./forget_all { ForgetAll }
 import ./patterns_table { PatternsTable }
 import ./progress { ProgressChart }
 import ./rides { RideList }
@@ -40,6 +42,11 @@ pub view LogbookScreen(first_pace: Pace) {
         <AtPace key={@pace.name} logbook={history.rides} pace={@pace}/>
       }
     </tabs.Panel>
+    <EarlierSection rides={history.earlier_rides}/>
+    <footer class="row muted">
+      <p>"Your rides are kept only in this browser."</p>
+      <ForgetAll/>
+    </footer>
   </div>
 }
 

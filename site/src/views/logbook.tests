@@ -1,5 +1,7 @@
 import test_tabs { BrowserTab, css, role }
-import ../page_steps { open_page, open_with_three_roads, store_ride }
+import ../page_steps {
+  open_page, open_with_three_roads, ride_button, ride_key, store_earlier_rides, store_ride,
+}
 
 with test_tabs
 
@@ -63,4 +65,45 @@ test "the logbook starts at the chosen pace, and looking at another changes no s
   expect tab.texts(css(".paces [aria-pressed=true]")) == ["Easy 20 km/h"]
   tab.click("Logbook")
   expect shown_pace(tab) == "Easy 20 km/h"
+}
+
+test "earlier rides are summed up apart, count toward nothing, and are forgotten with the rest" {
+  tab = open_page()
+  store_earlier_rides(tab)
+  tab.reload()
+  tab.click("Logbook")
+  expect tab.texts(css(".earlier :is(h2, b, dt, dd)"))
+    == ["Earlier rides", "2 rides", "0.8 km/h off", "Fog", "+0.7 km/h"]
+  for pace in ["Easy", "Brisk", "Steady"] {
+    tab.click(css("[role=tab]", showing: pace))
+    expect tab.is_visible("No rides at {pace} yet.")
+  }
+
+  store_ride(tab, 0, :a, 7)
+  expect headline(tab) == "Ride 2 more roads to see what holds."
+  expect tab.count(css(".rides .road")) == 1 and tab.texts(css(".earlier b"))[0] == "2 rides"
+  tab.click(ride_button(1, "Open"))
+  tab.click("Forget 3 saved rides")
+  tab.click("Forget them")
+  tab.reload()
+  tab.click("Logbook")
+  expect tab.is_visible("No rides at Steady yet.") and not tab.is_visible("Earlier rides")
+  expect tab.stored_keys(:local) == ["logbook"]
+    and tab.stored(:local, "logbook") == `{"entries":[]}`
+  expect tab.stored_file(ride_key(0)) is none
+}
+
+test "the logbook fits a phone either way up, and every width between" {
+  tab = open_with_three_roads()
+  store_ride(tab, 3, :b, 65_535)
+  store_ride(tab, 4, :b, 65_535)
+  store_ride(tab, 5, :a, 10)
+  store_ride(tab, 6, :a, 11)
+  store_earlier_rides(tab)
+  tab.click("Logbook")
+  for width in [320, 360, 667, 768, 769, 800, 844, 1024, 1400] {
+    tab.resize(width, 568)
+    expect (width, tab.overflows_horizontally(css("html, div:has(> table), td, dd, dt")))
+      == (width, false)
+  }
 }

@@ -1,5 +1,4 @@
 // What's shown after a ride.
-import widgets/dialog
 import ../game
 import ../history
 import ../rules/findings { Findings }
@@ -8,6 +7,7 @@ import ../rules/ride { Ride }
 import ../rules/score { Score }
 import ../wording
 import ./effects { EffectsTable }
+import ./forget_all { ForgetAll }
 import ./replay { Replay }
 
 pub view Review(ride: Ride) {
@@ -73,26 +73,12 @@ view Figures(ride: Ride) {
   </dl>
 }
 
-action forget_rides() {
-  skip if running
-
-  if await dialog.confirm("Forget all your rides?", accept: "Forget them", is_destructive: true) {
-    history.forget_all()
-  }
-}
-
 view Footer(seed: u16) {
-  live count = history.ride_count
-
   <footer class="row muted">
     <p>
       "A friend can ride the same road from "
       <a href="?road={seed}" target="_blank">"this link"</a> "."
     </p>
-    if @count > 0 {
-      <button class="link end" on.click={forget_rides()}>
-        "Forget {@count.with_noun("saved ride", "saved rides")}"
-      </button>
-    }
+    <ForgetAll/>
   </footer>
 }
