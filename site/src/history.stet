@@ -1,7 +1,7 @@
 // Keeps the logbook in the browser.
 import page
 import storage
-import ./rules/earlier { EarlierRides }
+import ./rules/earlier { EarlierRides, read_earlier_rides }
 import ./rules/logbook { Entry, Logbook }
 import ./rules/ride { Ride }
 import ./rules/saved_ride { SavedRide }
@@ -9,7 +9,7 @@ import ./rules/saved_ride { SavedRide }
 // Each ride is stored by itself, so that neither damage to one nor a save in another tab can lose
 // the others.
 live saved = storage.records<SavedRide>("rides")
-live saved_earlier = storage.slot("logbook", EarlierRides())
+live saved_earlier = storage.slot("logbook", EarlierRides(), from_text: read_earlier_rides)
 
 // The rides that this tab has finished, and that aren't yet known to be on disk.
 var unsaved_ids = Set<Text>()
@@ -18,11 +18,12 @@ live entries = @saved.all.map((id, ride) => Entry.of(id, ride))
 
 pub live rides = Logbook(@entries.filter(it => not is_refused(it.id)))
 pub live earlier_rides = @saved_earlier.value
+pub live unreadable_count = @saved.unreadable.size
 pub live is_loading = @saved.is_loading
 pub live is_unavailable = @saved.is_unavailable
 
 // All that `forget_all` would remove.
-pub live ride_count = @rides.entries.size + @saved.unreadable.size + @earlier_rides.entries.size
+pub live ride_count = @rides.entries.size + @unreadable_count + @earlier_rides.entries.size
 
 // Returns the ride's id, or none if it isn't the kind that's saved.
 pub fn record(ride: Ride) -> Text? {
@@ -54,4 +55,7 @@ pub fn forget(id: Str) { @saved.remove(id) }
 pub fn forget_all() {
   for id in @saved.all.keys() + @saved.unreadable { @saved.remove(id) }
   @saved_earlier.set(EarlierRides())
+
+  // A slot keeps a copy of any text that it couldn't read whole.
+  for spare in ["logbook.unread", "logbook.replaced"] { _ = Storage.set(:local, spare, none) }
 }

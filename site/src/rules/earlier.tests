@@ -20,7 +20,12 @@ test "a ride that was saved before passes had entry speeds still opens" {
     \{"scenery":"walls","change":153},\{"scenery":"close_poplars","change":147},
     \{"scenery":"fog","change":147},\{"scenery":"fields","change":-602}]}]}
     """
-  rides = json.decode<EarlierRides>(saved)
+  rides = read_earlier_rides(saved) else panic("it's readable")
   expect rides.entries.size == 1 and rides.best_miss() == 1_400
   expect Scenery.all.filter_map(it => rides.usual_effect(it)?.change) == [-602, 153, 147, 153, 147]
+}
+
+test "one earlier ride that can't be read loses no others" {
+  saved = `{"entries":[{"miss":800,"effects":[]},{"miss":"?"},null,{"miss":900,"effects":[]}]}`
+  expect read_earlier_rides(saved)?.entries.map(it => it.miss) == [800, 900]
 }

@@ -33,6 +33,12 @@ pub view LogbookScreen(first_pace: Pace) {
         <Icon name={icons.arrow_left}/>"Back"
       </button>
     </header>
+    if history.unreadable_count > 0 {
+      <p class="alert warning">
+        "The logbook leaves out {history.unreadable_count.with_noun("saved ride", "saved rides")} "
+        "that can't be read."
+      </p>
+    }
     <tabs.Panel id="pace" class="panel">
       if history.is_loading {
         <p class="empty">"Opening your logbook…"</p>
