@@ -1,7 +1,15 @@
-import test_tabs { BrowserTab, css, wait }
-import ./page_steps { open_page, open_with_three_roads, ride_in_rhythm, ride_key, store_ride }
+import json
+import test_tabs { BrowserTab, css, open_blank_tab, wait }
+import ./page_steps {
+  open_page, open_with_three_roads, ride_button, ride_in_rhythm, ride_key, store_ride,
+}
+import ./rules/sample_logbooks { morning }
+import ./rules/sample_rides { Rider }
+import ./rules/saved_ride { SavedRide }
 
 with test_tabs
+
+fn roads(tab: BrowserTab) -> List<Text> { tab.texts(css(".rides .road")) }
 
 test "rides that finish together in two tabs are both kept" {
   set_time_limit(5m)
@@ -20,7 +28,12 @@ test "rides that finish together in two tabs are both kept" {
     for tab in tabs { tab.key_up("w") }
   }
 
-  for tab in tabs { expect tab.is_visible("Forget 2 saved rides") }
+  for tab in tabs {
+    expect tab.is_visible("Forget 2 saved rides")
+    tab.resize(700, 500)
+    tab.click("Logbook")
+    expect roads(tab) == ["Road 7 Repeat", "Road 7"]
+  }
 }
 
 fn is_refused_in(tab: BrowserTab) -> Bool {
@@ -36,9 +49,21 @@ test "a ride that storage refuses is reported in its review, and counts for noth
   ride_in_rhythm(tab)
   expect is_refused_in(tab)
   expect tab.is_visible("Forget 1 saved ride") and not tab.is_visible("Over 2 roads")
-}
 
-fn roads(tab: BrowserTab) -> List<Text> { tab.texts(css(".rides .road")) }
+  // It's not another ride's trouble, and it's saved with the next change that storage takes.
+  tab.click("Logbook")
+  expect roads(tab) == ["Road 8"]
+  tab.click(ride_button(1, "Open"))
+  expect not is_refused_in(tab)
+  tab.set_storage_full(false)
+  tab.click("Logbook")
+  tab.click(ride_button(1, "Forget"))
+  tab.click("Forget it")
+  expect roads(tab) == ["Road 7"]
+  tab.reload()
+  tab.click("Logbook")
+  expect roads(tab) == ["Road 7"]
+}
 
 test "one unreadable ride loses no others, and goes only when all are forgotten" {
   set_time_limit(2m)
@@ -59,4 +84,64 @@ test "one unreadable ride loses no others, and goes only when all are forgotten"
   expect tab.stored_keys(:local) == ["logbook"]
   expect [0, 1, 2, 3].all(it => tab.stored_file(ride_key(it)) is none)
     and not tab.screen().contains("saved ride")
+}
+
+// All that a review shows, with its chart's line and a row of its replay's pixels a minute in.
+fn review_of(tab: BrowserTab) -> (Text, Text?, List<Int>) {
+  tab.type("Seconds into the replay", "60")
+  wait(1s)
+  pixels = List.filled_by(20, i => tab.color_at(css("canvas"), 50.0 * F64(i), 200.0).g)
+  (tab.screen(), tab.attribute(css("polyline.speed"), "points"), pixels)
+}
+
+test "a ride is saved last though the clock has gone back, and opens as it first was" {
+  set_time_limit(3m)
+  tab = open_blank_tab()
+  tab.set_time_zone("Asia/Tokyo")
+  tab.set_reduced_motion(true)
+  tab.set_frame_rate(2)
+  tab.visit("/?road=7")
+  next_year = SavedRide.of(Rider.a.ride(7), 0, morning + 366 * 24h) else panic("it's fair")
+  tab.store_file("rides/z", json.encode(next_year).bytes)
+  tab.click("Start riding")
+  ride_in_rhythm(tab)
+  first = review_of(tab)
+
+  tab.reload()
+  tab.click("Logbook")
+  expect roads(tab) == ["Road 7 Repeat", "Road 7"]
+  expect tab.texts(css(".date")) == ["Mar 1, 2027, 6:01 PM", "Mar 1, 2028, 6:00 PM"]
+  expect tab.texts(css(".story"))[0] == "No scenery clearly fooled you."
+  expect tab.is_visible("Hurried on 1, dawdled on 0, of 1 road")
+  tab.click(ride_button(1, "Open"))
+  expect review_of(tab) == first
+}
+
+test "with 500 rides another is saved, and the logbook lists them a page at a time" {
+  set_time_limit(6m)
+  tab = open_page(address: "/?road=7")
+  tab.resize(100, 100)
+  var ride = SavedRide.of(Rider.a.ride(7), 0, morning) else panic("it's fair")
+  for number in 0..500 {
+    (ride.number, ride.seed) = (number, u16(1_000 + number))
+    tab.store_file(ride_key(number), json.encode(ride).bytes)
+  }
+
+  tab.resize(700, 500)
+  tab.reload()
+  tab.click("Start riding")
+  ride_in_rhythm(tab)
+  expect tab.is_visible("Over 501 roads") and not is_refused_in(tab)
+  tab.reload()
+  tab.click("Logbook")
+  expect tab.is_visible("Hurried on 500, dawdled on 0, of 501 roads")
+  expect tab.count(css(".point")) == 501 and tab.count(css(".dots circle")) == 5 * 501
+  expect roads(tab)[..2] == ["Road 7", "Road 1499"]
+
+  // The last page has one ride, and goes when that does.
+  tab.click(css("nav button", text: "21"))
+  expect roads(tab) == ["Road 1000"]
+  tab.click(ride_button(1, "Forget"))
+  tab.click("Forget it")
+  expect roads(tab).size == 25 and roads(tab).last() == "Road 1001"
 }
