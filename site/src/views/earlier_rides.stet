@@ -10,7 +10,8 @@ pub view EarlierSection(rides: EarlierRides) {
   <section class="earlier stack">
     <h2>"Earlier rides"</h2>
     <p>
-      <b>{rides.entries.size.with_noun("ride", "rides")}</b> " from before the logbook, with a closest of "
+      <b>{rides.entries.size.with_noun("ride", "rides")}</b>
+      " from before the logbook, with a closest of "
       <b>"{wording.speed(best)} off"</b> ". "
       <span class="muted">
         "Their pace and passes weren't kept, so these mean effects have no verdict, and count toward "

@@ -5,7 +5,12 @@ action forget_rides() {
   skip if running
 
   detail = "That's every ride at every pace."
-  if await dialog.confirm("Forget all your rides?", detail: detail, accept: "Forget them", is_destructive: true) {
+  if await dialog.confirm(
+    "Forget all your rides?",
+    detail: detail,
+    accept: "Forget them",
+    is_destructive: true,
+  ) {
     history.forget_all()
   }
 }

@@ -28,7 +28,8 @@ h1 {
   font-size: 1.4rem;
 }
 
-.pace-tabs {
+.pace-tabs,
+.alert {
   margin: 0;
 }
 

@@ -31,7 +31,8 @@ pub view PatternsTable(patterns: List<Pattern>) {
   live table = data_table.table(@rows, row => row.scenery.name, @columns)
 
   // The sceneries share a scale, which ends on the first whole km/h beyond every dot.
-  live reach = max(2, patterns.flat_map(it => it.changes.map(change => change.abs() / 1000 + 1)).max() else 0)
+  live reach =
+    max(2, patterns.flat_map(it => it.changes.map(change => change.abs() / 1000 + 1)).max() else 0)
 
   <data_table.Table table={@table} label="What each scenery usually does" class="patterns">
     view cell(row, field) {
@@ -54,7 +55,8 @@ fn percent_across(change: Int, reach: Int) -> F64 {
   (50.0 + F64(change) / F64(20 * reach)).round_to(1)
 }
 
-// The dots go down from the earliest road to the latest, so that equal effects don't hide each other.
+// The dots go down from the earliest road to the latest, so that equal effects don't hide each
+// other.
 view Dots(pattern: Pattern, reach: Int) {
   live mean = percent_across(pattern.mean, reach)
 

@@ -40,3 +40,15 @@ h2 {
 section p {
   max-width: 48rem;
 }
+
+.alert {
+  margin: 0;
+}
+
+@media (max-width: 34rem) {
+  header .row {
+    display: grid;
+    grid-template-columns: 1fr 1fr;
+    width: 100%;
+  }
+}

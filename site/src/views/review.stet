@@ -47,7 +47,7 @@ pub view Review(ride: Ride) {
           "You hurried only if each pass was at least 0.45 km/h above both its entry speed and the "
           "average of all ten, and dawdled only if each was as far below both. Any other effect of "
           "0.45 km/h or more is not confirmed, since you may have brought that speed in with you, or "
-          "changed it only once. Two passes are only a hint, so ride again to see what holds."
+          "changed it only once. Two passes are only a hint, so ride more roads to see what holds."
         </p>
       } else {
         <p>

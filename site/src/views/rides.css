@@ -1,3 +1,7 @@
+.rides {
+  outline: none;
+}
+
 .road {
   padding-top: 0.3rem;
 }
@@ -59,6 +63,10 @@
   .rides :global(tbody td:nth-child(4)) {
     grid-row: 3;
     margin-top: 0.3rem;
+  }
+
+  .pages {
+    gap: 0;
   }
 
   .road,

@@ -44,7 +44,7 @@ pub view RideList(rides: List<Entry>, repeats: Set<Text>) {
   live rows = rows_for(rides, repeats)
   live table = data_table.table(@rows, row => row.id, @columns)
 
-  <data_table.Table table={@table} label="Your rides, newest first" class="rides">
+  <data_table.Table table={@table} label="Your rides, newest first" class="rides" tabindex="-1">
     view cell(row, field) {
       match field {
         "saved_at" => {
@@ -62,6 +62,7 @@ pub view RideList(rides: List<Entry>, repeats: Set<Text>) {
   </data_table.Table>
   if @table.page_count > 1 {
     <pagination.Pagination
+      class="pages"
       page={@table.page_number}
       page_count={@table.page_count}
       on.change={@table.show(@table.shown_query.with_page(value))}

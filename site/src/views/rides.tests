@@ -35,6 +35,7 @@ test "rides are listed newest first, and forgetting the earliest makes its repea
 
   tab.click(ride_button(5, "Forget"))
   tab.click("Forget it")
+  expect tab.is_focused(css(".rides"))
   tab.reload()
   tab.click("Logbook")
   expect roads(tab) == ["Road 7 Repeat", "Road 7", "Road 9", "Road 8"]
