@@ -41,6 +41,8 @@ fn Pattern.of(scenery: Scenery, rides: [Entry]) -> Pattern {
 }
 
 fn effect_of(ride: Entry, scenery: Scenery) -> Effect {
+  claim result.scenery == scenery and ride.findings.effects.has(result)
+
   ride.findings.effects.first_where(it => it.scenery == scenery)
     else panic("a saved ride has an effect for each scenery")
 }
@@ -68,6 +70,9 @@ fn Pattern.margin(self) -> Int { (@hurries - @dawdles).abs() }
 
 // There's one for each scenery, in the legend's order, unless this pace has no rides.
 pub fn patterns_at(logbook: Logbook, pace: Pace) -> List<Pattern> {
+  spec rides = logbook.counted(pace)
+  claim result.size == if rides.is_empty() { 0 } else { 5 }
+  claim every i, pattern in result { pattern == Pattern.of(Scenery.all[i], rides) }
   claim if every entry in logbook.entries { keeps_entry_speeds(entry.findings) } {
     every pattern in result { pattern.hurries == 0 and pattern.dawdles == 0 }
   }
