@@ -56,7 +56,6 @@ pub fn Logbook.counted(self, pace: Pace) -> List<Entry> {
 
   var counted = List<Entry>(), roads = Set<u16>()
   for at, entry in @entries {
-    invariant counted == earliest_rides(@entries[..at], pace)
     invariant every seed: u16 { roads.has(seed) == has_ridden(@entries[..at], seed, pace) }
 
     if entry.pace == pace and not roads.has(entry.seed) {

@@ -112,6 +112,7 @@ pub proof fn a_repeat_changes_nothing(before: Logbook, added: Entry, after: Logb
     later == earlier
   }
 
+  // The patterns come from the counted rides alone, and those are as they were.
   only_a_new_road_counts(before, added, after, pace)
 }
 
