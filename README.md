@@ -60,12 +60,25 @@ The proofs are about calls that return. Those about the picture stop at what eac
 - Tested: that each kind comes once before a hill and once after one, and that the air around the rider is foggy only in fog's own stretches and while it clears after one. The way to a bank of fog is clear, what's beyond it is hidden, and in one view its pixels are checked to be soft. In each of one road's fifteen stretches, the pixels show the walls, wheat, poplars or fog that the review then names.
 
 **An effect is estimated only from level stretches.**
-- Proved: two rides of a road that agree on its level stretches get the same estimates. A level stretch has no slope anywhere. Each pass is over a level stretch, and is put down to that stretch's scenery. An effect is the average of its scenery's passes, less the average of all passes. A ride is unfair just when a pass is within 1 km/h of a limit, and the logbook takes just the fair ones.
+- Proved: two rides of a road that agree on its level stretches get the same estimates. A level stretch has no slope anywhere. Each pass is over a level stretch, and is put down to that stretch's scenery. An effect is the average of its scenery's passes, less the average of all passes. A ride is unfair just when a pass is within 1 km/h of a limit, and of the finished rides, the logbook takes just the fair ones.
 - Tested: each pass's average speed, that every scenery gets two passes and an effect, that a drift that's the same in every meter isn't blamed on scenery, and that a whole ride's table, chart and replay match figures that were worked out separately.
 
 **Scenery is blamed only for what happened in it.**
 - Proved: if your speed varies by less than 0.45 km/h within each level stretch, no scenery is called Hurried or Dawdled, whatever you did on the hills. Each of the four verdicts is given just when the rule above says, with averages rounded down to 0.001 km/h. An entry speed is that of the first tick in the stretch.
-- Tested: the headline, also for riders who do anything on the hills, and that "No clear effect" stands beside just the figures under 0.5. So are the table's words, which of them get a color, that it fits a phone, and that rides saved before there were entry speeds still count.
+- Tested: the headline, also for riders who do anything on the hills, and that "No clear effect" stands beside just the figures under 0.5. So are the table's words, which of them get a color, and that it fits a phone.
+
+**Only a road's earliest ride at a pace counts.**
+- Proved: the rides that count are just those, in the logbook's order, and the means and tallies are of them alone. A repeat, or a ride at another pace, that's added at the end changes no scenery's mean, tally or verdict. Each verdict is given just when the rule above says, with means cut to 0.001 km/h, and each half of the headline takes the scenery that the rule says. The closest ride is the least of all at its pace.
+- Tested: that a new ride goes at the end whatever the clock says, against a plain list and in the page. So are which rides are marked "Repeat", the words, colors and dots, the chart, and that the logbook fits a phone.
+
+**An opened ride is the one that was ridden.**
+- Proved: opening what was made for saving gives back the same road and pace, and the same speed, place and effort at every tick. The figures that are saved beside it are its own.
+- Checked on every opening: a ride that doesn't play back to those figures isn't opened, and the list says that its replay is damaged.
+- Tested: the trip through the browser's storage, that a review's text, chart and a row of its replay's pixels are the same after a reload, and that a ride which was saved by this version still opens.
+
+**A held speed is never called a habit.**
+- Proved: if your speed varies by less than 0.45 km/h within each level stretch of every ride in the logbook, no scenery is Usually hurried or Usually dawdled, whatever you did on the hills.
+- Tested: the logbook's headline, for such riders too.
 
 **The ghost and the score go by the pace that was ridden.**
 - Proved, at every pace: the ghost holds the pace up to the finish, to within rounding, never passes the line, and stands on it from its finishing time on. That time is right, and so are the score's two averages, which leave out the time with the speedometer.
@@ -76,9 +89,10 @@ The proofs are about calls that return. Those about the picture stop at what eac
 - Tested, along columns and rows of pixels: no shadow darkens the ground by more than 12%, or by 2.5% more than at the next pixel. That's measured standing still and at top speed, in fog, on a hill, in windows of several shapes, on a phone's dense screen, and in the replay, whole and split. Tufts break up the shadows on the grass verges, so there softness is measured between the tufts, right across both verges, in one view from the saddle among the close poplars. The switch is tested on the first screen, in a paused ride and in the replay.
 
 **The rest.**
-- Proved: the page's Forget step runs only after a yes. That saving a ride keeps the earlier ones is only tested.
-- Checked by the compiler: the code can't use the browser's calls for sound.
-- Tested: reduced motion, each way of pausing, keys that repeat, each way of skipping in the replay, the speedometer's going, and two tabs that save a ride at once. So are that each leaf touches its crown, that no nearer wall covers any ivy, and that the paces and Start riding show whole on a phone, either way up.
+- Proved: the page's steps that forget one ride, or all, run only after a yes. What they remove is only tested, and so is that saving a ride keeps the others.
+- Checked by the compiler: the code can't use the browser's calls for sound, and only the step that rides along the road calls the one that saves.
+- Tested: a refused save, an unreadable ride, earlier rides, Ride again, and saving and listing with 500 rides. The time was measured by hand: with 500 rides and no GPU, the logbook opens in 0.2 s, or 0.6 s from loading the page.
+- Tested: reduced motion, each way of pausing, keys that repeat, each way of skipping in the replay, the speedometer's going, and two tabs that save a ride at once. So are that each leaf touches its crown, that no nearer wall covers any ivy, and that the paces, Start riding and Logbook show whole on a phone, either way up.
 
 ## Choices that the brief left open
 
@@ -93,9 +107,17 @@ The proofs are about calls that return. Those about the picture stop at what eac
 - The pedals and brakes are read once a frame, so a tap that falls between two frames does nothing.
 - As the replay splits or joins, the leader's camera glides the few meters between the cyclists. A skip cuts straight to the new picture.
 - If the device asks for reduced motion, the first screen stands still and the replay waits for Play.
+- "Ride a new road" always draws a road at random, at the chosen pace, even while a link's road is on offer.
+- "Back" returns to the screen that opened the logbook, which may be an opened ride's review.
+- The logbook's sceneries run from the greatest mean to the least, and its rides come 25 to a page. Dates and times are shown in the device's present time zone.
+- A ride whose save was refused counts for nothing. While the page stays open, it's tried again with the next ride that's saved or forgotten, unless the browser wouldn't let the logbook be read.
+- The logbook says how many saved rides it can't read. They're counted in "Forget 3 saved rides", and go only then. An earlier ride that can't be read is just left out.
+- If two tabs save a ride at the same moment, chance decides which is the earlier, and both tabs then agree.
 
 ## The code
 
-In site/src, rules/ has the route, the bicycle and the estimates, scene/ paints the canvas, and views/ has the screens. The state is in game.stet, controls.stet, settings.stet and history.stet.
+In site/src, rules/ has the route, the bicycle, the estimates and the logbook, scene/ paints the canvas, and views/ has the screens. The state is in game.stet, controls.stet, settings.stet and history.stet.
 
-The page uses Stet's look, icons, dialog, tooltips and data table. It leaves out widgets/shortcuts, which runs a command for each press, because the pedals and brakes need to know how long a key is held.
+A saved ride is about 3 KB, since it keeps your efforts and is ridden again when it's opened. So a change to the roads, the bicycle or the estimates has to keep the old ones for rides that are already saved. The test with rules/golden/road_7.json is there to catch one that doesn't.
+
+The page uses Stet's look, icons, dialog, tabs, tooltips and data table. It leaves out widgets/shortcuts, which runs a command for each press, because the pedals and brakes need to know how long a key is held.
