@@ -142,7 +142,7 @@ test "a rhythm that drifts is shown as not confirmed, without a verdict's color,
 
 test "pedaling flat out gets an explanation, and no table" {
   set_time_limit(3m)
-  tab = open_page()
+  tab = open_page(address: "/?road=7")
   start_riding(tab)
   tab.key_down("w")
   wait(75s)
