@@ -112,6 +112,11 @@ test "Ride again starts that road and chooses its pace, and a link's road stays 
   coast_to_review(tab)
   expect tab.is_visible("Road 8 at 25 km/h") and tab.is_visible("Forget 3 saved rides")
   expect not tab.screen().contains("couldn't be saved")
+
+  // Only the first screen offers the link's road.
+  tab.click("Ride a new road")
+  coast_to_review(tab)
+  expect not tab.is_visible("Road 8 at 25 km/h") and not tab.is_visible("Road 20 at 25 km/h")
   tab.click("Change pace")
   expect tab.texts(css(".paces [aria-pressed=true]")) == ["Steady 25 km/h"]
   expect tab.is_visible("Your link leads to road 20.")
