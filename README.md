@@ -13,6 +13,12 @@ It's written in Stet, whose pages are experimental, and it has been tried only i
     stet prove
     stet release        # writes the site to site/dist
 
+## The replay's speed
+
+Beside Play are 1×, 2× and 4×. At 4×, each second of watching plays four seconds of the ride, for you and the ghost alike. Choosing a speed keeps the replay's moment, and whether it's playing. The tags, the slider and its arrow keys still go by the ride's own speeds and seconds.
+
+The choice starts at 1×, and is kept with your other settings, for every later review. Riding and the first screen don't speed up. The speed never changes a saved ride or a figure, and at any moment of the ride you and the ghost are at the same places whatever it is.
+
 ## When a scenery is named
 
 You pass each kind of scenery twice on level road. A pass's entry speed is your speed at the first tick in its stretch, and the pass's own speed is your average after the first 15 m. The scenery's effect is the average of its two passes, less the average of all ten.
