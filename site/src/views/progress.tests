@@ -18,8 +18,14 @@ test "the chart has each of this pace's rides in order, and marks the repeats" {
   (plot, last) = (tab.bounding_box(css(".plot svg")), tab.bounding_box(css(".point:last-child")))
   expect (last.x + last.width / 2.0).is_near(plot.x + 0.9 * plot.width, 1.0)
   expect (last.y + last.height / 2.0).is_near(plot.y + 0.93 * plot.height, 1.0)
+
+  // Hovering scrolls to a dot that's out of view, and a scroll that's heard late hides the tooltip.
+  // So the window is made tall enough that nothing has to scroll.
+  tab.resize(700, 2000)
+  dot = tab.bounding_box(css(".point:last-child"))
   tab.hover(css(".point:last-child"))
   wait(1s)
+  expect tab.bounding_box(css(".point:last-child")) == dot
   expect tab.texts(role(:tooltip)) == ["Road 7, 0.1 km/h off"]
 }
 
