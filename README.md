@@ -75,7 +75,11 @@ The proofs are about calls that return. Those about the picture stop at what eac
 
 **Only a road's earliest ride at a pace counts.**
 - Proved: the rides that count are just those, in the logbook's order, and the means and tallies are of them alone. A repeat, or a ride at another pace, that's added at the end changes no scenery's mean, tally or verdict. Each verdict is given just when the rule above says, with means cut to 0.001 km/h, and each half of the headline takes the scenery that the rule says. The closest ride is the least of all at its pace.
-- Tested: that a new ride goes at the end whatever the clock says, against a plain list and in the page. So are which rides are marked "Repeat", the words, colors and dots, the chart, and that the logbook fits a phone.
+- Tested: which rides are marked "Repeat", the words, colors and dots, the chart and its tooltip, and that the logbook fits a phone.
+
+**A saved ride goes at the end, and keeps the others.**
+- Proved: once the logbook has been read, the page hands each ride that it saves to storage with a higher number than every ride that it has from there, whichever have been forgotten and whatever the clock says. With such a ride added, the logbook is the old one in its order and then that ride, whatever order storage hands them over in.
+- Tested: that storage keeps the new ride and the others, in the page, also after some were forgotten and after the clock has gone back. Any mix of saving and forgetting is tested against a plain list.
 
 **An opened ride is the one that was ridden.**
 - Proved: opening what was made for saving gives back the same road and pace, and the same speed, place and effort at every tick. The figures that are saved beside it are its own.
@@ -95,7 +99,7 @@ The proofs are about calls that return. Those about the picture stop at what eac
 - Tested, along columns and rows of pixels: no shadow darkens the ground by more than 12%, or by 2.5% more than at the next pixel. That's measured standing still and at top speed, in fog, on a hill, in windows of several shapes, on a phone's dense screen, and in the replay, whole and split. Tufts break up the shadows on the grass verges, so there softness is measured between the tufts, right across both verges, in one view from the saddle among the close poplars. The switch is tested on the first screen, in a paused ride and in the replay.
 
 **The rest.**
-- Proved: the page's steps that forget one ride, or all, run only after a yes. What they remove is only tested, and so is that saving a ride keeps the others.
+- Proved: the page's steps that forget one ride, or all, run only after a yes. What they remove is only tested.
 - Checked by the compiler: the code can't use the browser's calls for sound, and only the step that rides along the road calls the one that saves.
 - Tested: a refused save, an unreadable ride, earlier rides, Ride again, and saving and listing with 500 rides. The time was measured by hand: with 500 rides and no GPU, the logbook opens in 0.2 s, or 0.6 s from loading the page.
 - Tested: reduced motion, each way of pausing, keys that repeat, each way of skipping in the replay, the speedometer's going, and two tabs that save a ride at once. So are that each leaf touches its crown, that no nearer wall covers any ivy, and that the paces, Start riding and Logbook show whole on a phone, either way up.

@@ -2,7 +2,7 @@
 import page
 import storage
 import ./rules/earlier { EarlierRides, read_earlier_rides }
-import ./rules/logbook { Entry, Logbook }
+import ./rules/logbook { Logbook, entries_of }
 import ./rules/ride { Ride }
 import ./rules/saved_ride { SavedRide }
 
@@ -14,7 +14,7 @@ live saved_earlier = storage.slot("logbook", EarlierRides(), from_text: read_ear
 // The rides that this tab has finished, and that aren't yet known to be on disk.
 var unsaved_ids = Set<Text>()
 
-live entries = @saved.all.map((id, ride) => Entry.of(id, ride))
+live entries = entries_of(@saved.all)
 
 pub live rides = Logbook(@entries.filter(it => not is_refused(it.id)))
 pub live earlier_rides = @saved_earlier.value
@@ -27,14 +27,25 @@ pub live ride_count = @rides.entries.size + @unreadable_count + @earlier_rides.e
 
 // Returns the ride's id, or none if it isn't the kind that's saved.
 pub fn record(ride: Ride) -> Text? {
+  // The ride is numbered after all that are stored, however many have been forgotten.
+  claim before store(_, added) {
+    every _, other in old @saved.all { other.number < added.number }
+  }
+
+  claim if result is not none and not (old @saved.is_loading or old @saved.is_unavailable) {
+    store called
+  }
+
   saved_ride = try SavedRide.of(ride, Logbook(@entries).next_number(), Clock.now())
   id = page.uuid()
   @unsaved_ids.add(id)
 
   // Without the other rides, there's no telling which number would put this one after them.
-  if not (@is_loading or @is_unavailable) { @saved.set(id, saved_ride) }
+  if not (@is_loading or @is_unavailable) { store(id, saved_ride) }
   id
 }
+
+fn store(id: Str, added: SavedRide) { @saved.set(id, added) }
 
 // Storage holds on to a ride that it couldn't write, and tries again with the next change.
 pub fn is_refused(id: Str) -> Bool {

@@ -57,8 +57,7 @@ test "a ride that storage refuses is reported in its review, and counts for noth
   expect not is_refused_in(tab)
   tab.set_storage_full(false)
   tab.click("Logbook")
-  tab.click(ride_button(1, "Forget"))
-  tab.click("Forget it")
+  forget_row(tab, 1)
   expect roads(tab) == ["Road 7"]
   tab.reload()
   tab.click("Logbook")
@@ -117,6 +116,29 @@ test "a ride is saved last though the clock has gone back, and opens as it first
   expect review_of(tab) == first
 }
 
+fn forget_row(tab: BrowserTab, row: Int) {
+  tab.click(ride_button(row, "Forget"))
+  tab.click("Forget it")
+}
+
+test "a ride that's saved after others were forgotten still comes last" {
+  set_time_limit(3m)
+  tab = open_with_three_roads()
+  tab.click("Logbook")
+  forget_row(tab, 3)
+  forget_row(tab, 2)
+  expect roads(tab) == ["Road 9"]
+  tab.click(ride_button(1, "Ride again"))
+  ride_in_rhythm(tab)
+  tab.click("Logbook")
+  expect roads(tab) == ["Road 9 Repeat", "Road 9"]
+  expect tab.texts(css(".patterns tr:has(.scenery-fog) td:not(:has(.dots))"))
+    == ["Fog", "+1.9 km/h", "Too few roads", "Hurried on 1, dawdled on 0, of 1 road"]
+
+  forget_row(tab, 1)
+  expect roads(tab) == ["Road 9"] and tab.texts(css(".miss")) == ["0.7 km/h off"]
+}
+
 test "with 500 rides another is saved, and the logbook lists them a page at a time" {
   set_time_limit(6m)
   tab = open_page(address: "/?road=7")
@@ -141,7 +163,6 @@ test "with 500 rides another is saved, and the logbook lists them a page at a ti
   // The last page has one ride, and goes when that does.
   tab.click(css("nav button", text: "21"))
   expect roads(tab) == ["Road 1000"]
-  tab.click(ride_button(1, "Forget"))
-  tab.click("Forget it")
+  forget_row(tab, 1)
   expect roads(tab).size == 25 and roads(tab).last() == "Road 1001"
 }

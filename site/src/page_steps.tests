@@ -85,7 +85,7 @@ pub fn sprint_to_review(tab: BrowserTab) {
   tab.resize(1100, 800)
 }
 
-// Rides road 7 at Steady from the run-up to the review, in a rhythm that drifts but stays fair.
+// Rides road 7 or 9 at Steady from the run-up to the review, in a rhythm that drifts but is fair.
 pub fn ride_in_rhythm(tab: BrowserTab) {
   tab.resize(100, 100)
   wait(3s)

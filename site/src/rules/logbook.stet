@@ -19,6 +19,10 @@ pub fn Entry.of(id: Str, saved: SavedRide) -> Entry {
   Entry { id, number, saved_at, seed, pace, miss, findings }
 }
 
+pub fn entries_of(stored: Map<Text, SavedRide>) -> List<Entry> {
+  stored.map((id, ride) => Entry.of(id, ride))
+}
+
 pub type Logbook { pub readonly entries: List<Entry> }
   // Rides are in the order saved, whatever their dates are.
   claim every i in 1..@entries.size { @entries[i - 1].number <= @entries[i].number }
@@ -34,6 +38,30 @@ pub fn Logbook.next_number(self) -> Size {
   claim every entry in @entries { entry.number < result }
 
   (@entries.map(it => it.number).max() else return 0) + 1
+}
+
+// A ride with a higher number than the others goes at the end, and keeps them in their order,
+// whichever have been forgotten and whatever order storage hands them over in.
+pub proof fn a_saved_ride_goes_last(
+  before: Map<Text, SavedRide>,
+  id: Text,
+  added: SavedRide,
+  after: [Entry],
+) {
+  require every _, other in before { other.number < added.number }
+  require is_permutation(after, entries_of(before) + [Entry.of(id, added)])
+  claim Logbook(after).entries == Logbook(entries_of(before)).entries + [Entry.of(id, added)]
+
+  prove entries_of(before).all_distinct(it => it.id)
+  prove every entry in entries_of(before) { entry.number < added.number }
+
+  the_highest_number_sorts_last(entries_of(before), Entry.of(id, added), after)
+}
+
+proof fn the_highest_number_sorts_last(before: [Entry], added: Entry, after: [Entry]) {
+  require before.all_distinct(it => it.id) and is_permutation(after, before + [added])
+  require every entry in before { entry.number < added.number }
+  claim Logbook(after).entries == Logbook(before).entries + [added]
 }
 
 pub fn Logbook.rides_at(self, pace: Pace) -> List<Entry> { @entries.filter(it => it.pace == pace) }
