@@ -114,6 +114,27 @@ pub fn open_with_three_roads(address: Str = "/") -> BrowserTab {
   tab
 }
 
+// Opens the ride that heads the logbook's list.
+pub fn open_latest_ride(tab: BrowserTab) {
+  tab.click("Logbook")
+  tab.click(ride_button(1, "Open"))
+}
+
+// Rider A's ride of road 7, which lasts 137.8 s, with its replay waiting at the start.
+pub fn open_road_seven() -> BrowserTab {
+  tab = open_page()
+  tab.set_reduced_motion(true)
+  store_ride(tab, 0, :a, 7)
+  open_latest_ride(tab)
+  wait(1s)
+  tab
+}
+
+// The replay's speeds that a screen reader says are on.
+pub fn chosen_speeds(tab: BrowserTab) -> List<Text> {
+  tab.texts(css("[role=group][aria-label='Replay speed'] [aria-pressed=true]"))
+}
+
 // Two rides, as the page saved them before it had a logbook screen.
 pub fn store_earlier_rides(tab: BrowserTab) {
   first = `{"miss":800,"effects":[{"scenery":"fog","change":2000}]}`

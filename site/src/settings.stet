@@ -1,16 +1,20 @@
 // The rider's choices, which are kept in the browser.
 import json { Json }
 import storage
+import ./rules/replay_speed { ReplaySpeed }
 import ./rules/ride { Pace }
 
-data Settings { pace: Pace = :steady, has_shadows: Bool = true }
+data Settings { pace: Pace = :steady, has_shadows: Bool = true, replay_speed: ReplaySpeed = :normal }
 Settings is Json
 
 live saved = storage.slot("settings", Settings {})
 
 pub live pace = @saved.value.pace
 pub live has_shadows = @saved.value.has_shadows
+pub live replay_speed = @saved.value.replay_speed
 
 pub fn choose_pace(chosen: Pace) { @saved.change(it => it.pace = chosen) }
 
 pub fn show_shadows(is_on: Bool) { @saved.change(it => it.has_shadows = is_on) }
+
+pub fn choose_replay_speed(chosen: ReplaySpeed) { @saved.change(it => it.replay_speed = chosen) }

@@ -40,7 +40,7 @@ section {
 
 .transport {
   display: grid;
-  grid-template-columns: auto minmax(0, 1fr) auto;
+  grid-template-columns: auto auto minmax(0, 1fr) auto;
   align-items: center;
   gap: 0.8rem;
   font-size: 0.9rem;

@@ -3,6 +3,7 @@ import browser
 import icons { Icon }
 import ../rules/findings { Findings }
 import ../rules/ghost
+import ../rules/replay_speed { ReplaySpeed }
 import ../rules/ride { Ride }
 import ../scene/chase { Split }
 import ../scene/curves { whole }
@@ -44,7 +45,10 @@ pub view Replay(ride: Ride, findings: Findings) {
   fn play(canvas: HTMLCanvasElement) {
     var clock = FrameClock(), painted: Frame? = none
     loop {
-      seconds = clock.seconds_until(await Window.next_frame())
+      watched = clock.seconds_until(await Window.next_frame())
+
+      // The split goes by the ride's seconds too, so that it opens before the leader is far ahead.
+      seconds = watched * F64(settings.replay_speed.factor)
       if @is_playing { set_time(@time + seconds) }
       @split.follow(@lead, seconds)
       screen = Screen.of(canvas) else continue
@@ -85,6 +89,7 @@ pub view Replay(ride: Ride, findings: Findings) {
           <Icon name={icons.play}/> "Play"
         }
       </button>
+      <SpeedChoice/>
       <input
         type="range"
         aria-label="Seconds into the replay"
@@ -97,4 +102,17 @@ pub view Replay(ride: Ride, findings: Findings) {
     </div>
     <RouteChart ride={ride} findings={findings} time={@time} on.seek={seek(value)}/>
   </section>
+}
+
+view SpeedChoice() {
+  <div class="segmented" role="group" aria-label="Replay speed">
+    for speed in ReplaySpeed.all {
+      <button
+        aria-pressed={speed == settings.replay_speed}
+        on.click={settings.choose_replay_speed(speed)}
+      >
+        "{speed.factor}×"
+      </button>
+    }
+  </div>
 }

@@ -1,5 +1,5 @@
 import test_tabs { BrowserTab, TestColor, css, wait }
-import ../page_steps { open_page, sprint_to_review, start_riding }
+import ../page_steps { chosen_speeds, open_page, open_road_seven, sprint_to_review, start_riding }
 
 with test_tabs
 
@@ -161,4 +161,72 @@ test "the ghost waits at the finish for a rider who never pedals, until the repl
 test "a rider who wins ends the replay some meters ahead of a ghost that's still riding" {
   set_time_limit(3m)
   expect tags_at(open_replay(), 74) == ["Ghost 25.0 km/h", "451.9 m ahead"]
+}
+
+// The slider's second, and the rider's tag.
+fn moment(tab: BrowserTab) -> Text { "{tab.value(slider)} s: {tab.texts(css(".of-rider"))[0]}" }
+
+test "the replay starts at 1×, and at 4× six seconds of watching play 24 of the ride" {
+  tab = open_road_seven()
+  expect tab.texts(css(".segmented button")) == ["1×", "2×", "4×"] and chosen_speeds(tab) == ["1×"]
+  tab.click("4×")
+  wait(2s)
+  expect chosen_speeds(tab) == ["4×"] and tab.value(slider) == "0"
+  tab.click("Play")
+  wait(6s)
+  expect moment(tab) == "24 s: You 22.7 km/h 0.9 m behind"
+  expect tab.texts(css(".of-ghost")) == ["Ghost 25.0 km/h"]
+
+  // The ghost has gone 166.7 of the chart's 960 m.
+  expect (tab.attribute(css(".marker.pace"), "style") else "").contains("left: 17.36%")
+}
+
+test "changing speed while the replay plays keeps its moment, and keeps it playing" {
+  tab = open_road_seven()
+  tab.click("Play")
+  for (speed, time) in [("1×", 3s), ("2×", 5s), ("4×", 3s)] {
+    before = moment(tab)
+    tab.click(speed)
+    expect moment(tab) == before and tab.is_visible("Pause")
+    wait(time)
+  }
+
+  expect moment(tab) == "25 s: You 22.7 km/h 1.6 m behind"
+  expect tab.texts(css(".stats dd")) == ["0.8 km/h", "25.1 km/h", "0.4 s ahead", "0.8 km/h off"]
+}
+
+test "at 4× an arrow still skips one second, and the chart skips to the same moment" {
+  tab = open_road_seven()
+  skip(tab, :along_chart(0.5))
+  halfway = moment(tab)
+  tab.click("4×")
+  tab.type(slider, "24")
+  tab.press_in(slider, "right")
+  expect moment(tab) == "25 s: You 22.7 km/h 1.6 m behind"
+  tab.press_in(slider, "left")
+  expect moment(tab) == "24 s: You 22.7 km/h 0.9 m behind"
+  skip(tab, :along_chart(0.5))
+  expect moment(tab) == halfway
+}
+
+test "at 4× the replay stops on the ride's last moment, and Play starts it over at 4×" {
+  tab = open_road_seven()
+  tab.click("4×")
+  tab.type(slider, "130")
+  tab.click("Play")
+  wait(2s)
+  expect moment(tab) == "138 s: You 25.0 km/h 3.1 m ahead"
+  tab.click("Play")
+  wait(3s)
+  expect moment(tab) == "12 s: You 25.0 km/h side by side"
+}
+
+test "the speeds follow Play in the tab order, and Enter or Space chooses one" {
+  tab = open_road_seven()
+  tab.focus("Play")
+  for key in ["tab", "tab", "enter"] { tab.press(key) }
+  expect chosen_speeds(tab) == ["2×"] and tab.is_focused("2×")
+  for key in ["tab", "space"] { tab.press(key) }
+  expect chosen_speeds(tab) == ["4×"] and tab.attribute("2×", "aria-pressed") == "false"
+  expect tab.is_visible("Play")
 }
