@@ -4,7 +4,12 @@ import storage
 import ./rules/replay_speed { ReplaySpeed }
 import ./rules/ride { Pace }
 
-data Settings { pace: Pace = :steady, has_shadows: Bool = true, replay_speed: ReplaySpeed = :normal }
+data Settings {
+  pace: Pace = :steady,
+  has_shadows: Bool = true,
+  replay_speed: ReplaySpeed = :normal,
+}
+
 Settings is Json
 
 live saved = storage.slot("settings", Settings {})

@@ -1,5 +1,8 @@
 import test_tabs { BrowserTab, css, wait }
-import ./page_steps { hold_key, open_page, start_riding }
+import ./page_steps {
+  chosen_speeds, hold_key, open_latest_ride, open_page, open_road_seven, speedometer, start_riding,
+  store_ride,
+}
 
 with test_tabs
 
@@ -48,4 +51,49 @@ test "shadows stay off after a reload, and the switch is there during a ride too
   tab.click("Start riding")
   tab.click("Pause")
   expect not tab.is_checked("Tree shadows")
+}
+
+const slider = "Seconds into the replay"
+
+test "the replay's speed is kept after a reload, and riding doesn't speed up" {
+  tab = open_road_seven()
+  tab.click("2×")
+  tab.reload()
+  open_latest_ride(tab)
+  wait(1s)
+  tab.click("Play")
+  wait(5s)
+  expect chosen_speeds(tab) == ["2×"] and tab.value(slider) == "10"
+
+  tab.click("4×")
+  tab.click("Ride again")
+  wait(3s)
+  expect speedometer(tab) == "25.0"
+    and tab.is_visible("This is 25 km/h. Watch how the road goes by.")
+  wait(5500ms)
+  expect speedometer(tab) == "19.5"
+  wait(1s)
+  expect tab.count(css(".speedometer")) == 0
+}
+
+test "settings that were saved before the replay had speeds are kept" {
+  tab = open_page()
+  tab.store(:local, "settings", `{"pace":"brisk","has_shadows":false}`)
+  store_ride(tab, 0, :a, 7, pace: :brisk)
+  for (kept, next) in [("1×", "4×"), ("4×", "1×")] {
+    tab.reload()
+    expect tab.texts(css(".paces [aria-pressed=true]")) == ["Brisk 30 km/h"]
+    open_latest_ride(tab)
+    expect chosen_speeds(tab) == [kept] and not tab.is_checked("Tree shadows")
+    tab.click(next)
+  }
+}
+
+test "the replay's speed can be chosen while storage is full" {
+  tab = open_road_seven()
+  tab.set_storage_full(true)
+  tab.click("4×")
+  tab.click("Play")
+  wait(2s)
+  expect chosen_speeds(tab) == ["4×"] and tab.value(slider) == "8"
 }

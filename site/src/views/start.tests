@@ -1,5 +1,5 @@
 import test_tabs { BrowserTab, TestColor, css, open_blank_tab, wait }
-import ../page_steps { open_page }
+import ../page_steps { open_page, open_road_seven }
 
 with test_tabs
 
@@ -19,6 +19,23 @@ test "the first screen rolls by, and stands still once the device asks for reduc
   tab.set_reduced_motion(true)
   still = trunks_soon(tab)
   expect trunks_soon(tab) == still
+}
+
+// What has rolled by a second after the first screen was let go, with the replay at this speed.
+fn trunks_after_choosing(speed: Str) -> List<TestColor> {
+  tab = open_road_seven()
+  tab.click(speed)
+  tab.click("Change pace")
+  wait(1s)
+  tab.set_reduced_motion(false)
+  trunks = trunks_soon(tab)
+  tab.close()
+  trunks
+}
+
+test "the first screen rolls by no faster when the replay is at 4×" {
+  set_time_limit(2m)
+  expect trunks_after_choosing("1×") == trunks_after_choosing("4×")
 }
 
 // The paces, Start riding and Logbook have to show whole, and the page mustn't have scrolled to
