@@ -38,12 +38,27 @@ section {
   text-align: right;
 }
 
-.transport {
-  display: grid;
-  grid-template-columns: auto auto minmax(0, 1fr) auto;
+.transport,
+.playing,
+.seeking {
+  display: flex;
   align-items: center;
-  gap: 0.8rem;
+  gap: 0.5rem 0.8rem;
+}
+
+.transport {
+  flex-wrap: wrap;
   font-size: 0.9rem;
+}
+
+/* On a phone this takes a line of its own, so that the slider is long enough to use. */
+.seeking {
+  flex: 1 1 18rem;
+}
+
+.seeking input {
+  flex: 1;
+  min-width: 120px;
 }
 
 .play {

@@ -82,23 +82,27 @@ pub view Replay(ride: Ride, findings: Findings) {
       </p>
     </div>
     <div class="transport">
-      <button class="play" on.click={play_or_pause()}>
-        if @is_playing {
-          <Icon name={icons.pause}/> "Pause"
-        } else {
-          <Icon name={icons.play}/> "Play"
-        }
-      </button>
-      <SpeedChoice/>
-      <input
-        type="range"
-        aria-label="Seconds into the replay"
-        min="0"
-        max={@last_second}
-        value={@second}
-        on.input={seek(F64(value))}
-      />
-      <ShadowSwitch/>
+      <div class="playing">
+        <button class="play" on.click={play_or_pause()}>
+          if @is_playing {
+            <Icon name={icons.pause}/> "Pause"
+          } else {
+            <Icon name={icons.play}/> "Play"
+          }
+        </button>
+        <SpeedChoice/>
+      </div>
+      <div class="seeking">
+        <input
+          type="range"
+          aria-label="Seconds into the replay"
+          min="0"
+          max={@last_second}
+          value={@second}
+          on.input={seek(F64(value))}
+        />
+        <ShadowSwitch/>
+      </div>
     </div>
     <RouteChart ride={ride} findings={findings} time={@time} on.seek={seek(value)}/>
   </section>

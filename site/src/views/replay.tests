@@ -1,5 +1,8 @@
-import test_tabs { BrowserTab, TestColor, css, wait }
-import ../page_steps { chosen_speeds, open_page, open_road_seven, sprint_to_review, start_riding }
+import test_tabs { BrowserTab, TestColor, css, open_blank_tab, wait }
+import ../page_steps {
+  chosen_speeds, open_latest_ride, open_page, open_road_seven, sprint_to_review, start_riding,
+  store_ride,
+}
 
 with test_tabs
 
@@ -229,4 +232,31 @@ test "the speeds follow Play in the tab order, and Enter or Space chooses one" {
   for key in ["tab", "space"] { tab.press(key) }
   expect chosen_speeds(tab) == ["4×"] and tab.attribute("2×", "aria-pressed") == "false"
   expect tab.is_visible("Play")
+}
+
+test "on a phone the replay's controls show whole, and the slider is at least 120 pixels wide" {
+  set_time_limit(2m)
+  tab = open_blank_tab()
+
+  // The look makes its controls larger for a finger.
+  if each(false, true) { tab.add_touch_screen() }
+  tab.set_reduced_motion(true)
+  tab.set_frame_rate(2)
+  tab.visit("/")
+  store_ride(tab, 0, :a, 7)
+  open_latest_ride(tab)
+  for width in [320, 360, 430, 500, 560, 580, 640] {
+    tab.resize(width, 640)
+    controls = css(".transport :is(button, [type=range], label)")
+    boxes = tab.bounding_boxes(controls)
+    expect boxes.size == 6 and tab.bounding_box(slider).width >= 120.0
+    for i, box in boxes {
+      expect 0.0 <= box.x and box.x + box.width <= F64(width)
+      expect 0.0 <= box.y and box.y + box.height <= 640.0
+      expect not boxes[..i].any(it => it.overlaps(box))
+    }
+
+    expect not tab.overflows_horizontally(css("html, .transport, .segmented"))
+    expect not tab.overflows_horizontally(controls)
+  }
 }
