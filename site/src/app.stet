@@ -6,7 +6,9 @@ import ./scene/chase
 import ./scene/saddle
 import ./scene/trees
 import ./scene/world
+import ./settings
 import ./views/logbook { LogbookScreen }
+import ./views/replay
 import ./views/review { Review }
 import ./views/riding { Riding }
 import ./views/start { Start }
@@ -21,6 +23,9 @@ claim before history.forget_all() { dialog.confirm returned true }
 
 // Only finishing a ride saves one, so opening a ride can't.
 claim never uses history.record except [game.advance]
+
+// Only the replay reads its speed, so that can't change a ride or a figure.
+claim never uses settings.replay_speed except [replay.Replay]
 
 fn press_key(event: KeyEvent) {
   if game.stage != :riding { return }

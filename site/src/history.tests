@@ -1,7 +1,8 @@
 import json
-import test_tabs { BrowserTab, css, open_blank_tab, wait }
+import test_tabs { BrowserTab, becomes_true, css, open_blank_tab, wait }
 import ./page_steps {
-  open_page, open_with_three_roads, ride_button, ride_in_rhythm, ride_key, store_ride,
+  chosen_speeds, open_page, open_road_seven, open_with_three_roads, ride_button, ride_in_rhythm,
+  ride_key, store_ride,
 }
 import ./rules/sample_logbooks { morning }
 import ./rules/sample_rides { Rider }
@@ -114,6 +115,35 @@ test "a ride is saved last though the clock has gone back, and opens as it first
   expect tab.is_visible("Hurried on 1, dawdled on 0, of 1 road")
   tab.click(ride_button(1, "Open"))
   expect review_of(tab) == first
+}
+
+// What a new ride's review and the logbook show, and what's stored of an older ride, once the
+// replay has been watched to its end at this speed.
+fn after_watching_at(speed: Str) -> (List<Text>, Text, Text?) {
+  tab = open_road_seven()
+  tab.click(speed)
+  tab.click("Ride again")
+  ride_in_rhythm(tab)
+  tab.type("Seconds into the replay", "90")
+  tab.click("Play")
+  expect becomes_true(20s, () => tab.is_visible("Play")) and chosen_speeds(tab) == [speed]
+  review = tab.texts(css("h1, .tag, .stats, table"))
+  tab.reload()
+  tab.click("Logbook")
+  seen = (
+    review,
+    tab.texts(css(".stats, .patterns, .road, .story, .miss")).join("\n"),
+    tab.stored_file(ride_key(0))?.text(),
+  )
+  tab.click("Forget 2 saved rides")
+  tab.click("Forget them")
+  tab.close()
+  seen
+}
+
+test "the replay's speed changes no saved ride, and no figure in the review or the logbook" {
+  set_time_limit(5m)
+  expect after_watching_at("1×") == after_watching_at("4×")
 }
 
 fn forget_row(tab: BrowserTab, row: Int) {

@@ -16,7 +16,9 @@ live saved = storage.slot("settings", Settings {})
 
 pub live pace = @saved.value.pace
 pub live has_shadows = @saved.value.has_shadows
-pub live replay_speed = @saved.value.replay_speed
+
+// This is a function so that a claim can say who calls it.
+pub fn replay_speed() -> ReplaySpeed { @saved.value.replay_speed }
 
 pub fn choose_pace(chosen: Pace) { @saved.change(it => it.pace = chosen) }
 

@@ -42,6 +42,15 @@ pub fn draw(screen: Screen, ride: Ride, time: F64, split: Split, has_shadows: Bo
     identical(route, ride.route) and viewpoint.height == 1.9
   }
 
+  // Only the ride and its moment decide where the two are, however fast the replay got there.
+  claim before world.draw(cyclists: shown) {
+    shown.size == 2
+      and shown[0].is_ghost
+      and identical(shown[0].meter, ghost.meter_at(ride, time))
+      and not shown[1].is_ghost
+      and identical(shown[1].meter, ride.meter_at(time))
+  }
+
   cyclists = [ghost_at(ride, time), rider_at(ride, time)]
   hindmost = min(cyclists[0].meter, cyclists[1].meter)
   parting = ease(split.progress, 0.0, 1.0)

@@ -48,7 +48,7 @@ pub view Replay(ride: Ride, findings: Findings) {
       watched = clock.seconds_until(await Window.next_frame())
 
       // The split goes by the ride's seconds too, so that it opens before the leader is far ahead.
-      seconds = watched * F64(settings.replay_speed.factor)
+      seconds = watched * F64(settings.replay_speed().factor)
       if @is_playing { set_time(@time + seconds) }
       @split.follow(@lead, seconds)
       screen = Screen.of(canvas) else continue
@@ -112,7 +112,7 @@ view SpeedChoice() {
   <div class="segmented" role="group" aria-label="Replay speed">
     for speed in ReplaySpeed.all {
       <button
-        aria-pressed={speed == settings.replay_speed}
+        aria-pressed={speed == settings.replay_speed()}
         on.click={settings.choose_replay_speed(speed)}
       >
         "{speed.factor}×"

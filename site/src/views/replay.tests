@@ -260,3 +260,31 @@ test "on a phone the replay's controls show whole, and the slider is at least 12
     expect not tab.overflows_horizontally(controls)
   }
 }
+
+// The sprint is 8 m ahead after about 6.2 s, so at 6.4 s the picture is partway through its split.
+test "at each speed, a moment of the ride has the same picture, even as it splits" {
+  set_time_limit(3m)
+  tab = open_replay()
+  var seen = List<List<(Text, List<TestColor>)>>()
+  for factor in [1, 2, 4] {
+    tab.click("{factor}×")
+
+    // At each speed, a frame then falls on every tenth of a second of the ride.
+    tab.set_frame_rate(10 * factor)
+    tab.type(slider, "4")
+    wait(1s)
+    expect not is_split(tab)
+    tab.click("Play")
+    var frames = List<(Text, List<TestColor>)>()
+    for _ in 0..6 {
+      picture = picture_after(tab, 800ms / factor)
+      frames.push((moment(tab), picture))
+    }
+
+    expect is_split(tab) and tab.value(slider) == "8"
+    seen.push(frames)
+    tab.click("Pause")
+  }
+
+  expect seen[1] == seen[0] and seen[2] == seen[0]
+}
