@@ -94,6 +94,11 @@ The proofs are about calls that return. Those about the picture stop at what eac
 - Proved, at every pace: the ghost holds the pace up to the finish, to within rounding, never passes the line, and stands on it from its finishing time on. That time is right, and so are the score's two averages, which leave out the time with the speedometer.
 - Tested: the review's figures, labels and chart at each of the three paces, and the ghost's pedals, both tags and the split once the ghost has finished.
 
+**The replay's speed changes only how fast you watch.**
+- Checked by the compiler: nothing but the replay asks the settings for its speed, and the replay can't save a ride.
+- Proved: the replay's picture is given the ghost and you at the places that the ride and its moment decide.
+- Tested: how fast each speed moves that moment, the slider and the chart, and that a moment's tag and a row of its pixels are the same at all three. So are skipping, the stop at the end, and that a stored ride and the figures of a review and the logbook are the same at 1× and 4×. So are that riding and the first screen keep their speed, that the choice and older settings are kept, the keyboard, which speed is marked as on, and that the controls fit a phone 320 pixels wide.
+
 **Tree shadows stay soft and low in contrast at every speed, and can be removed.**
 - Proved, of the shadows that the painter is given: none is more than 12% opaque, each fades to nothing in steps of at most 0.5%, and no two overlap. They're far enough apart that fewer than three go by in a second at top speed. A picture gets one coat of them, and one that's asked for without shadows has none, from the saddle or in the replay.
 - Tested, along columns and rows of pixels: no shadow darkens the ground by more than 12%, or by 2.5% more than at the next pixel. That's measured standing still and at top speed, in fog, on a hill, in windows of several shapes, on a phone's dense screen, and in the replay, whole and split. Tufts break up the shadows on the grass verges, so there softness is measured between the tufts, right across both verges, in one view from the saddle among the close poplars. The switch is tested on the first screen, in a paused ride and in the replay.
@@ -115,7 +120,9 @@ The proofs are about calls that return. Those about the picture stop at what eac
 - A shadow fades once distance squeezes it into fewer than 48 of the page's pixels, however dense the screen is.
 - There's no sound, clock or progress bar during a ride, since each would give the speed away.
 - The pedals and brakes are read once a frame, so a tap that falls between two frames does nothing.
-- As the replay splits or joins, the leader's camera glides the few meters between the cyclists. A skip cuts straight to the new picture.
+- As the replay splits or joins, the leader's camera glides the few meters between the cyclists. That speeds up with the replay. A skip cuts straight to the new picture.
+- Like the other settings, the replay's speed is shared by all your tabs, so choosing one changes a replay that's open in another.
+- On a phone, the slider and the shadows' switch take a line below Play and the speeds.
 - If the device asks for reduced motion, the first screen stands still and the replay waits for Play.
 - "Ride a new road" always draws a road at random, at the chosen pace, even while a link's road is on offer.
 - "Back" returns to the screen that opened the logbook, which may be an opened ride's review.
