@@ -52,9 +52,6 @@ pub proof fn a_saved_ride_goes_last(
   require is_permutation(after, entries_of(before) + [Entry.of(id, added)])
   claim Logbook(after).entries == Logbook(entries_of(before)).entries + [Entry.of(id, added)]
 
-  prove entries_of(before).all_distinct(it => it.id)
-  prove every entry in entries_of(before) { entry.number < added.number }
-
   the_highest_number_sorts_last(entries_of(before), Entry.of(id, added), after)
 }
 
