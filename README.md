@@ -51,14 +51,18 @@ Rides that were saved before there was a logbook screen have no pace or passes, 
 
 ## The rules
 
-The proofs are about calls that return. Those about the picture stop at what each painter is asked to draw, and the pixels are only tested. So is the page's part in passing on the clock, the keys and the settings, and in showing the figures.
+The proofs cover what the page works out, provided that it doesn't crash or hang. These parts are only tested, for every rule below:
+- passing on the clock, the keys and the settings
+- that a finished ride does get saved, and that saved rides are read back
+- putting figures and verdicts into words, headlines included
+- painting the pixels
 
 **Scenery never changes the bicycle's speed.**
 - Proved: two rides with the same pace, hills and efforts have the same speed and place at every tick, and finish together, whatever their scenery. Scenery doesn't change how many ticks a frame adds, either. On a level stretch only the rider's effort changes the speed. Every ride ends within 691.2 seconds of riding.
 - Tested: whole rides at each pace against a plain model that knows no scenery, how much the pedals, brakes and hills do, that no scenery tends to get steeper hills, and that a held key does the same at any frame rate.
 
 **The picture is honest about speed, so any illusion is the scenery's own.**
-- Proved: the lens depends only on the picture's size, and the eye keeps its height, in the saddle and in the replay. The view from the saddle is painted from the rider's place. Scenery changes neither that place nor where the camera puts a point on the canvas.
+- Proved: the zoom depends only on the picture's size, and the eye keeps its height, in the saddle and in the replay. The view from the saddle is painted from the rider's place. Scenery changes neither that place nor the perspective.
 - Tested: that the place moves at the bicycle's speed, the arithmetic of the perspective in each kind of scenery, and that the poplars' trunks are painted where it puts them.
 
 **Each tested kind of scenery appears equally often.**
@@ -66,23 +70,23 @@ The proofs are about calls that return. Those about the picture stop at what eac
 - Tested: that each kind comes once before a hill and once after one, and that the air around the rider is foggy only in fog's own stretches and while it clears after one. The way to a bank of fog is clear, what's beyond it is hidden, and in one view its pixels are checked to be soft. In each of one road's fifteen stretches, the pixels show the walls, wheat, poplars or fog that the review then names.
 
 **An effect is estimated only from level stretches.**
-- Proved: two rides of a road that agree on its level stretches get the same estimates. A level stretch has no slope anywhere. Each pass is over a level stretch, and is put down to that stretch's scenery. An effect is the average of its scenery's passes, less the average of all passes. A ride is unfair just when a pass is within 1 km/h of a limit, and of the finished rides, the logbook takes just the fair ones.
+- Proved: two rides of a road that agree on its level stretches get the same estimates. A level stretch has no slope anywhere. Each pass is over a level stretch, and is put down to that stretch's scenery. An effect is the average of its scenery's passes, less the average of all passes. A finished ride is judged fit to save unless one of its passes averages 6 km/h or less, or 49 or more.
 - Tested: each pass's average speed, that every scenery gets two passes and an effect, that a drift that's the same in every meter isn't blamed on scenery, and that a whole ride's table, chart and replay match figures that were worked out separately.
 
 **Scenery is blamed only for what happened in it.**
-- Proved: if your speed varies by less than 0.45 km/h within each level stretch, no scenery is called Hurried or Dawdled, whatever you did on the hills. Each of the four verdicts is given just when the rule above says, with averages rounded down to 0.001 km/h. An entry speed is that of the first tick in the stretch.
+- Proved: if your speed varies by less than 0.45 km/h within each level stretch, no scenery is called Hurried or Dawdled, whatever you did on the hills. Each of the four verdicts is given just as "When a scenery is named" says, with averages rounded down to 0.001 km/h. An entry speed is that of the first tick in the stretch.
 - Tested: the headline, also for riders who do anything on the hills, and that "No clear effect" stands beside just the figures under 0.5. So are the table's words, which of them get a color, and that it fits a phone.
 
 **Only a road's earliest ride at a pace counts.**
-- Proved: the rides that count are just those, in the logbook's order, and the means and tallies are of them alone. A repeat, or a ride at another pace, that's added at the end changes no scenery's mean, tally or verdict. Each verdict is given just when the rule above says, with means cut to 0.001 km/h, and each half of the headline takes the scenery that the rule says. The closest ride is the least of all at its pace.
-- Tested: which rides are marked "Repeat", the words, colors and dots, the chart and its tooltip, and that the logbook fits a phone.
+- Proved: the means and tallies come from those rides alone. Adding a repeat, or a ride at another pace, at the end changes no scenery's mean, tally or verdict. The verdicts, and the choice of the strongest hurry and dawdle, are just as "The logbook" says, with means cut to 0.001 km/h. The closest ride is the one at its pace that was least off.
+- Tested: that the headline names those two, which rides are marked "Repeat", the words, colors and dots, the chart and its tooltip, and that the logbook fits a phone.
 
 **A saved ride goes at the end, and keeps the others.**
-- Proved: once the logbook has been read, the page hands each ride that it saves to storage with a higher number than every ride that it has from there, whichever have been forgotten and whatever the clock says. With such a ride added, the logbook is the old one in its order and then that ride, whatever order storage hands them over in.
+- Proved: a new ride is put after every ride that its tab has read from storage, and those keep their order, whichever have been forgotten and whatever the clock says. That doesn't cover a refused ride that's saved late, which can land before rides that another tab saved meanwhile.
 - Tested: that storage keeps the new ride and the others, in the page, also after some were forgotten and after the clock has gone back. Any mix of saving and forgetting is tested against a plain list.
 
 **An opened ride is the one that was ridden.**
-- Proved: opening what was made for saving gives back the same road and pace, and the same speed, place and effort at every tick. The figures that are saved beside it are its own.
+- Proved: a ride that storage gives back unchanged opens with the same road and pace, and the same speed, place and effort at every tick. The figures that are saved beside it are its own.
 - Checked on every opening: a ride that doesn't play back to those figures isn't opened, and the list says that its replay is damaged.
 - Tested: the trip through the browser's storage, that a review's text, chart and a row of its replay's pixels are the same after a reload, and that a ride which was saved by this version still opens.
 
@@ -91,21 +95,23 @@ The proofs are about calls that return. Those about the picture stop at what eac
 - Tested: the logbook's headline, for such riders too.
 
 **The ghost and the score go by the pace that was ridden.**
-- Proved, at every pace: the ghost holds the pace up to the finish, to within rounding, never passes the line, and stands on it from its finishing time on. That time is right, and so are the score's two averages, which leave out the time with the speedometer.
+- Proved, at every pace: the ghost holds the pace up to the finish, to within rounding, never passes the line, and stands on it from its finishing time on. That time is 960 m at the pace. "Off the pace" and "Average speed by sight" are the right averages, and leave out the time with the speedometer.
 - Tested: the review's figures, labels and chart at each of the three paces, and the ghost's pedals, both tags and the split once the ghost has finished.
 
 **The replay's speed changes only how fast you watch.**
-- Checked by the compiler: nothing but the replay asks the settings for its speed, and the replay can't save a ride.
-- Proved: the replay's picture is given the ghost and you at the places that the ride and its moment decide.
-- Tested: how fast each speed moves that moment, the slider and the chart, and that a moment's tag and a row of its pixels are the same at all three. So are skipping, the stop at the end, and that a stored ride and the figures of a review and the logbook are the same at 1× and 4×. So are that riding and the first screen keep their speed, that the choice and older settings are kept, the keyboard, which speed is marked as on, and that the controls fit a phone 320 pixels wide.
+- Checked by the compiler: nothing but the replay asks the settings for its speed.
+- Proved: in the picture of a given moment, only the ride decides where you and the ghost are.
+- Tested: which moment is shown at each speed, in the picture, the slider and the chart. A moment's tag and a row of its pixels are the same at all three speeds. A stored ride, and the figures of a review and the logbook, are the same after watching at 1× and at 4×.
+- Also tested: skipping, the stop at the end, the keyboard, and which speed is marked as on. Riding and the first screen keep their speed, the choice and older settings are kept, and the controls fit a phone 320 pixels wide.
 
 **Tree shadows stay soft and low in contrast at every speed, and can be removed.**
-- Proved, of the shadows that the painter is given: none is more than 12% opaque, each fades to nothing in steps of at most 0.5%, and no two overlap. They're far enough apart that fewer than three go by in a second at top speed. A picture gets one coat of them, and one that's asked for without shadows has none, from the saddle or in the replay.
+- Proved: by the formula for shadows, none is more than 12% opaque, each fades to nothing in steps of at most 0.5%, and no two overlap. A picture's shadows are painted just once, and one that's asked for without shadows has none, from the saddle or in the replay. That the painting follows the formula is only tested.
+- Fewer than three shadows should go by in a second, even at top speed. That's proved only for riding and for a replay at 1×. **At 2× and 4× it doesn't hold:** up to 11 go by in a second, as REVIEWS.md shows. If flicker bothers you, watch at 1× or turn off "Tree shadows".
 - Tested, along columns and rows of pixels: no shadow darkens the ground by more than 12%, or by 2.5% more than at the next pixel. That's measured standing still and at top speed, in fog, on a hill, in windows of several shapes, on a phone's dense screen, and in the replay, whole and split. Tufts break up the shadows on the grass verges, so there softness is measured between the tufts, right across both verges, in one view from the saddle among the close poplars. The switch is tested on the first screen, in a paused ride and in the replay.
 
 **The rest.**
-- Proved: the page's steps that forget one ride, or all, run only after a yes. What they remove is only tested.
-- Checked by the compiler: the code can't use the browser's calls for sound, and only the step that rides along the road calls the one that saves.
+- Proved: forgetting one ride, or all, happens only after a yes. Which rides are then removed is only tested.
+- Checked by the compiler: the code can't use the browser's calls for sound, and only riding can call the step that saves a finished ride. That doesn't rule out other ways of writing to storage.
 - Tested: a refused save, an unreadable ride, earlier rides, Ride again, and saving and listing with 500 rides. The time was measured by hand: with 500 rides and no GPU, the logbook opens in 0.2 s, or 0.6 s from loading the page.
 - Tested: reduced motion, each way of pausing, keys that repeat, each way of skipping in the replay, the speedometer's going, and two tabs that save a ride at once. So are that each leaf touches its crown, that no nearer wall covers any ivy, and that the paces, Start riding and Logbook show whole on a phone, either way up.
 
