@@ -49,3 +49,36 @@ Five slips were planted together in a scratch copy, and `stet prove` still passe
 - The replay's picture is drawn at a moment that depends on the replay's speed.
 - Shadows are painted five times as opaque.
 - The logbook's headline says "You usually hurry" of the scenery where you dawdle.
+
+## 2027-01-08, at ab177d5 (issue 23)
+
+One new bug. No lost ride, wrong figure or panic was found. No code has changed since the review above, so its bug is still open.
+
+### Bug: on a phone, a last tap on Pedal turns the tree shadows back on
+
+**Input.** On a touch screen of 375 by 667, open `?road=7`, turn off "Tree shadows" and start riding at Steady. Pedal in short bursts, as the page advises, by touching the middle of Pedal for 180 ms and letting go for 260 ms. Keep that up across the finish line, so that one tap comes within half a second after it. The headline is "None of the scenery fooled you."
+
+**The right answer.** The shadows stay off. SPEC.md promises an option to remove them, and the rider was only pedaling. Holding a pace means tapping right up to the line, so a late tap is ordinary play.
+
+**What the page did.** The review appeared with its "Tree shadows" switch where Pedal had been, and the tap turned it on. Nothing said so but the switch itself, which was under the finger. The setting was saved, and was still on after a reload. That undoes the advice that README.md gives to anyone whom flicker bothers.
+
+It also happened at 360 by 640 and 320 by 640. At 390 by 844 and 412 by 915, the tap landed on the chart instead, and the replay began 113 and 115 s in. A last tap on Brake at 375 by 667 skipped it to 39 s.
+
+### For the owner to decide
+
+- **On a slow device, the same pedaling gets a worse score.** README.md says that the pedals are read once a frame, which costs more than a missed tap. A key was held for 175 ms of every 437.5, which holds the pace on level road. At 60 frames a second, three rides were each 0.7 km/h off, and finished within 0.3 s of the ghost. At about 20 frames (1920 by 1080, no GPU), one was 1.0 off. At about 10 (the same, with the processor slowed), six were 1.5 to 2.9 off, and up to 16.3 s behind. Their effects reached 1.1 km/h, though no scenery was named. Such rides are saved and count like any other.
+- **With storage full, a refused ride stops others from being forgotten.** This time the browser's own quota refused the save. Forgetting three rides to make room then removed none from storage, and all three were back after a reload. The page did warn. With no refused ride waiting, forgetting one worked under the same quota, and forgetting all worked even with one.
+- **"W" means the key's place on a US keyboard.** The key that types W on a French or Dvorak keyboard does nothing, and nor does the number pad's ↑. The arrow keys work.
+- **Smaller things.** Holding ↓ across the finish scrolls the review's headline and replay out of sight. A paused replay is left blank after the browser's graphics process restarts. With the browser's text at 150%, the first screen and the review scroll sideways at 320 pixels.
+
+### What was tried
+
+The built page was driven in Chromium, in places that the review above left out. Apart from what's listed above, these all held.
+
+- **Shadows:** every pixel, with and without them, twice a second through 17 rides of roads 1 to 11, in three sizes of window. None darkened anything by more than 11.3%, and no hard edge was found on the road, hills included.
+- **Painting:** ten frames a second of the ride and the replay on 28 more roads, in four shapes of window. There was no error or unpainted patch.
+- **Input:** what lies under Pedal and Brake at the finish on 20 sizes of screen, a double tap on Forget, two mouse buttons at once, the keys after each way out of a pause, and clicks along the chart.
+- **The logbook:** forgetting the whole of its last page, a review's last column while another tab saves, killing the browser just after a save, and dates from 1601 to 9999 in three time zones.
+- **Upgrading:** rides and settings that were saved by the page as built at 0d7fe29, before the logbook screen, with that page still open in another tab.
+
+Phones were emulated, and the quota was lowered by hand. No other browser, real phone or screen reader was tried. As the issue asked, what README.md calls proved wasn't checked again.
