@@ -100,8 +100,11 @@ pub fn ride_in_rhythm(tab: BrowserTab) {
 // Saves a ride as another tab would, since steering one tick by tick takes too long in a page. Each
 // is ridden an hour after the one before, and its key sorts before that one's.
 pub fn store_ride(tab: BrowserTab, number: Size, rider: Rider, seed: u16, pace: Pace = :steady) {
-  saved = SavedRide.of(rider.ride(seed, pace: pace), number, morning + number * 1h)
-    else panic("these riders are fair")
+  store(tab, number, rider.ride(seed, pace: pace))
+}
+
+pub fn store(tab: BrowserTab, number: Size, ride: Ride) {
+  saved = SavedRide.of(ride, number, morning + number * 1h) else panic("these riders are fair")
   tab.store_file(ride_key(number), json.encode(saved).bytes)
 }
 
