@@ -53,6 +53,20 @@ pub proof fn shadows_are_soft(ring: Ring) {
   claim if ring > 0 { 0 <= shade(ring - 1) - shade(ring) <= 5 }
 }
 
+// Even at the bicycle's top speed, fewer than three shadows go by in a second, in which `rate`
+// seconds of the ride are shown.
+pub spec fn never_strobe(route: Route, has_shadows: Bool, rate: Int) -> Bool {
+  every near: Int {
+    every far: Int {
+      if near < far
+        and cast_shadow_at(route, near, has_shadows)
+        and cast_shadow_at(route, far, has_shadows) {
+        3 * (far - near) * 3600 > rate * fastest
+      }
+    }
+  }
+}
+
 // Shadows never overlap and add up to something darker. Nor do they strobe: even at the bicycle's
 // top speed, fewer than three go by in a second.
 pub proof fn shadows_keep_apart(route: Route, near: Int, far: Int) {

@@ -2,7 +2,9 @@
 // picture, it splits in two, so that the ghost always rides beside the replay.
 import browser
 import ../rules/ghost
+import ../rules/poplars
 import ../rules/ride { Ride }
+import ../rules/route { Route }
 import ./camera { Camera, Eye }
 import ./curves { blend, ease }
 import ./cyclist { Cyclist }
@@ -16,6 +18,8 @@ const crank_per_second = 8.0
 
 // `progress` goes from 0 for one picture to 1 for two.
 pub data Split { is_apart: Bool = false, progress: F64 = 0.0 }
+
+fn Split.parting(self) -> F64 { ease(@progress, 0.0, 1.0) }
 
 // The pictures part at a wider gap than they join at, so that they don't flutter in between.
 fn Split.parts_at(self, gap: F64) -> Bool {
@@ -34,8 +38,32 @@ pub fn Split.cut_to(edit self, gap: F64) {
   @progress = if @is_apart { 1.0 } else { 0.0 }
 }
 
-pub fn draw(screen: Screen, ride: Ride, time: F64, split: Split, has_shadows: Bool) {
+// How one pane shows the road.
+data Shot { eye: Eye, has_shadows: Bool }
+
+fn Shot.of(
+  route: Route,
+  subject: Cyclist,
+  hindmost: F64,
+  split: Split,
+  has_shadows: Bool,
+  rate: Int,
+) -> Shot {
+  eye = Eye {
+    meter: blend(hindmost, subject.meter, split.parting()) - following_meters,
+    side: split.parting() * subject.side / 2.0,
+    height: 1.9,
+  }
+
+  Shot { eye, has_shadows }
+}
+
+// `rate` is how many seconds of the ride play in a second of watching, which is 0 in a pause.
+pub fn draw(screen: Screen, ride: Ride, time: F64, split: Split, has_shadows: Bool, rate: Int) {
   claim if not has_shadows { trees.draw_shadow never called }
+  claim before world.draw(has_shadows: is_shaded) {
+    poplars.never_strobe(ride.route, is_shaded, rate)
+  }
 
   // The eye keeps its height in every kind of scenery, as it does in the saddle.
   claim before Camera.new(route, viewpoint) {
@@ -53,22 +81,18 @@ pub fn draw(screen: Screen, ride: Ride, time: F64, split: Split, has_shadows: Bo
 
   cyclists = [ghost_at(ride, time), rider_at(ride, time)]
   hindmost = min(cyclists[0].meter, cyclists[1].meter)
-  parting = ease(split.progress, 0.0, 1.0)
+  parting = split.parting()
   edges = [0.0, (parting * screen.width / 2.0).round(), screen.width]
   for pane, subject in cyclists {
     (left, width) = (edges[pane], edges[pane + 1] - edges[pane])
     if width < 1.0 { continue }
-    eye = Eye {
-      meter: blend(hindmost, subject.meter, parting) - following_meters,
-      side: parting * subject.side / 2.0,
-      height: 1.9,
-    }
+    shot = Shot.of(ride.route, subject, hindmost, split, has_shadows, rate)
 
     // A pane that's still opening shows the middle of its picture.
-    camera = Camera(ride.route, eye, max(width, screen.width / 2.0), screen.height)
+    camera = Camera(ride.route, shot.eye, max(width, screen.width / 2.0), screen.height)
     shapes.clipped(screen.pen, at(left, 0.0), width, screen.height, () => {
       screen.pen.translate(left + ((width - camera.width) / 2.0).round(), 0)
-      world.draw(screen, camera, has_shadows, cyclists: cyclists)
+      world.draw(screen, camera, shot.has_shadows, cyclists: cyclists)
     })
   }
 

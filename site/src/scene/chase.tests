@@ -1,4 +1,8 @@
-import ../rules/route { Route }
+import ../rules/bicycle { Effort }
+import ../rules/replay_speed { ReplaySpeed }
+import ../rules/sample_rides { ridden }
+import ../rules/units { meters }
+import ./curves { whole }
 
 test "the replay's cyclists are at the ghost's place and the rider's" {
   var ride = Ride(Route(1), :brisk)
@@ -13,4 +17,42 @@ test "the ghost pedals up to the finish, and then stands on the line with its pe
   ride = Ride(Route(1), :steady)
   expect ghost_at(ride, 138.0).crank < ghost_at(ride, 138.2).crank
   expect ghost_at(ride, 138.24) == ghost_at(ride, 300.0) and ghost_at(ride, 300.0).meter == 960.0
+}
+
+// The frames, at 60 a second, in which a pane's camera passes a shadow that's shown.
+fn frames_with_a_shadow(ride: Ride, rate: Int, pane: Int) -> List<Int> {
+  var frames = List<Int>(), split = Split {}, before = -following_meters
+  for frame in 0..whole(60.0 * ride.duration()) / rate {
+    time = F64(frame * rate) / 60.0
+    places = [ghost.meter_at(ride, time), ride.meter_at(time)]
+    split.follow(places[1] - places[0], F64(rate) / 60.0)
+    subject = Cyclist { meter: places[pane], side: 0.0, crank: 0.0 }
+    shot = Shot.of(ride.route, subject, min(places[0], places[1]), split, true, rate)
+    for meter in whole(min(before, shot.eye.meter))..whole(max(before, shot.eye.meter)) {
+      if poplars.cast_shadow_at(ride.route, meter + 1, shot.has_shadows) { frames.push(frame) }
+    }
+
+    before = shot.eye.meter
+  }
+
+  frames
+}
+
+// The rider holds the pace, makes one effort for 80 m, and then goes back to the pace. That splits
+// the picture anywhere along the road, with either cyclist in the lead.
+test "three shadows take over a second to go by in any pane" (seed: u16, from: u8, effort: Effort) {
+  ride = ridden(Route(seed), it => {
+    if 0.0 <= meters(it.distance) - 3.5 * F64(from) < 80.0 { return effort }
+    if it.speed < 25_000 { :pedaling } else { :coasting }
+  })
+
+  for speed in ReplaySpeed.all {
+    for pane in 0..2 {
+      frames = frames_with_a_shadow(ride, speed.factor, pane)
+      if speed == :normal { expect frames.size >= 45 }
+      for i in 3..frames.size {
+        expect (speed, frames[i] - frames[i - 3] > 60) == (speed, true)
+      }
+    }
+  }
 }

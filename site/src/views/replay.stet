@@ -14,7 +14,7 @@ import ./chart { RouteChart }
 import ./shadow_switch { ShadowSwitch }
 
 // All that the picture depends on. While this stays the same, there's no need to paint it again.
-data Frame { time: F64, split: Split, size: (F64, F64), has_shadows: Bool }
+data Frame { time: F64, split: Split, size: (F64, F64), has_shadows: Bool, rate: Int }
 
 pub view Replay(ride: Ride, findings: Findings) {
   var time = 0.0
@@ -48,13 +48,15 @@ pub view Replay(ride: Ride, findings: Findings) {
       watched = clock.seconds_until(await Window.next_frame())
 
       // The split goes by the ride's seconds too, so that it opens before the leader is far ahead.
-      seconds = watched * F64(settings.replay_speed().factor)
+      factor = settings.replay_speed().factor
+      seconds = watched * F64(factor)
       if @is_playing { set_time(@time + seconds) }
       @split.follow(@lead, seconds)
       screen = Screen.of(canvas) else continue
       size = (screen.width, screen.height)
-      frame = Frame { time: @time, split: @split, size, has_shadows: settings.has_shadows }
-      if painted != frame { chase.draw(screen, ride, @time, @split, frame.has_shadows) }
+      rate = if @is_playing { factor } else { 0 }
+      frame = Frame { time: @time, split: @split, size, has_shadows: settings.has_shadows, rate }
+      if painted != frame { chase.draw(screen, ride, @time, @split, frame.has_shadows, rate) }
       painted = frame
     }
   }
