@@ -17,6 +17,8 @@ It's written in Stet, whose pages are experimental, and it has been tried only i
 
 Beside Play are 1×, 2× and 4×. At 4×, each second of watching plays four seconds of the ride, for you and the ghost alike. Choosing a speed keeps the replay's moment, and whether it's playing. The tags, the slider and its arrow keys still go by the ride's own speeds and seconds.
 
+Tree shadows would flicker at 2× and 4×, so they're left out while the replay plays at those speeds, and are back when it pauses. The switch keeps its setting.
+
 The choice starts at 1×, and is kept with your other settings, for every later review. Riding and the first screen don't speed up. The speed never changes a saved ride or a figure, and at any moment of the ride you and the ghost are at the same places whatever it is.
 
 ## When a scenery is named
@@ -101,13 +103,17 @@ The proofs cover what the page works out, provided that it doesn't crash or hang
 **The replay's speed changes only how fast you watch.**
 - Checked by the compiler: nothing but the replay asks the settings for its speed.
 - Proved: in the picture of a given moment, only the ride decides where you and the ghost are.
-- Tested: which moment is shown at each speed, in the picture, the slider and the chart. A moment's tag and a row of its pixels are the same at all three speeds. A stored ride, and the figures of a review and the logbook, are the same after watching at 1× and at 4×.
+- Tested: which moment is shown at each speed, in the picture, the slider and the chart. Away from the poplars, a moment's tag and a row of its pixels are the same at all three speeds. A stored ride, and the figures of a review and the logbook, are the same after watching at 1× and at 4×.
 - Also tested: skipping, the stop at the end, the keyboard, and which speed is marked as on. Riding and the first screen keep their speed, the choice and older settings are kept, and the controls fit a phone 320 pixels wide.
 
 **Tree shadows stay soft and low in contrast at every speed, and can be removed.**
 - Proved: by the formula for shadows, none is more than 12% opaque, each fades to nothing in steps of at most 0.5%, and no two overlap. A picture's shadows are painted just once, and one that's asked for without shadows has none, from the saddle or in the replay. That the painting follows the formula is only tested.
-- Fewer than three shadows should go by in a second, even at top speed. That's proved only for riding and for a replay at 1×. **At 2× and 4× it doesn't hold:** up to 11 go by in a second, as REVIEWS.md shows. If flicker bothers you, watch at 1× or turn off "Tree shadows".
 - Tested, along columns and rows of pixels: no shadow darkens the ground by more than 12%, or by 2.5% more than at the next pixel. That's measured standing still and at top speed, in fog, on a hill, in windows of several shapes, on a phone's dense screen, and in the replay, whole and split. Tufts break up the shadows on the grass verges, so there softness is measured between the tufts, right across both verges, in one view from the saddle among the close poplars. The switch is tested on the first screen, in a paused ride and in the replay.
+
+**Fewer than three tree shadows go by in a second, whether you're riding or watching.**
+- Proved: on every road, the shadows that are painted stand so far apart that passing them at top speed takes over a third of a second each. That holds for riding, and for each pane of a replay at whatever rate it's playing.
+- Tested: the cameras' glide as the picture splits or joins, through whole replays at each speed. From the pixels: how often a spot of road darkens at each speed, in both halves of a split picture and as it splits, and that a paused replay and one at 1× keep their shadows.
+- Skipping isn't covered. If you drag the slider or the chart, the pictures follow your hand.
 
 **The rest.**
 - Proved: forgetting one ride, or all, happens only after a yes. Which rides are then removed is only tested.
@@ -126,7 +132,7 @@ The proofs cover what the page works out, provided that it doesn't crash or hang
 - A shadow fades once distance squeezes it into fewer than 48 of the page's pixels, however dense the screen is.
 - There's no sound, clock or progress bar during a ride, since each would give the speed away.
 - The pedals and brakes are read once a frame, so a tap that falls between two frames does nothing.
-- As the replay splits or joins, the leader's camera glides the few meters between the cyclists. That speeds up with the replay. A skip cuts straight to the new picture.
+- As the replay splits or joins, the leader's camera glides the few meters between the cyclists. That speeds up with the replay. Even at 1×, an opening split would sweep four of the close poplars' shadows by in a second, so if those are in sight, the leader's pane has no shadows for the 0.7 s that it takes. A skip cuts straight to the new picture.
 - Like the other settings, the replay's speed is shared by all your tabs, so choosing one changes a replay that's open in another.
 - On a phone, the slider and the shadows' switch take a line below Play and the speeds.
 - If the device asks for reduced motion, the first screen stands still and the replay waits for Play.

@@ -109,3 +109,14 @@ test "a paused replay has its shadows at 4×, they go by at 1×, and the switch 
   open_latest_ride(tab)
   expect tab.is_checked("Tree shadows")
 }
+
+test "holding Enter on Play presses it once, so it can't flash the shadows" {
+  tab = open_road_seven()
+  tab.click("4×")
+  tab.focus("Play")
+  tab.key_down("enter")
+  for _ in 0..3 {
+    tab.key_repeat("enter")
+    expect tab.is_visible("Pause")
+  }
+}

@@ -55,7 +55,11 @@ fn Shot.of(
     height: 1.9,
   }
 
-  Shot { eye, has_shadows }
+  // Shadows that go by faster than a bicycle could pass them would flicker. In a fast replay that's
+  // all of them, and as the picture splits, it's the close poplars' in the leader's pane.
+  is_gliding = split.is_apart and split.progress < 1.0 and subject.meter > hindmost
+  would_flicker = rate > 1 or (is_gliding and trees.are_close_shadows_in_sight(route, eye.meter))
+  Shot { eye, has_shadows: has_shadows and not would_flicker }
 }
 
 // `rate` is how many seconds of the ride play in a second of watching, which is 0 in a pause.

@@ -49,10 +49,26 @@ test "three shadows take over a second to go by in any pane" (seed: u16, from: u
   for speed in ReplaySpeed.all {
     for pane in 0..2 {
       frames = frames_with_a_shadow(ride, speed.factor, pane)
-      if speed == :normal { expect frames.size >= 45 }
+
+      // The rider passes all 54 shadows, and a glide hides at most four.
+      if speed == :normal and pane == 1 { expect frames.size >= 54 - 3 * 4 }
       for i in 3..frames.size {
         expect (speed, frames[i] - frames[i - 3] > 60) == (speed, true)
       }
     }
+  }
+}
+
+test "at 1×, only the leader's pane loses its shadows, as it glides in sight of close poplars" {
+  (opening, joining) = (Split { is_apart: true, progress: 0.5 }, Split { progress: 0.5 })
+  apart = Split { is_apart: true, progress: 1.0 }
+
+  // Road 7 has close poplars from 240 to 300 m, and sparse ones from 360 to 420.
+  for (meter, hindmost, split, has_shadows) in [
+    (270.0, 260.0, opening, false), (220.0, 210.0, opening, false), (260.0, 260.0, opening, true),
+    (390.0, 380.0, opening, true), (270.0, 266.0, joining, true), (270.0, 260.0, apart, true),
+  ] {
+    shot = Shot.of(Route(7), Cyclist { meter, side: 0.0, crank: 0.0 }, hindmost, split, true, 1)
+    expect (meter, split, shot.has_shadows) == (meter, split, has_shadows)
   }
 }

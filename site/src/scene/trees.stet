@@ -1,11 +1,13 @@
 // Poplars and their shadows.
 import browser
 import ../rules/poplars { outer_ring, shade, shadow_reach }
+import ../rules/route { Route }
 import ./camera { Camera, Slice }
 import ./color { hex }
 import ./crowns { Foliage }
 import ./curves { blend, ease, scatter, whole }
 import ./ground { Row }
+import ./land
 import ./screen { Screen }
 import ./shapes { Pen, Point, at }
 
@@ -54,6 +56,13 @@ pub fn draw_shadows(screen: Screen, camera: Camera, rows: [Row], has_shadows: Bo
       () => draw_shadow(pen, camera, F64(meter), crest, fade),
     )
   }
+}
+
+// The shadows' sight is shorter than a stretch, so it's enough to look at both ends of it.
+pub fn are_close_shadows_in_sight(route: Route, meter: F64) -> Bool {
+  [-shadow_reach, shadow_sight].any(
+    ahead => land.scenery_at(route, meter + F64(ahead)) == some(:close_poplars)
+  )
 }
 
 // Distance or a slope can squeeze a shadow into a few pixels. It fades as that happens, so that it

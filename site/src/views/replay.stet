@@ -85,7 +85,12 @@ pub view Replay(ride: Ride, findings: Findings) {
     </div>
     <div class="transport">
       <div class="playing">
-        <button class="play" on.click={play_or_pause()}>
+        // A held Enter would press this many times a second, and flash a fast replay's shadows.
+        <button
+          class="play"
+          on.click={play_or_pause()}
+          on.keydown={if event.key == "Enter" and event.repeat { event.prevent_default() }}
+        >
           if @is_playing {
             <Icon name={icons.pause}/> "Pause"
           } else {
