@@ -1,5 +1,5 @@
 import test_tabs { BrowserTab, css, open_blank_tab, wait }
-import ./page_steps { hold_key, open_page, start_riding }
+import ./page_steps { chosen_speeds, hold_key, open_page, ride_button, store_ride, start_riding }
 import ./rules/ride { Ride }
 import ./rules/route { Route }
 
@@ -93,4 +93,116 @@ test "↓ that's held across the finish doesn't scroll the review, and its next 
   tab.press("down")
   wait(500ms)
   expect scrolled(tab) > 0.0
+}
+
+// A review that stands still, at the moment when it appears.
+fn finish_a_sprint() -> BrowserTab {
+  tab = open_page(address: "/?road=7")
+  tab.set_reduced_motion(true)
+  sprint_up_to_the_line(tab, 700, 680)
+  cross_the_line(tab)
+  tab
+}
+
+// All that a press could change.
+fn state_of(tab: BrowserTab) -> (Text, F64, Text?) {
+  (tab.screen(), scrolled(tab), tab.stored(:local, "settings"))
+}
+
+test "for a second after the finish, no control answers a finger, the mouse or a riding key" {
+  set_time_limit(4m)
+  tab = finish_a_sprint()
+  wait(999ms)
+  before = state_of(tab)
+  boxes = tab.bounding_boxes(css("button, input, label, a, .plot")).filter(it => it.y < 680.0)
+  expect boxes.size == 12
+  for box in boxes {
+    (x, y) = (box.x + box.width / 2.0, box.y + 5.0)
+    touch(tab, (x, y), 0s)
+    tab.finger_down(css("main"), x, y)
+    tab.finger_move(css("main"), x + 40.0, y - 40.0)
+    tab.finger_up()
+    tab.point_at(css("main"), x, y)
+    tab.pointer_down()
+    tab.pointer_up()
+    expect (box, state_of(tab)) == (box, before)
+  }
+
+  for target in [css("h1"), "Ride again", "Tree shadows", slider] {
+    for key in ["up", "down", "w", "s", "space"] { tab.press_in(target, key) }
+    expect (target, state_of(tab)) == (target, before)
+  }
+
+  wait(1ms)
+  tab.click("4×")
+  expect chosen_speeds(tab) == ["4×"]
+}
+
+type Press = finger | mouse | space
+
+fn begin(tab: BrowserTab, press: Press, target: Str) {
+  match press {
+    :finger => tab.finger_down(target, 10.0, 10.0)
+    :mouse => {
+      tab.point_at(target, 10.0, 10.0)
+      tab.pointer_down()
+    }
+    :space => {
+      tab.focus(target)
+      tab.key_down("space")
+    }
+  }
+}
+
+// A control that isn't a button is dragged along first.
+fn end(tab: BrowserTab, press: Press, target: Str) {
+  x = if target == "4×" { 10.0 } else { 150.0 }
+  match press {
+    :finger => {
+      tab.finger_move(target, x, 10.0)
+      tab.finger_up()
+    }
+    :mouse => {
+      tab.point_at(target, x, 10.0)
+      tab.pointer_up()
+    }
+    :space => {
+      tab.key_repeat("space")
+      tab.key_up("space")
+    }
+  }
+}
+
+test "a press that began in that second does nothing however long it's held, and the next works" {
+  set_time_limit(4m)
+  (press, target) = each(
+    (Press.mouse, "4×"),
+    (Press.space, "4×"),
+    (Press.finger, slider),
+    (Press.mouse, slider),
+    (Press.finger, ".plot"),
+  )
+  control = if target == ".plot" { css(target) } else { "{target}" }
+  tab = finish_a_sprint()
+  before = state_of(tab)
+  wait(900ms)
+  for is_too_soon in [true, false] {
+    begin(tab, press, control)
+    wait(3s)
+    end(tab, press, control)
+    expect (state_of(tab) == before) == is_too_soon
+  }
+}
+
+test "a review that's opened from the logbook answers at once, even just after a finish" {
+  set_time_limit(3m)
+  tab = open_page(address: "/?road=7")
+  store_ride(tab, 0, :a, 8)
+  sprint_up_to_the_line(tab, 700, 680)
+  cross_the_line(tab)
+  tab.press_in("Logbook", "enter")
+  tab.click(ride_button(1, "Open"))
+  tab.click("4×")
+  tab.press_in("Tree shadows", "space")
+  expect chosen_speeds(tab) == ["4×"] and not tab.is_checked("Tree shadows")
 }
