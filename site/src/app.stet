@@ -7,6 +7,7 @@ import ./scene/saddle
 import ./scene/trees
 import ./scene/world
 import ./settings
+import ./stray_presses
 import ./views/logbook { LogbookScreen }
 import ./views/replay
 import ./views/review { Review }
@@ -28,6 +29,7 @@ claim never uses history.record except [game.advance]
 claim never uses settings.replay_speed except [replay.Replay]
 
 fn press_key(event: KeyEvent) {
+  stray_presses.hear_key(event)
   if game.stage != :riding { return }
   if event.key == "Escape" {
     // Otherwise the same press would close the dialog that it opens.
@@ -39,11 +41,16 @@ fn press_key(event: KeyEvent) {
 }
 
 view Page() {
-  <main class="light" on.keydown={press_key(event)} on.keyup={controls.release(:key(event.code))}>
+  <main
+    class="light"
+    on.pointerdown={stray_presses.hear_pointer(event)}
+    on.keydown={press_key(event)}
+    on.keyup={controls.release(:key(event.code))}
+  >
     match game.stage {
       :choosing => <Start/>
       :riding | :paused => <Riding/>
-      :reviewing => <Review ride={game.ride}/>
+      :reviewing(_) => <Review ride={game.ride}/>
       :reading_logbook(pace) => <LogbookScreen first_pace={pace}/>
     }
     <dialog.ConfirmDialog/>

@@ -9,7 +9,8 @@ import ./settings
 // For this many seconds before the start, the bicycle holds the pace by itself.
 const run_up = 3.0
 
-pub type Stage = choosing | riding | paused | reviewing | reading_logbook(first_pace: Pace)
+// `finished_at` is on the page's clock, and is none for a ride that's opened from the logbook.
+pub type Stage = choosing | riding | paused | reviewing(finished_at: F64?) | reading_logbook(first_pace: Pace)
 
 pub var stage = Stage.choosing
 var stage_before_logbook = Stage.choosing
@@ -46,17 +47,17 @@ fn set_off(seed: u16, pace: Pace) {
   @stage = :riding
 }
 
-pub fn advance(seconds: F64) {
+pub fn advance(seconds: F64, now: F64) {
   if @stage != :riding { return }
   @time += seconds
   @ride.continue_to(@time, controls.effort)
-  if @ride.is_finished() { finish() }
+  if @ride.is_finished() { finish(now) }
 }
 
-fn finish() {
+fn finish(now: F64) {
   @ride_id = history.record(@ride)
   if @linked_seed == @ride.route.seed { @linked_seed = none }
-  @stage = :reviewing
+  @stage = :reviewing(now)
 }
 
 // A key that's let go in another window is never reported, so a pause lets go of everything.
@@ -89,6 +90,6 @@ pub fn close_logbook() { @stage = @stage_before_logbook }
 pub fn open_ride(id: Str) -> Bool {
   @ride = history.open(id) else return false
   @ride_id = id
-  @stage = :reviewing
+  @stage = :reviewing(none)
   true
 }

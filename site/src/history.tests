@@ -29,6 +29,7 @@ test "rides that finish together in two tabs are both kept" {
     for tab in tabs { tab.key_up("w") }
   }
 
+  wait(1s)
   for tab in tabs {
     expect tab.is_visible("Forget 2 saved rides")
     tab.resize(700, 500)

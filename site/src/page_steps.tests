@@ -69,6 +69,12 @@ pub fn ride_road_seven(tab: BrowserTab) {
     if is_slow { hold_key(tab, "w", 1s) } else { wait(1s) }
   }
 
+  settle_into_review(tab)
+}
+
+// A review ignores presses for its first second.
+fn settle_into_review(tab: BrowserTab) {
+  wait(1s)
   tab.resize(1100, 800)
 }
 
@@ -82,7 +88,7 @@ pub fn sprint_to_review(tab: BrowserTab) {
   }
 
   tab.key_up("w")
-  tab.resize(1100, 800)
+  settle_into_review(tab)
 }
 
 // Rides road 7 or 9 at Steady from the run-up to the review, in a rhythm that drifts but is fair.
@@ -94,7 +100,7 @@ pub fn ride_in_rhythm(tab: BrowserTab) {
     wait(3500ms)
   }
 
-  tab.resize(1100, 800)
+  settle_into_review(tab)
 }
 
 // Saves a ride as another tab would, since steering one tick by tick takes too long in a page. Each

@@ -16,7 +16,8 @@ import ./shadow_switch { ShadowSwitch }
 fn ride_along(canvas: HTMLCanvasElement) {
   var clock = FrameClock()
   loop {
-    game.advance(clock.seconds_until(await Window.next_frame()))
+    now = await Window.next_frame()
+    game.advance(clock.seconds_until(now), now)
     screen = Screen.of(canvas) else continue
     paint(screen, game.ride, game.time)
   }
@@ -90,7 +91,8 @@ view Speedometer() {
 }
 
 view HoldButton(effort: Effort, children: view()) {
-  // The empty on.pointermove makes the button hear a pointer that's let go outside it.
+  // The empty on.pointermove makes the button hear a pointer that's let go outside it. A touch
+  // mustn't turn into a long press, since by then the review may be under it.
   <button
     class="plain hold {effort.name}"
     aria-pressed={controls.effort == effort}
@@ -100,6 +102,7 @@ view HoldButton(effort: Effort, children: view()) {
     on.pointercancel={controls.release(:pointer(event.id))}
     on.keydown={if event.key is " " | "Enter" { controls.hold(:key(event.code), effort) }}
     on.contextmenu.prevent={}
+    on.touchstart.prevent={}
   >
     children()
   </button>
