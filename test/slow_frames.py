@@ -1,5 +1,7 @@
 #!/usr/bin/env -S python3 -B
 """A press counts for as long as it was held, however the frames fall and however late it's heard."""
+import random
+
 from chromium import open_page
 
 CONTROLS = {
@@ -7,6 +9,7 @@ CONTROLS = {
     "S": lambda page, is_down: page.key(is_down, "s", "KeyS"),
     "Pedal": lambda page, is_down: page.mouse(is_down, ".hold.pedaling"),
     "Brake": lambda page, is_down: page.mouse(is_down, ".hold.braking"),
+    "Escape": lambda page, is_down: page.key(is_down, "Escape", "Escape", windowsVirtualKeyCode=27),
 }
 
 
@@ -55,6 +58,57 @@ def a_rhythm_scores_the_same_at_any_frame_rate(page):
     assert figures[0] == figures[1] == figures[2], figures
 
 
+def true_speed(presses, until):
+    """A second of pedaling adds 1.5 km/h, of coasting takes 1, and of braking takes 4.5."""
+    speed = 25
+    for time in range(until):
+        held = {control for control, start, end in presses if start <= time < end}
+        speed += (-4.5 if "S" in held else 1.5 if held else -1) / 1_000
+
+    return speed
+
+
+def any_presses_give_their_true_speed(page, draw):
+    presses = []
+    for control in ["W", "S", "Pedal"]:
+        times = sorted(draw.sample(range(-500, 4_000), 2 * draw.randrange(6)))
+        presses += [(control, start, end) for start, end in zip(times[::2], times[1::2])]
+
+    changes = [(start, control, True) for control, start, _ in presses]
+    changes += [(end, control, False) for control, _, end in presses]
+    speeds = set()
+    for longest_gap, longest_delay in [(20, 0), (500, 0), (100, 900), (1_500, 900)]:
+        frames, events, heard = [0], [], 0
+        while frames[-1] < 5_000:
+            frames.append(min(frames[-1] + draw.uniform(5, longest_gap), 5_000))
+        for happened, control, is_down in sorted(changes):
+            heard = max(heard, happened + draw.uniform(0, longest_delay))
+            events.append((heard, happened, control, is_down))
+
+        ride(page, frames, events)
+        speeds.add(float(speed(page)))
+
+    # Half a tick each of pedaling and braking is 0.06 km/h, and the speedometer rounds by 0.05.
+    expected = true_speed(presses, 5_000)
+    assert len(speeds) == 1 and abs(min(speeds) - expected) <= 0.11, (presses, speeds, expected)
+
+
+def a_pause_between_two_frames_lets_go_and_takes_no_time(page):
+    events = [(100, "W", True), (300, "Escape", True), (350, "Escape", False)]
+    events += [(1_300, "Escape", True), (1_320, "S", True), (1_480, "S", False)]
+    ride(page, frames_at(2, 3_000), [(time, time, *rest) for time, *rest in events])
+    assert speed(page) == "22.9", speed(page)
+
+
+def a_frozen_page_does_not_ride_on(page):
+    ride(page, [500, 60_000, 60_500], [])
+    assert speed(page) == "23.5", speed(page)
+
+
 with open_page() as page:
+    for seed in range(12):
+        any_presses_give_their_true_speed(page, random.Random(seed))
+    a_pause_between_two_frames_lets_go_and_takes_no_time(page)
+    a_frozen_page_does_not_ride_on(page)
     a_press_between_two_frames_counts(page)
     a_rhythm_scores_the_same_at_any_frame_rate(page)
