@@ -12,6 +12,7 @@ It's written in Stet, whose pages are experimental, and it has been tried only i
 
     stet run --watch    # serves the page, and needs Node 22.15 or later
     stet test           # the page tests need Chromium
+    stet test --scripts # also runs those in test/, which need Python 3.10 or later
     stet prove
     stet release        # writes the site to site/dist
 
@@ -64,6 +65,11 @@ The proofs cover what the page works out, provided that it doesn't crash or hang
 **Scenery never changes the bicycle's speed.**
 - Proved: two rides with the same pace, hills and efforts have the same speed and place at every tick, and finish together, whatever their scenery. Scenery doesn't change how many ticks a frame adds, either. On a level stretch only the rider's effort changes the speed. Every ride ends within 691.2 seconds of riding.
 - Tested: whole rides at each pace against a plain model that knows no scenery, how much the pedals, brakes and hills do, that no scenery tends to get steeper hills, and that a held key does the same at any frame rate.
+
+**The same pedaling gives the same speeds, however slowly the page is painted.**
+- Proved: once the page has heard that a press has ended, the ride is the same however far the frames had taken it. Each spell of pedaling, braking or coasting gets as many ticks as it lasted, to within one, unless the finish cuts it short.
+- Tested: that the rounding doesn't lean, since a ride's total of each stays within half a tick. In Chromium: keys and buttons that are pressed between frames or heard late, with frames up to 1.5 s apart, a pause between two frames, and a whole ride at 60, 10 and 2 frames a second.
+- The limit: if there's no frame and no press for over two seconds, as when the computer sleeps, that gap counts as half a second.
 
 **The picture is honest about speed, so any illusion is the scenery's own.**
 - Proved: the zoom depends only on the picture's size, and the eye keeps its height, in the saddle and in the replay. The view from the saddle is painted from the rider's place. Scenery changes neither that place nor the perspective.
@@ -134,7 +140,7 @@ The proofs cover what the page works out, provided that it doesn't crash or hang
 - A rider who beats the ghost ends the replay with a gap in meters, since the ghost hasn't finished.
 - A shadow fades once distance squeezes it into fewer than 48 of the page's pixels, however dense the screen is.
 - There's no sound, clock or progress bar during a ride, since each would give the speed away.
-- The pedals and brakes are read once a frame, so a tap that falls between two frames does nothing.
+- A press counts from the moment that the browser stamps on it. If the page hears of it late, the ticks since then are ridden again, which moves the bicycle by about 20 cm at most for half a second's delay. A press that's heard only after the finish is left out.
 - As the replay splits or joins, the leader's camera glides the few meters between the cyclists. That speeds up with the replay. Even at 1×, an opening split would sweep four of the close poplars' shadows by in a second, so if those are in sight, the leader's pane has no shadows for the 0.7 s that it takes. A skip cuts straight to the new picture.
 - Like the other settings, the replay's speed is shared by all your tabs, so choosing one changes a replay that's open in another.
 - On a phone, the slider and the shadows' switch take a line below Play and the speeds.
@@ -148,7 +154,7 @@ The proofs cover what the page works out, provided that it doesn't crash or hang
 
 ## The code
 
-In site/src, rules/ has the route, the bicycle, the estimates and the logbook, scene/ paints the canvas, and views/ has the screens. The state is in game.stet, controls.stet, settings.stet and history.stet.
+In site/src, rules/ has the route, the bicycle, the estimates and the logbook, scene/ paints the canvas, and views/ has the screens. The state is in game.stet, controls.stet, stray_presses.stet, settings.stet and history.stet. The scripts in test/ drive the built page with input that a page test can't give, such as a key that's heard late.
 
 A saved ride is about 3 KB, since it keeps your efforts and is ridden again when it's opened. So a change to the roads, the bicycle or the estimates has to keep the old ones for rides that are already saved. The test with rules/golden/road_7.json is there to catch one that doesn't.
 

@@ -25,6 +25,10 @@ claim before history.forget_all() { dialog.confirm returned true }
 // Only finishing a ride saves one, so opening a ride can't.
 claim never uses history.record except [game.advance]
 
+// Every press and release reaches the ride with its own time.
+claim never uses controls.hold except [game.hold]
+claim never uses controls.release except [game.release]
+
 // Only the replay reads its speed, so that can't change a ride or a figure.
 claim never uses settings.replay_speed except [replay.Replay]
 
@@ -34,9 +38,10 @@ fn press_key(event: KeyEvent) {
   if event.key == "Escape" {
     // Otherwise the same press would close the dialog that it opens.
     event.prevent_default()
-    if not event.repeat { game.pause() }
-  } else {
-    controls.press_key(event)
+    if not event.repeat { game.pause(event.time_stamp) }
+  } else if controls.effort_of(event) is some(wanted) {
+    event.prevent_default()
+    game.hold(:key(event.code), wanted, event.time_stamp)
   }
 }
 
@@ -45,7 +50,7 @@ view Page() {
     class="light"
     on.pointerdown={stray_presses.hear_pointer(event)}
     on.keydown={press_key(event)}
-    on.keyup={controls.release(:key(event.code))}
+    on.keyup={game.release(:key(event.code), event.time_stamp)}
   >
     match game.stage {
       :choosing => <Start/>

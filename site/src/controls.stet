@@ -32,9 +32,3 @@ table effort_of_key(code: Str) -> Effort? {
 pub fn effort_of(event: KeyEvent) -> Effort? {
   if event.ctrl or event.alt or event.meta { none } else { effort_of_key(event.code) }
 }
-
-pub fn press_key(event: KeyEvent) {
-  wanted = effort_of(event) else return
-  event.prevent_default()
-  hold(:key(event.code), wanted)
-}

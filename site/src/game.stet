@@ -1,16 +1,26 @@
 // Which screen is showing, and the ride that it's about.
+import browser
 import router
-import ./controls
+import ./controls { Source }
 import ./history
+import ./rules/bicycle { Effort }
+import ./rules/presses { Presses }
 import ./rules/ride { Pace, Ride }
+import ./rules/ride_clock { RideClock }
 import ./rules/route { Route }
+import ./rules/units { micros_per_second }
 import ./settings
 
 // For this many seconds before the start, the bicycle holds the pace by itself.
-const run_up = 3.0
+const run_up = 3
 
 // `finished_at` is on the page's clock, and is none for a ride that's opened from the logbook.
-pub type Stage = choosing | riding | paused | reviewing(finished_at: F64?) | reading_logbook(first_pace: Pace)
+pub type Stage =
+  | choosing
+  | riding
+  | paused
+  | reviewing(finished_at: F64?)
+  | reading_logbook(first_pace: Pace)
 
 pub var stage = Stage.choosing
 var stage_before_logbook = Stage.choosing
@@ -23,6 +33,8 @@ pub live is_save_refused = @ride_id is some(id) and history.is_refused(id)
 
 // Seconds since the start, which are negative during the run-up.
 pub var time = 0.0
+var clock = RideClock(0)
+var presses = Presses()
 
 // A link can name a road, which is offered until it has been ridden to the end.
 pub var linked_seed = seed_in_address()
@@ -43,37 +55,63 @@ pub fn ride_again(seed: u16, pace: Pace) {
 fn set_off(seed: u16, pace: Pace) {
   controls.release_all()
   @ride = Ride(Route(seed), pace)
-  @time = -run_up
+  @time = F64(-run_up)
+  @clock = RideClock(-run_up * micros_per_second)
+  @presses = Presses()
   @stage = :riding
 }
 
-pub fn advance(seconds: F64, now: F64) {
+// A stamp is the time of a frame or an event, in milliseconds. A ride starts with its first frame.
+pub fn advance(stamp: F64) {
   if @stage != :riding { return }
-  @time += seconds
-  @ride.continue_to(@time, controls.effort)
-  if @ride.is_finished() { finish(now) }
+  @clock.run_from(stamp)
+  @time = max(@time, F64(@clock.read(stamp)) / F64(micros_per_second))
+  @ride.continue_to(@time, @presses.effort)
+  if @ride.is_finished() { finish(stamp) }
 }
 
-fn finish(now: F64) {
+pub fn hold(source: Source, wanted: Effort, stamp: F64) {
+  controls.hold(source, wanted)
+  follow_controls(stamp)
+}
+
+pub fn release(source: Source, stamp: F64) {
+  controls.release(source)
+  follow_controls(stamp)
+}
+
+// A change counts from when it happened, even if the picture has since moved on.
+fn follow_controls(stamp: F64) {
+  if @stage != :riding { return }
+  @presses.change(edit @ride, @clock.read(stamp), controls.effort)
+  @ride.continue_to(@time, @presses.effort)
+}
+
+fn finish(stamp: F64) {
   @ride_id = history.record(@ride)
   if @linked_seed == @ride.route.seed { @linked_seed = none }
-  @stage = :reviewing(now)
+  @stage = :reviewing(stamp)
 }
 
 // A key that's let go in another window is never reported, so a pause lets go of everything.
-pub fn pause() {
+pub fn pause(stamp: F64) {
   controls.release_all()
+  follow_controls(stamp)
+  advance(stamp)
+  @clock.stop()
   if @stage == :riding { @stage = :paused }
 }
 
-pub fn resume() {
-  if @stage == :paused { @stage = :riding }
+pub fn resume(stamp: F64) {
+  if @stage != :paused { return }
+  @clock.run_from(stamp)
+  @stage = :riding
 }
 
 task pause_when_away {
   loop {
     await Window.wait_for(["blur", "visibilitychange"])
-    pause()
+    pause(window.performance.now())
   }
 }
 

@@ -59,8 +59,8 @@ pub spec fn never_strobe(route: Route, has_shadows: Bool, rate: Int) -> Bool {
   every near: Int {
     every far: Int {
       if near < far
-        and cast_shadow_at(route, near, has_shadows)
-        and cast_shadow_at(route, far, has_shadows) {
+          and cast_shadow_at(route, near, has_shadows)
+          and cast_shadow_at(route, far, has_shadows) {
         3 * (far - near) * 3600 > rate * fastest
       }
     }

@@ -51,6 +51,14 @@ pub fn Ride.tick(edit self, effort: Effort) {
   if not @is_finished() { @track.push(@bicycle().next(@route, effort)) }
 }
 
+// Takes back any ticks after this one.
+pub fn Ride.go_back_to(edit self, tick: Size) {
+  claim identical(@route, old @route) and @pace == old @pace
+  claim @track == (old @track)[..min(tick + 1, old @track.size)]
+
+  if tick < @ticks() { @track.truncate(tick + 1) }
+}
+
 // Rides on until the track covers this many seconds from the start.
 pub fn Ride.continue_to(edit self, time: F64, effort: Effort) {
   claim identical(@route, old @route) and @pace == old @pace

@@ -56,7 +56,10 @@ pub view Replay(ride: Ride, findings: Findings) {
       size = (screen.width, screen.height)
       rate = if @is_playing { factor } else { 0 }
       frame = Frame { time: @time, split: @split, size, has_shadows: settings.has_shadows, rate }
-      if painted != frame { chase.draw(screen, ride, @time, @split, frame.has_shadows, rate) }
+      if painted != frame {
+        chase.draw(screen, ride, @time, @split, frame.has_shadows, rate)
+      }
+
       painted = frame
     }
   }

@@ -9,15 +9,13 @@ import ../rules/bicycle { Effort }
 import ../rules/ride { Ride, speedometer_ticks }
 import ../rules/units { km_per_hour, seconds }
 import ../scene/saddle
-import ../scene/screen { FrameClock, Screen }
+import ../scene/screen { Screen }
 import ../settings
 import ./shadow_switch { ShadowSwitch }
 
 fn ride_along(canvas: HTMLCanvasElement) {
-  var clock = FrameClock()
   loop {
-    now = await Window.next_frame()
-    game.advance(clock.seconds_until(now), now)
+    game.advance(await Window.next_frame())
     screen = Screen.of(canvas) else continue
     paint(screen, game.ride, game.time)
   }
@@ -54,7 +52,9 @@ pub view Riding() {
     if game.ride.has_speedometer() { <Speedometer/> }
     <HoldButton effort={:braking}><Icon name={icons.arrow_down}/>"Brake"</HoldButton>
     <HoldButton effort={:pedaling}><Icon name={icons.arrow_up}/>"Pedal"</HoldButton>
-    <button class="pause" on.click={game.pause()}><Icon name={icons.pause}/>"Pause"</button>
+    <button class="pause" on.click={game.pause(event.time_stamp)}>
+      <Icon name={icons.pause}/>"Pause"
+    </button>
     if game.stage == :paused { <PauseDialog/> }
   </div>
 }
@@ -63,15 +63,21 @@ view PauseDialog() {
   // The Escape that paused the ride may still be down, and its repeats mustn't close the dialog.
   <dialog.Dialog
     aria-label="Paused"
-    on.close={game.resume()}
-    on.keydown={if event.key == "Escape" and event.repeat { event.prevent_default() }}
+    on.close={game.resume(window.performance.now())}
+    on.keydown={
+      if event.key != "Escape" { return }
+      event.prevent_default()
+      if not event.repeat { game.resume(event.time_stamp) }
+    }
   >
     <div class="stack">
       <h2>"Paused"</h2>
       <p>"You'll carry on at the speed that you had."</p>
       <ShadowSwitch/>
       <div class="row">
-        <button class="primary" autofocus on.click={game.resume()}>"Keep riding"</button>
+        <button class="primary" autofocus on.click={game.resume(event.time_stamp)}>
+          "Keep riding"
+        </button>
         <button on.click={game.return_to_start()}>"Give up this ride"</button>
       </div>
     </div>
@@ -96,11 +102,15 @@ view HoldButton(effort: Effort, children: view()) {
   <button
     class="plain hold {effort.name}"
     aria-pressed={controls.effort == effort}
-    on.pointerdown={if event.button == 0 { controls.hold(:pointer(event.id), effort) }}
+    on.pointerdown={
+      if event.button == 0 { game.hold(:pointer(event.id), effort, event.time_stamp) }
+    }
     on.pointermove={}
-    on.pointerup={controls.release(:pointer(event.id))}
-    on.pointercancel={controls.release(:pointer(event.id))}
-    on.keydown={if event.key is " " | "Enter" { controls.hold(:key(event.code), effort) }}
+    on.pointerup={game.release(:pointer(event.id), event.time_stamp)}
+    on.pointercancel={game.release(:pointer(event.id), event.time_stamp)}
+    on.keydown={
+      if event.key is " " | "Enter" { game.hold(:key(event.code), effort, event.time_stamp) }
+    }
     on.contextmenu.prevent={}
     on.touchstart.prevent={}
   >

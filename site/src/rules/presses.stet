@@ -1,0 +1,77 @@
+// Turns the times at which the rider pressed and let go into ticks. The frames have no say in it.
+import ./bicycle { Effort }
+import ./ride { Ride, scenery_never_changes_a_ride }
+import ./units { micros_per_tick }
+
+// The rider's present effort, and for how many microseconds they made each one before that.
+pub type Presses { pub readonly effort: Effort, micros: [Size; 3] }
+
+pub fn Presses.new() -> Presses { Presses { effort: :coasting, micros: [0, 0, 0] } }
+
+// It's the total that's rounded, so what one press loses to rounding goes to the next.
+fn Presses.ticks_of(self, effort: Effort) -> Int {
+  claim 2 * (result * micros_per_tick - @micros[Int(effort)]).abs() <= micros_per_tick
+
+  (@micros[Int(effort)] + micros_per_tick / 2) / micros_per_tick
+}
+
+// When the present effort began, in microseconds from the start, and in ticks.
+fn Presses.began(self) -> Int { @micros[0] + @micros[1] + @micros[2] }
+
+fn Presses.settled_ticks(self) -> Int {
+  @ticks_of(:pedaling) + @ticks_of(:coasting) + @ticks_of(:braking)
+}
+
+// The rider changed to this effort `at` microseconds from the start. Frames may have taken the ride
+// past that moment, or not yet up to it, so the effort that has ended is ridden afresh.
+pub fn Presses.change(edit self, edit ride: Ride, at: Int, effort: Effort) {
+  spec before = old @settled_ticks()
+  spec lasted = max(at - old @began(), 0)
+  claim @effort == effort
+  claim every i in 0..3 {
+    @micros[i] == (old @micros)[i] + if i == Int(old @effort) { lasted } else { 0 }
+  }
+
+  claim identical(ride.route, old ride.route) and ride.pace == old ride.pace
+
+  // The effort that has ended gets as many ticks as it lasted, to within one.
+  claim ((@settled_ticks() - before) * micros_per_tick - lasted).abs() < micros_per_tick
+  claim ride.ticks() == @settled_ticks() or (ride.is_finished() and ride.ticks() < @settled_ticks())
+  claim every i in before + 1..ride.track.size { ride.track[i].effort == old @effort }
+
+  // Earlier efforts stay as they were.
+  claim every i in 0..=min(before, old ride.ticks()) { ride.track[i] == (old ride.track)[i] }
+
+  ride.go_back_to(@settled_ticks())
+  @micros[Int(@effort)] += max(at - @began(), 0)
+  while not ride.is_finished() and ride.ticks() < @settled_ticks() { ride.tick(@effort) }
+  @effort = effort
+}
+
+// Frames only add ticks after the settled ones. However many each has added, two rides are the same
+// once the page has heard of the next change.
+pub proof fn frames_never_change_a_press(
+  presses: Presses,
+  a: Ride,
+  b: Ride,
+  at: Size,
+  effort: Effort,
+) {
+  spec settled = presses.settled_ticks()
+
+  require a.pace == b.pace and identical(a.route, b.route)
+  require a.ticks() >= settled and b.ticks() >= settled
+  require every i in 0..=settled { a.track[i] == b.track[i] }
+
+  claim changed(presses, a, at, effort).track == changed(presses, b, at, effort).track
+
+  (later_a, later_b) = (changed(presses, a, at, effort), changed(presses, b, at, effort))
+  scenery_never_changes_a_ride(later_a, later_b)
+  prove later_a.track.size == later_b.track.size
+}
+
+fn changed(presses: Presses, ride: Ride, at: Size, effort: Effort) -> Ride {
+  var later_presses = presses, later_ride = ride
+  later_presses.change(edit later_ride, at, effort)
+  later_ride
+}
