@@ -66,6 +66,31 @@ test "a ride that storage refuses is reported in its review, and counts for noth
   expect roads(tab) == ["Road 7"]
 }
 
+fn roads_after_reload(tab: BrowserTab) -> List<Text> {
+  tab.reload()
+  tab.click("Logbook")
+  roads(tab)
+}
+
+test "a ride can be forgotten while another is refused, which is saved if there's room by then" {
+  set_time_limit(3m)
+  has_room = each(false, true)
+  tab = open_page(address: "/?road=7")
+  for number in 0..2 { store_ride(tab, number, :a, u16(8 + number)) }
+  tab.set_storage_full(true)
+  tab.click("Start riding")
+  ride_in_rhythm(tab)
+  expect is_refused_in(tab)
+
+  tab.click("Logbook")
+  tab.set_storage_full(not has_room)
+  forget_row(tab, 1)
+  expected: List<Text> = if has_room { ["Road 7", "Road 8"] } else { ["Road 8"] }
+  expect roads(tab) == expected
+  expect tab.screen().contains("Your changes couldn't be saved") == not has_room
+  expect roads_after_reload(tab) == expected
+}
+
 test "one unreadable ride loses no others, and goes only when all are forgotten" {
   set_time_limit(2m)
   tab = open_with_three_roads()
