@@ -2,7 +2,7 @@ import json
 import test_tabs { BrowserTab, becomes_true, css, open_blank_tab, wait }
 import ./page_steps {
   chosen_speeds, open_page, open_road_seven, open_with_three_roads, ride_button, ride_in_rhythm,
-  ride_key, store_ride,
+  ride_key, store_earlier_rides, store_ride,
 }
 import ./rules/sample_logbooks { morning }
 import ./rules/sample_rides { Rider }
@@ -89,6 +89,61 @@ test "a ride can be forgotten while another is refused, which is saved if there'
   expect roads(tab) == expected
   expect tab.screen().contains("Your changes couldn't be saved") == not has_room
   expect roads_after_reload(tab) == expected
+}
+
+type Step = fill | make_room | forget_newest | forget_oldest | forget_all | reload
+type Steps = List<Step> where it.size <= 5
+
+// Roads 7, 8 and 9 are saved beside some earlier rides, and a second ride of road 7 is refused.
+fn check_forgetting(steps: [Step]) {
+  tab = open_with_three_roads(address: "/?road=7")
+  store_earlier_rides(tab)
+  tab.set_storage_full(true)
+  tab.click("Start riding")
+  ride_in_rhythm(tab)
+  tab.click("Logbook")
+  var kept: List<Int> = [7, 8, 9], is_full = true, is_waiting = true, has_earlier_rides = true
+  for step in steps + [Step.reload] {
+    match step {
+      :fill | :make_room => {
+        is_full = step == :fill
+        tab.set_storage_full(is_full)
+      }
+      :forget_newest | :forget_oldest => if not kept.is_empty() {
+        place = if step == :forget_oldest { 0 } else { kept.size - 1 }
+        forget_row(tab, kept.size - place)
+        _ = kept.remove(place)
+        if is_waiting and not is_full { kept.push(7) }
+        is_waiting = is_waiting and is_full
+      }
+      :forget_all => if has_earlier_rides {
+        tab.click(css("footer button"))
+        tab.click("Forget them")
+        (kept, is_waiting, has_earlier_rides) = ([], false, false)
+      }
+      :reload => {
+        _ = roads_after_reload(tab)
+        is_waiting = false
+      }
+    }
+
+    expect tab.texts(css(".rides .road b")) == kept.reversed().map(it => "Road {it}")
+    expect tab.is_visible("Earlier rides") == has_earlier_rides
+  }
+}
+
+test "what's forgotten stays forgotten, whether or not storage is full" (steps: Steps) {
+  set_time_limit(4m)
+  check_forgetting(steps)
+}
+
+test "with storage full, several rides can be forgotten, and so can all" {
+  set_time_limit(4m)
+  if each(true, false) {
+    check_forgetting([:forget_all])
+  } else {
+    check_forgetting([:forget_newest, :forget_oldest, :make_room, :forget_oldest])
+  }
 }
 
 test "one unreadable ride loses no others, and goes only when all are forgotten" {
