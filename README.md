@@ -40,7 +40,7 @@ The rule has limits. Chance can still get a scenery named, since two passes are 
 
 Each finished ride that gets estimates is saved with its road, pace, date and time, and what you did at every tick. Rides stay in the order saved, whatever the device's clock says. If the browser refuses a save, the review says so. A ride that can't be read loses no others.
 
-"Logbook", on the first screen and the review, shows one pace at a time, and looking at another changes no setting. Each ride can be opened for its whole review and replay, which saves nothing. It can be ridden again, which also chooses its pace, or forgotten, which asks first. Forgetting all covers every pace.
+"Logbook", on the first screen and the review, shows one pace at a time, and looking at another changes no setting. Each ride can be opened for its whole review and replay, which saves nothing. It can be ridden again, which also chooses its pace, or forgotten, which asks first. Forgetting all covers every pace. Forgetting works even when storage is full, and the page warns if the browser refuses the removal itself.
 
 At each pace, only a road's earliest saved ride counts, since on a repeat you've seen the answers. Later ones are marked "Repeat", and forgetting the earliest makes the next one count. Each scenery shows the counted rides' effects, their mean, and a tally of those rides' own verdicts. Its margin is the gap between its hurries and its dawdles.
 
@@ -94,6 +94,9 @@ The proofs cover what the page works out, provided that it doesn't crash or hang
 **A saved ride goes at the end, and keeps the others.**
 - Proved: a new ride is put after every ride that its tab has read from storage, and those keep their order, whichever have been forgotten and whatever the clock says. That doesn't cover a refused ride that's saved late, which can land before rides that another tab saved meanwhile.
 - Tested: that storage keeps the new ride and the others, in the page, also after some were forgotten and after the clock has gone back. Any mix of saving and forgetting is tested against a plain list.
+
+**A forgotten ride stays forgotten, unless the browser refuses that very removal.**
+- Tested: forgetting one ride, several or all, earlier rides included, with storage full or not, with a refused ride waiting or not, and after a reload.
 
 **An opened ride is the one that was ridden.**
 - Proved: a ride that storage gives back unchanged opens with the same road and pace, and the same speed, place and effort at every tick. The figures that are saved beside it are its own.

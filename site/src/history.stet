@@ -6,9 +6,11 @@ import ./rules/logbook { Logbook, entries_of }
 import ./rules/ride { Ride }
 import ./rules/saved_ride { SavedRide }
 
+const folder = "rides"
+
 // Each ride is stored by itself, so that neither damage to one nor a save in another tab can lose
 // the others.
-live saved = storage.records<SavedRide>("rides")
+live saved = storage.records<SavedRide>(folder)
 live saved_earlier = storage.slot("logbook", EarlierRides(), from_text: read_earlier_rides)
 
 // The rides that this tab has finished, and that aren't yet known to be on disk.
@@ -61,11 +63,19 @@ task notice_saves {
 // This is none if the ride has been damaged.
 pub fn open(id: Str) -> Ride? { (try @saved.all.get(id)).open() }
 
-pub fn forget(id: Str) { @saved.remove(id) }
+// `saved` writes its changes all or none, so a ride that's waiting for room would take this removal
+// down with it. The file is removed by itself first. Then `saved` tries that ride again, and warns
+// if either has been refused.
+pub fn forget(id: Str) {
+  _ = await Storage.set_file("{folder}/{id}", none)
+  @saved.remove(id)
+}
 
 pub fn forget_all() {
   for id in @saved.all.keys() + @saved.unreadable { @saved.remove(id) }
-  @saved_earlier.set(EarlierRides())
+
+  // A removal needs no room, as a write does. If it's refused even so, the slot gives the warning.
+  if not Storage.set(:local, "logbook", none) { @saved_earlier.set(EarlierRides()) }
 
   // A slot keeps a copy of any text that it couldn't read whole.
   for spare in ["logbook.unread", "logbook.replaced"] { _ = Storage.set(:local, spare, none) }

@@ -92,7 +92,6 @@ test "a ride can be forgotten while another is refused, which is saved if there'
 }
 
 type Step = fill | make_room | forget_newest | forget_oldest | forget_all | reload
-type Steps = List<Step> where it.size <= 5
 
 // Roads 7, 8 and 9 are saved beside some earlier rides, and a second ride of road 7 is refused.
 fn check_forgetting(steps: [Step]) {
@@ -132,18 +131,17 @@ fn check_forgetting(steps: [Step]) {
   }
 }
 
-test "what's forgotten stays forgotten, whether or not storage is full" (steps: Steps) {
-  set_time_limit(4m)
-  check_forgetting(steps)
-}
+// Each mix takes a whole ride, so there are too few to leave to chance.
+const mixes: List<List<Step>> = [
+  [:forget_all],
+  [:forget_newest, :forget_all, :make_room],
+  [:forget_newest, :forget_oldest, :make_room, :forget_oldest, :fill, :forget_newest],
+  [:make_room, :fill, :forget_oldest, :reload, :forget_newest, :reload, :make_room, :forget_all],
+]
 
-test "with storage full, several rides can be forgotten, and so can all" {
+test "what's forgotten stays forgotten, whether or not storage is full" {
   set_time_limit(4m)
-  if each(true, false) {
-    check_forgetting([:forget_all])
-  } else {
-    check_forgetting([:forget_newest, :forget_oldest, :make_room, :forget_oldest])
-  }
+  check_forgetting(mixes[each(0..mixes.size)])
 }
 
 test "one unreadable ride loses no others, and goes only when all are forgotten" {
@@ -162,7 +160,7 @@ test "one unreadable ride loses no others, and goes only when all are forgotten"
   expect roads(tab) == ["Road 10", "Road 9", "Road 7"]
   tab.click("Forget 5 saved rides")
   tab.click("Forget them")
-  expect tab.stored_keys(:local) == ["logbook"]
+  expect tab.stored_keys(:local) == []
   expect [0, 1, 2, 3].all(it => tab.stored_file(ride_key(it)) is none)
     and not tab.screen().contains("saved ride")
 }

@@ -88,8 +88,7 @@ test "earlier rides are summed up apart, count toward nothing, and are forgotten
   tab.reload()
   tab.click("Logbook")
   expect tab.is_visible("No rides at Steady yet.") and not tab.is_visible("Earlier rides")
-  expect tab.stored_keys(:local) == ["logbook"]
-    and tab.stored(:local, "logbook") == `{"entries":[]}`
+  expect tab.stored_keys(:local) == []
   expect tab.stored_file(ride_key(0)) is none
 }
 

@@ -228,7 +228,7 @@ test "a ride joins the roads at its pace, until all are forgotten" {
   tab.click("Forget 6 saved rides")
   tab.click("Forget them")
   expect tab.texts(fog) == ["+2.6 km/h Hurried"] and not tab.is_visible("0.7 km/h off")
-  expect tab.stored(:local, "logbook") == `{"entries":[]}`
+  expect tab.stored(:local, "logbook") is none
   expect not tab.screen().contains("saved ride") and tab.stored_file(ride_key(2)) is none
 
   tab.click("Change pace")

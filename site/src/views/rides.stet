@@ -76,7 +76,7 @@ action forget(row: Row) {
   detail = "You rode it on {locale.date_time(row.saved_at)}."
   question = "Forget this ride of road {row.seed}?"
   if await dialog.confirm(question, detail: detail, accept: "Forget it", is_destructive: true) {
-    history.forget(row.id)
+    await history.forget(row.id)
   }
 }
 
