@@ -2,7 +2,7 @@
 
 Hold a bicycle at one speed while poplars, walls, fog and open fields change how fast the world seems to move.
 
-Choose a pace and start. The bicycle holds the pace for three seconds, you get six more with the speedometer, and then you ride the rest of 960 m by sight. Hold **↑** or **W** to pedal and **↓** or **S** to brake, or hold the buttons on screen. **Escape** pauses, and so does leaving the window.
+Choose a pace and start. The bicycle holds the pace for three seconds, you get six more with the speedometer, and then you ride the rest of 960 m by sight. Hold **↑** or **W** to pedal and **↓** or **S** to brake, or hold the buttons on screen. W and S are the keys that type those letters, and also the keys in their places on a US keyboard. Where the two disagree, the letter wins. The number pad's arrows work too. **Escape** pauses, and so does leaving the window.
 
 Afterward, a ghost rides the steady pace beside your replay, and the picture splits in two if you drift apart. The ghost waits at the finish line, and once you've both finished, the gap is given in seconds. A chart, which you can drag along, lays your speed over the route, and a table says which scenery made you hurry or dawdle. Your browser keeps your rides in a logbook, which shows what fools you road after road. An address that ends in `?road=7` offers that road on the first screen, until you've ridden it to the end.
 
@@ -131,6 +131,7 @@ The proofs cover what the page works out, provided that it doesn't crash or hang
 - Checked by the compiler: the code can't use the browser's calls for sound, and only riding can call the step that saves a finished ride. That doesn't rule out other ways of writing to storage.
 - Tested: a refused save, an unreadable ride, earlier rides, Ride again, and saving and listing with 500 rides. The time was measured by hand: with 500 rides and no GPU, the logbook opens in 0.2 s, or 0.6 s from loading the page.
 - Tested: the second after a finish, with a finger, the mouse and the keys on each control in view, with presses that outlast it, and on three sizes of phone.
+- Tested: the riding keys on five keyboards and the number pad, and letting go of one after Shift has changed.
 - Tested: reduced motion, each way of pausing, keys that repeat, each way of skipping in the replay, the speedometer's going, and two tabs that save a ride at once. So are that each leaf touches its crown, that no nearer wall covers any ivy, and that the paces, Start riding and Logbook show whole on a phone, either way up.
 
 ## Choices that the brief left open

@@ -1,7 +1,8 @@
 // What the rider is holding down.
 import ./rules/bicycle { Effort }
 
-// Each key and finger is kept by itself, so that letting go of one leaves the others held.
+// Each key and finger is kept by itself, so that letting go of one leaves the others held. A key
+// goes by its place, since Shift may change what it types before it's let go.
 pub type Source = key(code: Text) | pointer(id: Int)
 
 var held = Map<Source, Effort>()
@@ -23,12 +24,15 @@ pub fn release(source: Source) { _ = @held.swap_remove(source) }
 
 pub fn release_all() { @held = Map() }
 
-table effort_of_key(code: Str) -> Effort? {
-  "ArrowUp" or "KeyW"   => :pedaling
-  "ArrowDown" or "KeyS" => :braking
-  else                  => none
+// What a key types comes first, and then its place on a US keyboard.
+table effort_of_key(key: Str, code: Str) -> Effort? {
+  "w" or "W" or "ArrowUp"   | _                     => :pedaling
+  "s" or "S" or "ArrowDown" | _                     => :braking
+  _                         | "KeyW" or "ArrowUp"   => :pedaling
+  _                         | "KeyS" or "ArrowDown" => :braking
+  _                         | _                     => none
 }
 
 pub fn effort_of(event: KeyEvent) -> Effort? {
-  if event.ctrl or event.alt or event.meta { none } else { effort_of_key(event.code) }
+  if event.ctrl or event.alt or event.meta { none } else { effort_of_key(event.key, event.code) }
 }
