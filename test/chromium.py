@@ -20,7 +20,9 @@ CLOCK = """
 {
   let now = 1000, stamp = now, waiting = new Map(), next_id = 1
   performance.now = () => now
-  Object.defineProperty(Event.prototype, "timeStamp", { get: () => stamp })
+
+  // An event that a script makes, such as a copy of another, is stamped when it's made.
+  Object.defineProperty(Event.prototype, "timeStamp", { get() { return this.isTrusted ? stamp : now } })
   requestAnimationFrame = callback => (waiting.set(next_id, callback), next_id++)
   cancelAnimationFrame = id => waiting.delete(id)
   window.set_clock = (heard, happened = heard) => { now = heard; stamp = happened }

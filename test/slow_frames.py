@@ -9,6 +9,7 @@ CONTROLS = {
     "S": lambda page, is_down: page.key(is_down, "s", "KeyS"),
     "Pedal": lambda page, is_down: page.mouse(is_down, ".hold.pedaling"),
     "Brake": lambda page, is_down: page.mouse(is_down, ".hold.braking"),
+    "The picture": lambda page, is_down: page.mouse(is_down, ".riding"),
     "Escape": lambda page, is_down: page.key(is_down, "Escape", "Escape", windowsVirtualKeyCode=27),
 }
 
@@ -100,6 +101,20 @@ def a_pause_between_two_frames_lets_go_and_takes_no_time(page):
     assert speed(page) == "22.9", speed(page)
 
 
+def a_late_key_counts_wherever_the_focus_has_been(page):
+    press = [(1_600, 1_100, "W", True), (1_600, 1_300, "W", False)]
+    ride(page, frames_at(2, 2_000), [(0, 0, "The picture", it) for it in [True, False]] + press)
+    assert speed(page) == "23.5", speed(page)
+
+    page.run("document.activeElement.blur()")
+    page.paint([2_500, 3_000])
+    for happened, is_down in [(2_600, True), (2_800, False)]:
+        page.set_clock(3_100, happened)
+        CONTROLS["W"](page, is_down)
+    page.paint([3_500])
+    assert speed(page) == "22.5", speed(page)
+
+
 def a_frozen_page_does_not_ride_on(page):
     ride(page, [500, 60_000, 60_500], [])
     assert speed(page) == "23.5", speed(page)
@@ -109,6 +124,7 @@ with open_page() as page:
     for seed in range(12):
         any_presses_give_their_true_speed(page, random.Random(seed))
     a_pause_between_two_frames_lets_go_and_takes_no_time(page)
+    a_late_key_counts_wherever_the_focus_has_been(page)
     a_frozen_page_does_not_ride_on(page)
     a_press_between_two_frames_counts(page)
     a_rhythm_scores_the_same_at_any_frame_rate(page)
