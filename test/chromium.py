@@ -91,7 +91,8 @@ class Page:
         self.paint(range(-3_000, 1, 500))
 
     def paint(self, times):
-        self.run(f"paint({[RUN_UP_ENDS + time for time in times]})")
+        if times:
+            self.run(f"paint({[RUN_UP_ENDS + time for time in times]})")
 
     def set_clock(self, heard, happened):
         self.run(f"set_clock({RUN_UP_ENDS + heard}, {RUN_UP_ENDS + happened})")

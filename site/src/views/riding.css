@@ -4,6 +4,7 @@
   position: fixed;
   inset: 0;
   overflow: hidden;
+  outline: none;
   touch-action: none;
   user-select: none;
   -webkit-user-select: none;

@@ -16,9 +16,15 @@ import ./shadow_switch { ShadowSwitch }
 fn ride_along(canvas: HTMLCanvasElement) {
   loop {
     game.advance(await Window.next_frame())
+    keep_focus()
     screen = Screen.of(canvas) else continue
     paint(screen, game.ride, game.time)
   }
+}
+
+// While nothing has the focus, a key reaches the page as a copy, without the time of its press.
+fn keep_focus() {
+  if game.stage == :riding and document.active_element == document.body { Window.focus("riding") }
 }
 
 fn paint(screen: Screen, ride: Ride, time: F64) {
@@ -46,7 +52,7 @@ fn coaching() -> Text {
 pub view Riding() {
   live advice = coaching()
 
-  <div class="riding">
+  <div class="riding" id="riding" tabindex="-1">
     <canvas role="img" aria-label="The road ahead" on.mount={await ride_along(element)}></canvas>
     <p class="coaching" class.silent={@advice.is_empty()} role="status">{@advice}</p>
     if game.ride.has_speedometer() { <Speedometer/> }
