@@ -67,8 +67,8 @@ The proofs cover what the page works out, provided that it doesn't crash or hang
 - Tested: whole rides at each pace against a plain model that knows no scenery, how much the pedals, brakes and hills do, that no scenery tends to get steeper hills, and that a held key does the same at any frame rate.
 
 **The same pedaling gives the same speeds, however slowly the page is painted.**
-- Proved: once the page has heard that a press has ended, the ride is the same however far the frames had taken it. Each spell of pedaling, braking or coasting gets as many ticks as it lasted, to within one, unless the finish cuts it short.
-- Tested: that the rounding doesn't lean, since a ride's total of each stays within half a tick. In Chromium: keys and buttons that are pressed between frames or heard late, with frames up to 1.5 s apart, a pause between two frames, and a whole ride at 60, 10 and 2 frames a second.
+- Proved: once the page has heard that a press has ended, the ride is the same however far the frames had taken it. Each spell of pedaling, braking or coasting gets as many ticks as it lasted, to within one, unless the finish cuts it short. Reading how long it lasted from the browser's time stamps is only tested.
+- Tested: that the rounding doesn't lean, since a ride's total of each stays within half a tick. In Chromium: keys and buttons that are pressed between frames or heard late, with frames up to 1.5 s apart, a pause between two frames, and a whole ride at 60, 10 and 2 frames a second. By hand, with the processor slowed to 10 and to 7 frames a second, holding W for 175 ms of every 437.5 was 0.7 km/h off on road 7.
 - The limit: if there's no frame and no press for over two seconds, as when the computer sleeps, that gap counts as half a second.
 
 **The picture is honest about speed, so any illusion is the scenery's own.**
@@ -96,7 +96,7 @@ The proofs cover what the page works out, provided that it doesn't crash or hang
 - Tested: that storage keeps the new ride and the others, in the page, also after some were forgotten and after the clock has gone back. Any mix of saving and forgetting is tested against a plain list.
 
 **A forgotten ride stays forgotten, unless the browser refuses that very removal.**
-- Tested: forgetting one ride, several or all, earlier rides included, with storage full or not, with a refused ride waiting or not, and after a reload.
+- Tested: forgetting one ride, several or all, earlier rides included, with storage full or not, with a refused ride waiting or not, and after a reload. The browser's own quota, and the warning when a removal is refused, were tried only by hand.
 
 **An opened ride is the one that was ridden.**
 - Proved: a ride that storage gives back unchanged opens with the same road and pace, and the same speed, place and effort at every tick. The figures that are saved beside it are its own.
@@ -122,7 +122,7 @@ The proofs cover what the page works out, provided that it doesn't crash or hang
 - Tested, along columns and rows of pixels: no shadow darkens the ground by more than 12%, or by 2.5% more than at the next pixel. That's measured standing still and at top speed, in fog, on a hill, in windows of several shapes, on a phone's dense screen, and in the replay, whole and split. Tufts break up the shadows on the grass verges, so there softness is measured between the tufts, right across both verges, in one view from the saddle among the close poplars. The switch is tested on the first screen, in a paused ride and in the replay.
 
 **Fewer than three tree shadows go by in a second, whether you're riding or watching.**
-- Proved: on every road, the shadows that are painted stand so far apart that passing them at top speed takes over a third of a second each. That holds for riding, and for each pane of a replay at whatever rate it's playing.
+- Proved: on every road, the shadows that a picture is given lie so far apart that at top speed it takes over a third of a second to get from one to the next. That holds for riding, and for each pane of a replay at whatever rate it's told that it's playing.
 - Tested: the cameras' glide as the picture splits or joins, through whole replays at each speed. From the pixels: how often a spot of road darkens at each speed, in both halves of a split picture and as it splits, and that a paused replay and one at 1× keep their shadows.
 - Skipping isn't covered. If you drag the slider or the chart, the pictures follow your hand.
 
