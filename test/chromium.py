@@ -41,7 +41,8 @@ RUN_UP_ENDS = 4_000
 
 
 class Page:
-    def __init__(self, commands, replies):
+    def __init__(self, address, commands, replies):
+        self.address = address
         self.commands, self.replies, self.unread = commands, replies, b""
         self.last_id, self.session = 0, {}
         target = self.send("Target.createTarget", url="about:blank")
@@ -77,7 +78,7 @@ class Page:
 
     def start_riding(self):
         """Starts road 7 at Steady, and goes to the end of the run-up."""
-        self.send("Page.navigate", url=os.environ["URL"] + "/?road=7")
+        self.send("Page.navigate", url=f"{self.address}/?road=7")
         self.receive("method", "Page.loadEventFired")
         self.run("""(async () => {
           while (!document.querySelector(".go")) await new Promise(done => setTimeout(done, 10))
@@ -129,7 +130,7 @@ def open_page():
     signal.signal(signal.SIGALRM, lambda *_: sys.exit("The page took over five minutes."))
     signal.alarm(300)
     files = functools.partial(QuietFiles, directory=os.environ["SITE"])
-    server = http.server.ThreadingHTTPServer(("127.0.0.1", int(os.environ["PORT"])), files)
+    server = http.server.ThreadingHTTPServer(("127.0.0.1", 0), files)
     threading.Thread(target=server.serve_forever, daemon=True).start()
 
     # Chromium reads commands from descriptor 3, and replies on 4.
@@ -141,7 +142,8 @@ def open_page():
             stdout=subprocess.PIPE,
         )
         try:
-            yield Page(browser.stdin.fileno(), browser.stdout.fileno())
+            address = f"http://127.0.0.1:{server.server_port}"
+            yield Page(address, browser.stdin.fileno(), browser.stdout.fileno())
         finally:
             browser.terminate()
             browser.wait()

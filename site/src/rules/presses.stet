@@ -15,9 +15,10 @@ fn Presses.ticks_of(self, effort: Effort) -> Int {
   (@micros[Int(effort)] + micros_per_tick / 2) / micros_per_tick
 }
 
-// When the present effort began, in microseconds from the start, and in ticks.
+// When the present effort began, in microseconds from the start.
 fn Presses.began(self) -> Int { @micros[0] + @micros[1] + @micros[2] }
 
+// The ticks that came before the present effort, which nothing changes any more.
 fn Presses.settled_ticks(self) -> Int {
   @ticks_of(:pedaling) + @ticks_of(:coasting) + @ticks_of(:braking)
 }
@@ -70,6 +71,7 @@ pub proof fn frames_never_change_a_press(
   prove later_a.track.size == later_b.track.size
 }
 
+// This is for the proof above, which can't assume that a spec function's edit returns.
 fn changed(presses: Presses, ride: Ride, at: Size, effort: Effort) -> Ride {
   var later_presses = presses, later_ride = ride
   later_presses.change(edit later_ride, at, effort)
