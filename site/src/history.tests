@@ -45,7 +45,7 @@ fn is_refused_in(tab: BrowserTab) -> Bool {
 test "a ride that storage refuses is reported in its review, and counts for nothing" {
   set_time_limit(3m)
   tab = open_page(address: "/?road=7")
-  store_ride(tab, 0, :a, 8)
+  store_ride(tab, 0, :fog_hurrier, 8)
   tab.set_storage_full(true)
   tab.click("Start riding")
   ride_in_rhythm(tab)
@@ -76,7 +76,7 @@ test "a ride can be forgotten while another is refused, which is saved if there'
   set_time_limit(3m)
   has_room = each(false, true)
   tab = open_page(address: "/?road=7")
-  for number in 0..2 { store_ride(tab, number, :a, u16(8 + number)) }
+  for number in 0..2 { store_ride(tab, number, :fog_hurrier, u16(8 + number)) }
   tab.set_storage_full(true)
   tab.click("Start riding")
   ride_in_rhythm(tab)
@@ -156,7 +156,7 @@ test "one unreadable ride loses no others, and goes only when all are forgotten"
   expect roads(tab) == ["Road 9", "Road 7"] and tab.is_visible("0.9 km/h off")
   expect tab.is_visible("The logbook leaves out 1 saved ride that can't be read.")
 
-  store_ride(tab, 3, :a, 10)
+  store_ride(tab, 3, :fog_hurrier, 10)
   expect roads(tab) == ["Road 10", "Road 9", "Road 7"]
   tab.click("Forget 5 saved rides")
   tab.click("Forget them")
@@ -180,7 +180,8 @@ test "a ride is saved last though the clock has gone back, and opens as it first
   tab.set_reduced_motion(true)
   tab.set_frame_rate(2)
   tab.visit("/?road=7")
-  next_year = SavedRide.of(Rider.a.ride(7), 0, morning + 366 * 24h) else panic("it's fair")
+  next_year =
+    SavedRide.of(Rider.fog_hurrier.ride(7), 0, morning + 366 * 24h) else panic("it's fair")
   tab.store_file("rides/z", json.encode(next_year).bytes)
   tab.click("Start riding")
   ride_in_rhythm(tab)
@@ -252,7 +253,7 @@ test "with 500 rides another is saved, and the logbook lists them a page at a ti
   set_time_limit(6m)
   tab = open_page(address: "/?road=7")
   tab.resize(100, 100)
-  var ride = SavedRide.of(Rider.a.ride(7), 0, morning) else panic("it's fair")
+  var ride = SavedRide.of(Rider.fog_hurrier.ride(7), 0, morning) else panic("it's fair")
   for number in 0..500 {
     (ride.number, ride.seed) = (number, u16(1_000 + number))
     tab.store_file(ride_key(number), json.encode(ride).bytes)

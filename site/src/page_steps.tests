@@ -116,10 +116,10 @@ pub fn store(tab: BrowserTab, number: Size, ride: Ride) {
 
 pub fn ride_key(number: Size) -> Text { "rides/{9_999 - number}" }
 
-// Rider A has ridden roads 7, 8 and 9 at Steady.
+// The fog hurrier has ridden roads 7, 8 and 9 at Steady.
 pub fn open_with_three_roads(address: Str = "/") -> BrowserTab {
   tab = open_page(address: address)
-  for number in 0..3 { store_ride(tab, number, :a, u16(7 + number)) }
+  for number in 0..3 { store_ride(tab, number, :fog_hurrier, u16(7 + number)) }
   tab
 }
 
@@ -133,7 +133,7 @@ pub fn open_latest_ride(tab: BrowserTab) {
 pub fn open_road_seven() -> BrowserTab {
   tab = open_page()
   tab.set_reduced_motion(true)
-  store_ride(tab, 0, :a, 7)
+  store_ride(tab, 0, :fog_hurrier, 7)
   open_latest_ride(tab)
   wait(1s)
   tab

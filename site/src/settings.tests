@@ -79,7 +79,7 @@ test "the replay's speed is kept after a reload, and riding doesn't speed up" {
 test "settings that were saved before the replay had speeds are kept" {
   tab = open_page()
   tab.store(:local, "settings", `{"pace":"brisk","has_shadows":false}`)
-  store_ride(tab, 0, :a, 7, pace: :brisk)
+  store_ride(tab, 0, :fog_hurrier, 7, pace: :brisk)
   for (kept, next) in [("1×", "4×"), ("4×", "1×")] {
     tab.reload()
     expect tab.texts(css(".paces [aria-pressed=true]")) == ["Brisk 30 km/h"]

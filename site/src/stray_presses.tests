@@ -197,7 +197,7 @@ test "a press that began in that second does nothing however long it's held, and
 test "a review that's opened from the logbook answers at once, even just after a finish" {
   set_time_limit(3m)
   tab = open_page(address: "/?road=7")
-  store_ride(tab, 0, :a, 8)
+  store_ride(tab, 0, :fog_hurrier, 8)
   sprint_up_to_the_line(tab, 700, 680)
   cross_the_line(tab)
   tab.press_in("Logbook", "enter")

@@ -108,12 +108,12 @@ fn summary(logbook: Logbook, pace: Pace = :steady) -> Text {
 }
 
 test "a scenery gets its verdict on the third road" {
-  var logbook = after_ride(after_ride(Logbook([]), :a, 7), :a, 8)
+  var logbook = after_ride(after_ride(Logbook([]), :fog_hurrier, 7), :fog_hurrier, 8)
   expect reading(logbook, :fog)
     == "+2.0 km/h | Hurried on 2, dawdled on 0, of 2 roads | Too few roads"
   expect summary(logbook).starts_with("Ride 1 more road to see what holds. |")
 
-  logbook = after_ride(logbook, :a, 9)
+  logbook = after_ride(logbook, :fog_hurrier, 9)
   expect Scenery.all.map(it => reading(logbook, it)) == [
     "0.0 km/h | Hurried on 0, dawdled on 0, of 3 roads | No pattern",
     "0.0 km/h | Hurried on 0, dawdled on 0, of 3 roads | No pattern",
@@ -125,32 +125,32 @@ test "a scenery gets its verdict on the third road" {
 }
 
 test "repeats change only the closest ride, until the earliest is forgotten" {
-  var logbook = after_ride(after_ride(three_roads(), :b, 7), :e, 7)
+  var logbook = after_ride(after_ride(three_roads(), :fog_dawdler, 7), :pace_keeper, 7)
   expect patterns_at(logbook, :steady) == patterns_at(three_roads(), :steady)
   expect summary(logbook) == "You usually hurry in the fog and dawdle between the walls. | 0.1 km/h"
 
-  logbook = without(logbook, "a 7 steady")
+  logbook = without(logbook, "fog_hurrier 7 steady")
   expect reading(logbook, :fog) == "+0.7 km/h | Hurried on 2, dawdled on 1, of 3 roads | No pattern"
   expect summary(logbook) == "No scenery keeps fooling you. | 0.1 km/h"
 }
 
 test "a dawdle cancels a hurry" {
-  logbook = after_ride(three_roads(), :b, 10)
+  logbook = after_ride(three_roads(), :fog_dawdler, 10)
   expect reading(logbook, :fog) == "+1.0 km/h | Hurried on 3, dawdled on 1, of 4 roads | No pattern"
-  expect reading(after_ride(logbook, :a, 11), :fog)
+  expect reading(after_ride(logbook, :fog_hurrier, 11), :fog)
     == "+1.2 km/h | Hurried on 4, dawdled on 1, of 5 roads | Usually hurried"
 }
 
 test "three hurries are a pattern in twelve roads, but not in thirteen" {
   var logbook = three_roads()
-  for seed in 10..=18 { logbook = after_ride(logbook, :e, u16(seed)) }
+  for seed in 10..=18 { logbook = after_ride(logbook, :pace_keeper, u16(seed)) }
   expect reading(logbook, :fog)
     .ends_with("| Hurried on 3, dawdled on 0, of 12 roads | Usually hurried")
-  expect reading(after_ride(logbook, :e, 19), :fog).ends_with(" of 13 roads | No pattern")
+  expect reading(after_ride(logbook, :pace_keeper, 19), :fog).ends_with(" of 13 roads | No pattern")
 }
 
 test "each pace is judged by itself" {
-  logbook = after_ride(three_roads(), :a, 7, pace: :brisk, at: morning - 365 * 24h)
+  logbook = after_ride(three_roads(), :fog_hurrier, 7, pace: :brisk, at: morning - 365 * 24h)
   expect summary(logbook, pace: :brisk) == "Ride 2 more roads to see what holds. | 0.8 km/h"
   expect reading(logbook, :fog, pace: :brisk).ends_with(", of 1 road | Too few roads")
   expect patterns_at(logbook, :steady) == patterns_at(three_roads(), :steady)

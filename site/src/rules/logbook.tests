@@ -3,18 +3,29 @@ import ./sample_logbooks { after_ride, morning, three_roads, without }
 fn ids(entries: [Entry]) -> List<Text> { entries.map(it => it.id) }
 
 test "only a road's earliest ride counts, and forgetting it makes the next one count" {
-  logbook = after_ride(after_ride(three_roads(), :b, 7), :e, 7)
-  expect ids(logbook.counted(:steady)) == ["a 7 steady", "a 8 steady", "a 9 steady"]
-  expect ids(without(logbook, "a 7 steady").counted(:steady))
-    == ["a 8 steady", "a 9 steady", "b 7 steady"]
+  logbook = after_ride(after_ride(three_roads(), :fog_dawdler, 7), :pace_keeper, 7)
+  expect ids(logbook.counted(:steady))
+    == ["fog_hurrier 7 steady", "fog_hurrier 8 steady", "fog_hurrier 9 steady"]
+  expect ids(without(logbook, "fog_hurrier 7 steady").counted(:steady))
+    == ["fog_hurrier 8 steady", "fog_hurrier 9 steady", "fog_dawdler 7 steady"]
 }
 
 test "a ride comes last even if the clock has been set back, and each pace has its own roads" {
   year_ago = morning - 365 * 24h
-  logbook = after_ride(after_ride(three_roads(), :b, 7, at: year_ago), :a, 7, pace: :brisk)
-  expect ids(logbook.rides_at(:steady)) == ["a 7 steady", "a 8 steady", "a 9 steady", "b 7 steady"]
+  logbook = after_ride(
+    after_ride(three_roads(), :fog_dawdler, 7, at: year_ago),
+    :fog_hurrier,
+    7,
+    pace: :brisk,
+  )
+  expect ids(logbook.rides_at(:steady)) == [
+    "fog_hurrier 7 steady",
+    "fog_hurrier 8 steady",
+    "fog_hurrier 9 steady",
+    "fog_dawdler 7 steady",
+  ]
   expect logbook.counted(:steady) == three_roads().counted(:steady)
-  expect ids(logbook.counted(:brisk)) == ["a 7 brisk"] and logbook.rides_at(:easy) == []
+  expect ids(logbook.counted(:brisk)) == ["fog_hurrier 7 brisk"] and logbook.rides_at(:easy) == []
 }
 
 fn entry(id: Str, number: Size, seed: u16, pace: Pace, saved_at: Moment, miss: Int = 0) -> Entry {

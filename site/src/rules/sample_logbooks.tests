@@ -26,7 +26,9 @@ pub fn without(logbook: Logbook, id: Str) -> Logbook {
   Logbook(logbook.entries.filter(it => it.id != id))
 }
 
-// Rider A has ridden roads 7, 8 and 9 at Steady.
+// The fog hurrier has ridden roads 7, 8 and 9 at Steady.
 pub fn three_roads() -> Logbook {
-  after_ride(after_ride(after_ride(Logbook([]), :a, 7), :a, 8), :a, 9)
+  var logbook = Logbook([])
+  for seed in 7..=9 { logbook = after_ride(logbook, :fog_hurrier, u16(seed)) }
+  logbook
 }

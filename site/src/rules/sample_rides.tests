@@ -48,23 +48,25 @@ pub fn with_fog(first: (Int, Int), second: (Int, Int)) -> Findings {
 }
 
 // How far above the pace a rider aims in fog, and as far below it between walls, hills included.
-pub table Rider | in_fog: Int {
-  a             | 2_000
-  b             | -2_000
-  e             | 0
+pub table Rider    | in_fog: Int {
+  fog_hurrier      | 2_000
+  bold_fog_hurrier | 3_000
+  fog_dawdler      | -2_000
+  pace_keeper      | 0
+}
+
+pub fn Rider.next_effort(self, ride: Ride) -> Effort {
+  excess = match ride.route.stretch_at(ride.bicycle().distance)?.scenery {
+    some(:fog) => @in_fog
+    some(:walls) => -@in_fog
+    else => 0
+  }
+
+  if ride.bicycle().speed < ride.pace.speed + excess { :pedaling } else { :coasting }
 }
 
 pub fn Rider.ride(self, seed: u16, pace: Pace = :steady) -> Ride {
   var ride = Ride(Route(seed), pace)
-  while not ride.is_finished() {
-    excess = match ride.route.stretch_at(ride.bicycle().distance)?.scenery {
-      some(:fog) => @in_fog
-      some(:walls) => -@in_fog
-      else => 0
-    }
-
-    ride.tick(if ride.bicycle().speed < pace.speed + excess { :pedaling } else { :coasting })
-  }
-
+  while not ride.is_finished() { ride.tick(@next_effort(ride)) }
   ride
 }

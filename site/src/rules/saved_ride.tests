@@ -32,12 +32,12 @@ test "a ride with impossible figures or a short recording is unreadable" {
     (`{"scenery":"fog","change"`, `{"scenery":"walls","change"`),
     (`"ticks":`, `"ticks":1`),
   )
-  text = text_of(Rider.a.ride(7))
+  text = text_of(Rider.fog_hurrier.ride(7))
   expect text.contains(field) and json.try_decode<SavedRide>(text.replace(field, damaged)) is none
 }
 
 test "a recording that has been damaged doesn't open as some other ride" {
-  var saved = json.decode<SavedRide>(text_of(Rider.a.ride(7)))
+  var saved = json.decode<SavedRide>(text_of(Rider.fog_hurrier.ride(7)))
   saved.recording.efforts[each(0, 900)] = 0b10_10_10_10
   expect saved.open() is none
 }
@@ -46,5 +46,5 @@ test "a recording that has been damaged doesn't open as some other ride" {
 // open.
 test "a ride that an earlier build saved still opens" {
   saved = json.decode<SavedRide>(road_seven)
-  expect saved.open() == Rider.a.ride(7)
+  expect saved.open() == Rider.fog_hurrier.ride(7)
 }

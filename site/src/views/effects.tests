@@ -1,6 +1,6 @@
 import ../rules/ride { Ride }
 import ../rules/route { Route }
-import ../rules/sample_rides { aiming_at, with_fog }
+import ../rules/sample_rides { Rider, aiming_at, with_fog }
 import ../rules/units { steps_per_meter }
 
 fn findings_of(ride: Ride) -> Findings { Findings.of(ride.route, ride.track) }
@@ -42,17 +42,8 @@ test "the drift of a fixed rhythm isn't confirmed" {
   check_only_fields_stand_out(findings_of(ride))
 }
 
-fn fooled_ride() -> Ride {
-  route = Route(7)
-  aiming_at(it => match route.stretch_at(it.distance)?.scenery {
-    some(:fog) => 27_000
-    some(:walls) => 23_000
-    else => 25_000
-  })
-}
-
 test "speeding up in fog and slowing between walls are both named" {
-  findings = findings_of(fooled_ride())
+  findings = findings_of(Rider.fog_hurrier.ride(7))
   expect passes(:fog, findings) == ["23.0 → 27.0 km/h", "25.0 → 27.0 km/h"]
   expect verdict(:fog, findings) == "+2.0 km/h Hurried"
   expect verdict(:walls, findings) == "−2.0 km/h Dawdled"

@@ -20,13 +20,13 @@ test "the logbook gives each scenery's mean, verdict and tally, and colors only 
   tab.click("Logbook")
   expect tab.is_visible("No rides at Steady yet.") and tab.count(css("table, .headline")) == 0
 
-  for number in 0..2 { store_ride(tab, number, :a, u16(7 + number)) }
+  for number in 0..2 { store_ride(tab, number, :fog_hurrier, u16(7 + number)) }
   expect headline(tab) == "Ride 1 more road to see what holds."
   expect sceneries(tab)[0]
     == "Fog | +2.0 km/h | Too few roads | Hurried on 2, dawdled on 0, of 2 roads"
   expect tab.count(css(".usually_hurried, .usually_dawdled")) == 0
 
-  store_ride(tab, 2, :a, 9)
+  store_ride(tab, 2, :fog_hurrier, 9)
   expect headline(tab) == fooled and tab.texts(css(".stats dd")) == ["3", "3", "0.7 km/h off"]
   rows = sceneries(tab)
   expect rows[0] == "Fog | +2.0 km/h | Usually hurried | Hurried on 3, dawdled on 0, of 3 roads"
@@ -43,8 +43,8 @@ test "the logbook gives each scenery's mean, verdict and tally, and colors only 
 // Fog's effects are +1.989, +1.976, +1.949 and −2.001 km/h, on a scale from −3 to +3.
 test "each road that counts has a dot at its effect, and a repeat has none" {
   tab = open_with_three_roads()
-  store_ride(tab, 3, :b, 10)
-  store_ride(tab, 4, :e, 7)
+  store_ride(tab, 3, :fog_dawdler, 10)
+  store_ride(tab, 4, :pace_keeper, 7)
   tab.click("Logbook")
   fog = ".patterns tr:first-child"
   expect tab.count(css(".dots circle")) == 20
@@ -79,7 +79,7 @@ test "earlier rides are summed up apart, count toward nothing, and are forgotten
     expect tab.is_visible("No rides at {pace} yet.")
   }
 
-  store_ride(tab, 0, :a, 7)
+  store_ride(tab, 0, :fog_hurrier, 7)
   expect headline(tab) == "Ride 2 more roads to see what holds."
   expect tab.count(css(".rides .road")) == 1 and tab.texts(css(".earlier b"))[0] == "2 rides"
   tab.click(ride_button(1, "Open"))
@@ -94,10 +94,10 @@ test "earlier rides are summed up apart, count toward nothing, and are forgotten
 
 test "the logbook fits a phone either way up, and every width between" {
   tab = open_with_three_roads()
-  store_ride(tab, 3, :b, 65_535)
-  store_ride(tab, 4, :b, 65_535)
-  store_ride(tab, 5, :a, 10)
-  store_ride(tab, 6, :a, 11)
+  store_ride(tab, 3, :fog_dawdler, 65_535)
+  store_ride(tab, 4, :fog_dawdler, 65_535)
+  store_ride(tab, 5, :fog_hurrier, 10)
+  store_ride(tab, 6, :fog_hurrier, 11)
   store_earlier_rides(tab)
   tab.click("Logbook")
   for width in [320, 360, 667, 768, 769, 800, 844, 1024, 1400] {

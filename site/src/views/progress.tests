@@ -6,9 +6,9 @@ with test_tabs
 // These rides are 0.810, 0.810, 0.703, 0.749 and 0.070 km/h off, on an axis from 0 to 1.
 test "the chart has each of this pace's rides in order, and marks the repeats" {
   tab = open_with_three_roads()
-  store_ride(tab, 3, :b, 7)
-  store_ride(tab, 4, :a, 7, pace: :brisk)
-  store_ride(tab, 5, :e, 7)
+  store_ride(tab, 3, :fog_dawdler, 7)
+  store_ride(tab, 4, :fog_hurrier, 7, pace: :brisk)
+  store_ride(tab, 5, :pace_keeper, 7)
   tab.click("Logbook")
   expect tab.texts(css(".progress .axis small")) == ["1", "0.5", "0"]
   expect tab.attribute(css(".progress polyline"), "points") == "10,19 30,19 50,29.7 70,25.1 90,93"
@@ -31,7 +31,7 @@ test "the chart has each of this pace's rides in order, and marks the repeats" {
 
 test "a single ride is in the middle of the chart" {
   tab = open_page()
-  store_ride(tab, 0, :a, 7)
+  store_ride(tab, 0, :fog_hurrier, 7)
   tab.click("Logbook")
   expect tab.attribute(css(".progress polyline"), "points") == "50,19"
 }

@@ -243,7 +243,7 @@ test "on a phone the replay's controls show whole, and the slider is at least 12
   tab.set_reduced_motion(true)
   tab.set_frame_rate(2)
   tab.visit("/")
-  store_ride(tab, 0, :a, 7)
+  store_ride(tab, 0, :fog_hurrier, 7)
   open_latest_ride(tab)
   for width in [320, 360, 430, 500, 560, 580, 640] {
     tab.resize(width, 640)

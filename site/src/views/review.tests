@@ -201,9 +201,9 @@ test "a ride joins the roads at its pace, until all are forgotten" {
   set_time_limit(4m)
   tab = open_page()
   store_earlier_rides(tab)
-  store_ride(tab, 0, :a, 8)
-  store_ride(tab, 1, :a, 9)
-  store_ride(tab, 2, :e, 7, pace: :brisk)
+  store_ride(tab, 0, :fog_hurrier, 8)
+  store_ride(tab, 1, :fog_hurrier, 9)
+  store_ride(tab, 2, :pace_keeper, 7, pace: :brisk)
   ride_road_seven(tab)
   expect tab.is_visible("Over 3 roads") and tab.is_visible("0.7 km/h off")
   fog = css("tbody tr:first-child .effect")

@@ -15,8 +15,8 @@ fn fog_row(tab: BrowserTab) -> List<Text> {
 
 test "rides are listed newest first, and forgetting the earliest makes its repeat count" {
   tab = open_with_three_roads()
-  store_ride(tab, 3, :b, 7)
-  store_ride(tab, 4, :e, 7)
+  store_ride(tab, 3, :fog_dawdler, 7)
+  store_ride(tab, 4, :pace_keeper, 7)
   tab.click("Logbook")
   expect roads(tab) == ["Road 7 Repeat", "Road 7 Repeat", "Road 9", "Road 8", "Road 7"]
   expect tab.texts(css(".rides tr:nth-child(2) :is(.date, .story, .miss)")) == [
@@ -61,7 +61,7 @@ test "an opened ride has its own figures, the logbook's verdicts, and isn't save
   expect tab.texts(css("tbody td:last-child"))[1..]
     == List.filled(3, Text("0.0 km/h No pattern")) + ["−1.9 km/h Usually dawdled"]
   expect tab.texts(css(".stats dd")) == ["0.8 km/h", "25.1 km/h", "0.4 s ahead", "0.7 km/h off"]
-  ride = Rider.a.ride(7)
+  ride = Rider.fog_hurrier.ride(7)
   expect tab.attribute(css("polyline.speed"), "points") == Plot.of(ride).speed_line(ride)
 
   // The ride took 137.8 s, in which the ghost covered 956.9 m.
@@ -80,7 +80,7 @@ test "an opened ride has its own figures, the logbook's verdicts, and isn't save
 
 test "a review goes by its own pace, and opens the logbook there" {
   tab = open_with_three_roads()
-  store_ride(tab, 3, :a, 7, pace: :brisk)
+  store_ride(tab, 3, :fog_hurrier, 7, pace: :brisk)
   tab.click("Logbook")
   tab.click("Brisk 30 km/h")
   tab.click(ride_button(1, "Open"))
