@@ -1,5 +1,6 @@
 import test_tabs { BrowserTab, css, open_blank_tab, role, wait }
-import ./page_steps { hold_key, open_page, speedometer, start_riding }
+import ./page_steps { open_page }
+import ./ride_steps { hold_key, speedometer, start_riding }
 
 with test_tabs
 

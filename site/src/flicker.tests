@@ -1,13 +1,12 @@
 // Counts the shadows that go by in a replay, from its pixels. Road 7 has close poplars from 240 to
 // 300 m.
 import test_tabs { BrowserTab, css, wait }
-import ./page_steps { open_latest_ride, open_page, open_road_seven, sprint_to_review, store }
+import ./page_steps { open_latest_ride, open_page, open_saved_replay, slider, store }
+import ./ride_steps { ride_to_review, start_riding }
 import ./rules/sample_rides { aiming_at }
 import ./rules/units { meters }
 
 with test_tabs
-
-const slider = "Seconds into the replay"
 
 // Plays the replay from a second of the ride, and gives the green of one spot at the foot of the
 // picture in each frame. `across` is a share of the picture's width.
@@ -46,7 +45,7 @@ fn most_in_a_second(times: [Int]) -> Int {
 
 test "at 4×, close poplars darken a spot fewer than three times in any second" {
   set_time_limit(3m)
-  tab = open_road_seven()
+  tab = open_saved_replay()
   tab.click("4×")
   expect most_in_a_second(shadow_times(tab, 35, 2500ms)) < 3
 }
@@ -56,7 +55,8 @@ test "at 2× and 4×, that holds at top speed too, and in both halves of a split
   set_time_limit(4m)
   tab = open_page(address: "/?road=7")
   tab.set_reduced_motion(true)
-  sprint_to_review(tab)
+  start_riding(tab)
+  ride_to_review(tab, :flat_out)
   for speed in ["2×", "4×"] {
     tab.click(speed)
     for (from, across) in [(21, 0.66), (35, 0.34)] {
@@ -90,7 +90,7 @@ fn paused_picture(tab: BrowserTab) -> List<Int> {
 
 test "a paused replay has its shadows at 4×, they go by at 1×, and the switch stays on" {
   set_time_limit(3m)
-  tab = open_road_seven()
+  tab = open_saved_replay()
   at_normal_speed = paused_picture(tab)
   tab.click("Tree shadows")
   expect paused_picture(tab) != at_normal_speed
@@ -111,7 +111,7 @@ test "a paused replay has its shadows at 4×, they go by at 1×, and the switch 
 }
 
 test "holding Enter on Play presses it once, so it can't flash the shadows" {
-  tab = open_road_seven()
+  tab = open_saved_replay()
   tab.click("4×")
   tab.focus("Play")
   tab.key_down("enter")

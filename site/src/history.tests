@@ -1,16 +1,16 @@
 import json
 import test_tabs { BrowserTab, becomes_true, css, open_blank_tab, wait }
 import ./page_steps {
-  chosen_speeds, open_page, open_road_seven, open_with_three_roads, ride_button, ride_in_rhythm,
-  ride_key, store_earlier_rides, store_ride,
+  chosen_speeds, fog_row, forget_row, listed_roads, open_page, open_saved_replay,
+  open_with_three_roads, reload_into_logbook, ride_button, ride_key, slider, store_earlier_rides,
+  store_ride,
 }
+import ./ride_steps { is_in_review, ride_to_review, start_riding }
 import ./rules/sample_logbooks { morning }
 import ./rules/sample_rides { Rider }
 import ./rules/saved_ride { SavedRide }
 
 with test_tabs
-
-fn roads(tab: BrowserTab) -> List<Text> { tab.texts(css(".rides .road")) }
 
 test "rides that finish together in two tabs are both kept" {
   set_time_limit(5m)
@@ -22,7 +22,7 @@ test "rides that finish together in two tabs are both kept" {
   }
 
   // Two seconds of pedaling make up for three of coasting.
-  while tabs[0].count(css(".review")) == 0 {
+  while not is_in_review(tabs[0]) {
     wait(3s)
     for tab in tabs { tab.key_down("w") }
     wait(2s)
@@ -34,7 +34,7 @@ test "rides that finish together in two tabs are both kept" {
     expect tab.is_visible("Forget 2 saved rides")
     tab.resize(700, 500)
     tab.click("Logbook")
-    expect roads(tab) == ["Road 7 Repeat", "Road 7"]
+    expect listed_roads(tab) == ["Road 7 Repeat", "Road 7"]
   }
 }
 
@@ -47,29 +47,22 @@ test "a ride that storage refuses is reported in its review, and counts for noth
   tab = open_page(address: "/?road=7")
   store_ride(tab, 0, :fog_hurrier, 8)
   tab.set_storage_full(true)
-  tab.click("Start riding")
-  ride_in_rhythm(tab)
+  start_riding(tab)
+  ride_to_review(tab, :in_drifting_rhythm)
   expect is_refused_in(tab)
   expect tab.is_visible("Forget 1 saved ride") and not tab.is_visible("Over 2 roads")
 
   // It's not another ride's trouble, and it's saved with the next change that storage takes.
   tab.click("Logbook")
-  expect roads(tab) == ["Road 8"]
+  expect listed_roads(tab) == ["Road 8"]
   tab.click(ride_button(1, "Open"))
   expect not is_refused_in(tab)
   tab.set_storage_full(false)
   tab.click("Logbook")
   forget_row(tab, 1)
-  expect roads(tab) == ["Road 7"]
-  tab.reload()
-  tab.click("Logbook")
-  expect roads(tab) == ["Road 7"]
-}
-
-fn roads_after_reload(tab: BrowserTab) -> List<Text> {
-  tab.reload()
-  tab.click("Logbook")
-  roads(tab)
+  expect listed_roads(tab) == ["Road 7"]
+  reload_into_logbook(tab)
+  expect listed_roads(tab) == ["Road 7"]
 }
 
 test "a ride can be forgotten while another is refused, which is saved if there's room by then" {
@@ -78,17 +71,18 @@ test "a ride can be forgotten while another is refused, which is saved if there'
   tab = open_page(address: "/?road=7")
   for number in 0..2 { store_ride(tab, number, :fog_hurrier, u16(8 + number)) }
   tab.set_storage_full(true)
-  tab.click("Start riding")
-  ride_in_rhythm(tab)
+  start_riding(tab)
+  ride_to_review(tab, :in_drifting_rhythm)
   expect is_refused_in(tab)
 
   tab.click("Logbook")
   tab.set_storage_full(not has_room)
   forget_row(tab, 1)
   expected: List<Text> = if has_room { ["Road 7", "Road 8"] } else { ["Road 8"] }
-  expect roads(tab) == expected
+  expect listed_roads(tab) == expected
   expect tab.screen().contains("Your changes couldn't be saved") == not has_room
-  expect roads_after_reload(tab) == expected
+  reload_into_logbook(tab)
+  expect listed_roads(tab) == expected
 }
 
 type Step = fill | make_room | forget_newest | forget_oldest | forget_all | reload
@@ -98,8 +92,8 @@ fn check_forgetting(steps: [Step]) {
   tab = open_with_three_roads(address: "/?road=7")
   store_earlier_rides(tab)
   tab.set_storage_full(true)
-  tab.click("Start riding")
-  ride_in_rhythm(tab)
+  start_riding(tab)
+  ride_to_review(tab, :in_drifting_rhythm)
   tab.click("Logbook")
   var kept: List<Int> = [7, 8, 9], is_full = true, is_waiting = true, has_earlier_rides = true
   for step in steps + [Step.reload] {
@@ -121,7 +115,7 @@ fn check_forgetting(steps: [Step]) {
         (kept, is_waiting, has_earlier_rides) = ([], false, false)
       }
       :reload => {
-        _ = roads_after_reload(tab)
+        reload_into_logbook(tab)
         is_waiting = false
       }
     }
@@ -151,13 +145,12 @@ test "one unreadable ride loses no others, and goes only when all are forgotten"
   damaged = each(text.first_bytes(2_000), text.replace(`"change":1`, `"change":922337203685477`))
   tab.store_file(ride_key(1), damaged.bytes)
   tab.store(:local, "logbook", `{"entries":[{"miss":"?"},{"miss":900,"effects":[]}]}`)
-  tab.reload()
-  tab.click("Logbook")
-  expect roads(tab) == ["Road 9", "Road 7"] and tab.is_visible("0.9 km/h off")
+  reload_into_logbook(tab)
+  expect listed_roads(tab) == ["Road 9", "Road 7"] and tab.is_visible("0.9 km/h off")
   expect tab.is_visible("The logbook leaves out 1 saved ride that can't be read.")
 
   store_ride(tab, 3, :fog_hurrier, 10)
-  expect roads(tab) == ["Road 10", "Road 9", "Road 7"]
+  expect listed_roads(tab) == ["Road 10", "Road 9", "Road 7"]
   tab.click("Forget 5 saved rides")
   tab.click("Forget them")
   expect tab.stored_keys(:local) == []
@@ -167,7 +160,7 @@ test "one unreadable ride loses no others, and goes only when all are forgotten"
 
 // All that a review shows, with its chart's line and a row of its replay's pixels a minute in.
 fn review_of(tab: BrowserTab) -> (Text, Text?, List<Int>) {
-  tab.type("Seconds into the replay", "60")
+  tab.type(slider, "60")
   wait(1s)
   pixels = List.filled_by(20, i => tab.color_at(css("canvas"), 50.0 * F64(i), 200.0).g)
   (tab.screen(), tab.attribute(css("polyline.speed"), "points"), pixels)
@@ -183,13 +176,12 @@ test "a ride is saved last though the clock has gone back, and opens as it first
   next_year =
     SavedRide.of(Rider.fog_hurrier.ride(7), 0, morning + 366 * 24h) else panic("it's fair")
   tab.store_file("rides/z", json.encode(next_year).bytes)
-  tab.click("Start riding")
-  ride_in_rhythm(tab)
+  start_riding(tab)
+  ride_to_review(tab, :in_drifting_rhythm)
   first = review_of(tab)
 
-  tab.reload()
-  tab.click("Logbook")
-  expect roads(tab) == ["Road 7 Repeat", "Road 7"]
+  reload_into_logbook(tab)
+  expect listed_roads(tab) == ["Road 7 Repeat", "Road 7"]
   expect tab.texts(css(".date")) == ["Mar 1, 2027, 6:01 PM", "Mar 1, 2028, 6:00 PM"]
   expect tab.texts(css(".story"))[0] == "No scenery clearly fooled you."
   expect tab.is_visible("Hurried on 1, dawdled on 0, of 1 road")
@@ -200,16 +192,15 @@ test "a ride is saved last though the clock has gone back, and opens as it first
 // What a new ride's review and the logbook show, and what's stored of an older ride, once the
 // replay has been watched to its end at this speed.
 fn after_watching_at(speed: Str) -> (List<Text>, Text, Text?) {
-  tab = open_road_seven()
+  tab = open_saved_replay()
   tab.click(speed)
-  tab.click("Ride again")
-  ride_in_rhythm(tab)
-  tab.type("Seconds into the replay", "90")
+  start_riding(tab, button: "Ride again")
+  ride_to_review(tab, :in_drifting_rhythm)
+  tab.type(slider, "90")
   tab.click("Play")
   expect becomes_true(20s, () => tab.is_visible("Play")) and chosen_speeds(tab) == [speed]
   review = tab.texts(css("h1, .tag, .stats, table"))
-  tab.reload()
-  tab.click("Logbook")
+  reload_into_logbook(tab)
   seen = (
     review,
     tab.texts(css(".stats, .patterns, .road, .story, .miss")).join("\n"),
@@ -226,27 +217,22 @@ test "the replay's speed changes no saved ride, and no figure in the review or t
   expect after_watching_at("1×") == after_watching_at("4×")
 }
 
-fn forget_row(tab: BrowserTab, row: Int) {
-  tab.click(ride_button(row, "Forget"))
-  tab.click("Forget it")
-}
-
 test "a ride that's saved after others were forgotten still comes last" {
   set_time_limit(3m)
   tab = open_with_three_roads()
   tab.click("Logbook")
   forget_row(tab, 3)
   forget_row(tab, 2)
-  expect roads(tab) == ["Road 9"]
-  tab.click(ride_button(1, "Ride again"))
-  ride_in_rhythm(tab)
+  expect listed_roads(tab) == ["Road 9"]
+  start_riding(tab, button: ride_button(1, "Ride again"))
+  ride_to_review(tab, :in_drifting_rhythm)
   tab.click("Logbook")
-  expect roads(tab) == ["Road 9 Repeat", "Road 9"]
-  expect tab.texts(css(".patterns tr:has(.scenery-fog) td:not(:has(.dots))"))
+  expect listed_roads(tab) == ["Road 9 Repeat", "Road 9"]
+  expect fog_row(tab)
     == ["Fog", "+1.9 km/h", "Too few roads", "Hurried on 1, dawdled on 0, of 1 road"]
 
   forget_row(tab, 1)
-  expect roads(tab) == ["Road 9"] and tab.texts(css(".miss")) == ["0.7 km/h off"]
+  expect listed_roads(tab) == ["Road 9"] and tab.texts(css(".miss")) == ["0.7 km/h off"]
 }
 
 test "with 500 rides another is saved, and the logbook lists them a page at a time" {
@@ -261,18 +247,17 @@ test "with 500 rides another is saved, and the logbook lists them a page at a ti
 
   tab.resize(700, 500)
   tab.reload()
-  tab.click("Start riding")
-  ride_in_rhythm(tab)
+  start_riding(tab)
+  ride_to_review(tab, :in_drifting_rhythm)
   expect tab.is_visible("Over 501 roads") and not is_refused_in(tab)
-  tab.reload()
-  tab.click("Logbook")
+  reload_into_logbook(tab)
   expect tab.is_visible("Hurried on 500, dawdled on 0, of 501 roads")
   expect tab.count(css(".point")) == 501 and tab.count(css(".dots circle")) == 5 * 501
-  expect roads(tab)[..2] == ["Road 7", "Road 1499"]
+  expect listed_roads(tab)[..2] == ["Road 7", "Road 1499"]
 
   // The last page has one ride, and goes when that does.
   tab.click(css("nav button", text: "21"))
-  expect roads(tab) == ["Road 1000"]
+  expect listed_roads(tab) == ["Road 1000"]
   forget_row(tab, 1)
-  expect roads(tab).size == 25 and roads(tab).last() == "Road 1001"
+  expect listed_roads(tab).size == 25 and listed_roads(tab).last() == "Road 1001"
 }

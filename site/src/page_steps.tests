@@ -1,11 +1,12 @@
-// Steps that the page tests share.
+// Steps that the page tests share. Those that ride the bicycle are in ride_steps.tests.
 import json
 import test_tabs { BrowserTab, css, open_blank_tab, wait }
 import ./rules/ride { Pace, Ride }
-import ./rules/route { Route }
 import ./rules/sample_logbooks { morning }
 import ./rules/sample_rides { Rider }
 import ./rules/saved_ride { SavedRide }
+
+pub const slider = "Seconds into the replay"
 
 // A small window and few frames keep the tests quick.
 pub fn open_page(address: Str = "/") -> BrowserTab {
@@ -34,75 +35,6 @@ pub fn stand_at(meter: F64, frames_per_second: Int = 2) -> BrowserTab {
   tab
 }
 
-// Starts a ride, and waits out the run-up.
-pub fn start_riding(tab: BrowserTab) {
-  tab.click("Start riding")
-  wait(3s)
-}
-
-pub fn hold_key(tab: BrowserTab, key: Str, time: Duration) {
-  tab.key_down(key)
-  wait(time)
-  tab.key_up(key)
-}
-
-pub fn speedometer(tab: BrowserTab) -> Text { tab.texts(css(".speedometer b")).join("") }
-
-// Rides road 7 from the first screen to the finish, aiming for 28 km/h in fog, 22 between walls and
-// 25 elsewhere. A copy of the ride tells it when to press each key. The figures that tests expect
-// of this ride were worked out separately from this code.
-pub fn ride_road_seven(tab: BrowserTab) {
-  tab.visit("/?road=7")
-  tab.resize(320, 240)
-  start_riding(tab)
-  var ride = Ride(Route(7), :steady), time = 0.0
-  while not ride.is_finished() {
-    wanted = match ride.route.stretch_at(ride.bicycle().distance)?.scenery {
-      some(:fog) => 28_000
-      some(:walls) => 22_000
-      else => 25_000
-    }
-
-    is_slow = ride.bicycle().speed < wanted
-    time += 1.0
-    ride.continue_to(time, if is_slow { :pedaling } else { :coasting })
-    if is_slow { hold_key(tab, "w", 1s) } else { wait(1s) }
-  }
-
-  settle_into_review(tab)
-}
-
-// A review ignores presses for its first second.
-fn settle_into_review(tab: BrowserTab) {
-  wait(1s)
-  tab.resize(1100, 800)
-}
-
-// Pedals flat out from the first screen to the review, in the smallest window that a tab can have.
-pub fn sprint_to_review(tab: BrowserTab) {
-  start_riding(tab)
-  tab.resize(100, 100)
-  tab.key_down("w")
-  for _ in 0..160 {
-    if tab.count(css(".review")) == 0 { wait(500ms) }
-  }
-
-  tab.key_up("w")
-  settle_into_review(tab)
-}
-
-// Rides road 7 or 9 at Steady from the run-up to the review, in a rhythm that drifts but is fair.
-pub fn ride_in_rhythm(tab: BrowserTab) {
-  tab.resize(100, 100)
-  wait(3s)
-  for _ in 0..16 {
-    hold_key(tab, "w", 3s)
-    wait(3500ms)
-  }
-
-  settle_into_review(tab)
-}
-
 // Saves a ride as another tab would, since steering one tick by tick takes too long in a page. Each
 // is ridden an hour after the one before, and its key sorts before that one's.
 pub fn store_ride(tab: BrowserTab, number: Size, rider: Rider, seed: u16, pace: Pace = :steady) {
@@ -129,8 +61,9 @@ pub fn open_latest_ride(tab: BrowserTab) {
   tab.click(ride_button(1, "Open"))
 }
 
-// Rider A's ride of road 7, which lasts 137.8 s, with its replay waiting at the start.
-pub fn open_road_seven() -> BrowserTab {
+// The fog hurrier's saved ride of road 7, which lasts 137.8 s, with its replay waiting at the
+// start.
+pub fn open_saved_replay() -> BrowserTab {
   tab = open_page()
   tab.set_reduced_motion(true)
   store_ride(tab, 0, :fog_hurrier, 7)
@@ -154,4 +87,21 @@ pub fn store_earlier_rides(tab: BrowserTab) {
 // A button of the ride that's this far down the logbook's list, counting from 1.
 pub fn ride_button(row: Int, label: Str) -> Text {
   css(".rides tbody tr:nth-child({row}) button", text: label)
+}
+
+pub fn forget_row(tab: BrowserTab, row: Int) {
+  tab.click(ride_button(row, "Forget"))
+  tab.click("Forget it")
+}
+
+pub fn listed_roads(tab: BrowserTab) -> List<Text> { tab.texts(css(".rides .road")) }
+
+pub fn reload_into_logbook(tab: BrowserTab) {
+  tab.reload()
+  tab.click("Logbook")
+}
+
+// Fog's name, mean, verdict and tally in the logbook.
+pub fn fog_row(tab: BrowserTab) -> List<Text> {
+  tab.texts(css(".patterns tr:has(.scenery-fog) td:not(:has(.dots))"))
 }

@@ -1,35 +1,17 @@
-import test_tabs { BrowserTab, css, wait }
+import test_tabs { css, wait }
 import ./page_steps {
-  chosen_speeds, hold_key, open_latest_ride, open_page, open_road_seven, speedometer, start_riding,
-  store_ride,
+  chosen_speeds, open_latest_ride, open_page, open_saved_replay, slider, store_ride,
 }
+import ./ride_steps { hold_key, speedometer, start_riding }
+import ./shadow_meter { check_middle_of_road }
 
 with test_tabs
-
-// The green of each pixel down the middle of the road.
-fn road_pixels(tab: BrowserTab) -> List<Int> {
-  wait(500ms)
-  var greens = List<Int>()
-  for y in 230..500 { greens.push(tab.color_at(css("canvas"), 380.0, F64(y)).g) }
-  greens
-}
-
-// The picture has to be still, so that it can be compared with and without shadows.
-fn check_shadows(tab: BrowserTab) {
-  shaded = road_pixels(tab)
-  tab.click("Tree shadows")
-  bare = road_pixels(tab)
-
-  darkening = List.filled_by(bare.size, y => 1.0 - F64(shaded[y]) / F64(bare[y]))
-  expect darkening.any(it => it > 0.08) and darkening.all(it => 0.0 <= it <= 0.12)
-  for y in 1..darkening.size { expect (darkening[y] - darkening[y - 1]).abs() < 0.025 }
-}
 
 test "the first screen's shadows are faint and soft, and the switch removes them" {
   set_time_limit(2m)
   tab = open_page()
   tab.set_reduced_motion(true)
-  check_shadows(tab)
+  check_middle_of_road(tab)
 }
 
 test "at top speed the shadows are just as faint and soft, and the switch removes them" {
@@ -40,7 +22,7 @@ test "at top speed the shadows are just as faint and soft, and the switch remove
   // This reaches 50 km/h, and then the first close poplars.
   hold_key(tab, "w", 23s)
   tab.click("Pause")
-  check_shadows(tab)
+  check_middle_of_road(tab)
 }
 
 test "shadows stay off after a reload, and the switch is there during a ride too" {
@@ -53,10 +35,8 @@ test "shadows stay off after a reload, and the switch is there during a ride too
   expect not tab.is_checked("Tree shadows")
 }
 
-const slider = "Seconds into the replay"
-
 test "the replay's speed is kept after a reload, and riding doesn't speed up" {
-  tab = open_road_seven()
+  tab = open_saved_replay()
   tab.click("2×")
   tab.reload()
   open_latest_ride(tab)
@@ -90,7 +70,7 @@ test "settings that were saved before the replay had speeds are kept" {
 }
 
 test "the replay's speed can be chosen while storage is full" {
-  tab = open_road_seven()
+  tab = open_saved_replay()
   tab.set_storage_full(true)
   tab.click("4×")
   tab.click("Play")

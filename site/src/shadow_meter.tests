@@ -78,12 +78,23 @@ pub fn check_shadows(tab: BrowserTab, left: F64 = 0.0, right: F64 = 1.0, at_leas
   )
 }
 
-// Goes along places in one row of pixels where nothing stands in front of the ground, so that every
-// step counts, whatever the surface.
-pub fn check_open_ground(tab: BrowserTab, places: [Point]) -> List<Sample> {
-  samples = measure(tab, places.map(it => (it, at(it.x, it.y + 1.0))))
+// For a line on which nothing stands in front of the ground, so that every step counts, whatever
+// the surface.
+fn check_every_step(tab: BrowserTab, line: Line) -> List<Sample> {
+  samples = measure(tab, line)
   expect samples.filter(it => not (0.0 <= it.darkening <= 0.12)) == []
   steps = List.filled_by(samples.size - 1, i => (samples[i], samples[i + 1]))
   expect steps.filter(((a, b)) => (a.darkening - b.darkening).abs() >= 0.025) == []
   samples
+}
+
+// Goes along places in one row of pixels.
+pub fn check_open_ground(tab: BrowserTab, places: [Point]) -> List<Sample> {
+  check_every_step(tab, places.map(it => (it, at(it.x, it.y + 1.0))))
+}
+
+// Goes down the road from the saddle, in a window of 700 by 500, and takes each pixel by itself.
+pub fn check_middle_of_road(tab: BrowserTab) {
+  places = List.filled_by(270, i => at(380.0, F64(230 + i)))
+  expect check_every_step(tab, places.map(it => (it, it))).any(it => it.darkening > 0.08)
 }

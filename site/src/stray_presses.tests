@@ -1,40 +1,13 @@
 import test_tabs { BrowserTab, css, open_blank_tab, wait }
-import ./page_steps { chosen_speeds, hold_key, open_page, ride_button, store_ride, start_riding }
-import ./rules/ride { Ride }
-import ./rules/route { Route }
+import ./page_steps { chosen_speeds, open_page, ride_button, slider, store_ride }
+import ./ride_steps { is_in_review, ride_up_to_the_line, start_riding }
 
 with test_tabs
-
-const slider = "Seconds into the replay"
-
-// Rides road 7 at the pace, and stops under a second short of the line, in a window of this size.
-fn ride_up_to_the_line(tab: BrowserTab, width: Int, height: Int) {
-  start_riding(tab)
-  tab.resize(100, 100)
-  var ride = Ride(Route(7), :steady), time = 0.0
-  loop {
-    is_slow = ride.bicycle().speed < 25_000
-    time += 1.0
-    ride.continue_to(time, if is_slow { :pedaling } else { :coasting })
-    if ride.is_finished() { break }
-    if is_slow { hold_key(tab, "w", 1s) } else { wait(1s) }
-  }
-
-  tab.resize(width, height)
-}
-
-// The same, but quicker to test. Pedaling flat out takes 73.2 s.
-fn sprint_up_to_the_line(tab: BrowserTab, width: Int, height: Int) {
-  start_riding(tab)
-  tab.resize(100, 100)
-  hold_key(tab, "w", 73s)
-  tab.resize(width, height)
-}
 
 // Returns at the moment when the review appears.
 fn cross_the_line(tab: BrowserTab) {
   tab.set_frame_rate(10)
-  while tab.count(css(".review")) == 0 { wait(100ms) }
+  while not is_in_review(tab) { wait(100ms) }
 }
 
 fn middle_of(tab: BrowserTab, target: Str) -> (F64, F64) {
@@ -56,7 +29,9 @@ test "a last tap where Pedal or Brake was leaves the shadows off, and doesn't sk
   tab.set_frame_rate(2)
   tab.visit("/?road=7")
   tab.click("Tree shadows")
-  ride_up_to_the_line(tab, width, height)
+  start_riding(tab)
+  ride_up_to_the_line(tab, :aiming_like(:pace_keeper))
+  tab.resize(width, height)
   (pedal, brake) = (middle_of(tab, "Pedal"), middle_of(tab, "Brake"))
   cross_the_line(tab)
   expect tab.texts(css("h1")) == ["None of the scenery fooled you."]
@@ -80,7 +55,9 @@ fn scrolled(tab: BrowserTab) -> F64 { -tab.bounding_box(css("main")).y }
 test "↓ that's held across the finish doesn't scroll the review, and its next press does" {
   set_time_limit(3m)
   tab = open_page(address: "/?road=7")
-  sprint_up_to_the_line(tab, 1280, 720)
+  start_riding(tab)
+  ride_up_to_the_line(tab, :flat_out)
+  tab.resize(1280, 720)
   tab.key_down("down")
   cross_the_line(tab)
   for _ in 0..10 {
@@ -99,7 +76,9 @@ test "↓ that's held across the finish doesn't scroll the review, and its next 
 fn finish_a_sprint() -> BrowserTab {
   tab = open_page(address: "/?road=7")
   tab.set_reduced_motion(true)
-  sprint_up_to_the_line(tab, 700, 680)
+  start_riding(tab)
+  ride_up_to_the_line(tab, :flat_out)
+  tab.resize(700, 680)
   cross_the_line(tab)
   tab
 }
@@ -198,7 +177,9 @@ test "a review that's opened from the logbook answers at once, even just after a
   set_time_limit(3m)
   tab = open_page(address: "/?road=7")
   store_ride(tab, 0, :fog_hurrier, 8)
-  sprint_up_to_the_line(tab, 700, 680)
+  start_riding(tab)
+  ride_up_to_the_line(tab, :flat_out)
+  tab.resize(700, 680)
   cross_the_line(tab)
   tab.press_in("Logbook", "enter")
   tab.click(ride_button(1, "Open"))

@@ -1,5 +1,6 @@
 import test_tabs { wait }
-import ../page_steps { hold_key, open_page, sprint_to_review, stand_at, start_riding }
+import ../page_steps { open_page, slider, stand_at }
+import ../ride_steps { hold_key, ride_to_review, start_riding }
 import ../rules/route { Route }
 import ../shadow_meter { check_open_ground, check_shadows }
 import ./camera { Eye }
@@ -32,11 +33,12 @@ test "at top speed, shadows are faint and soft in the fog and on a hill" {
 test "shadows are faint and soft in both panes of a split replay" {
   set_time_limit(4m)
   tab = open_page(address: "/?road=7")
-  sprint_to_review(tab)
+  start_riding(tab)
+  ride_to_review(tab, :flat_out)
   tab.click("Pause")
 
   // The ghost is under the first close poplars, and the rider under the second.
-  tab.type("Seconds into the replay", "40")
+  tab.type(slider, "40")
   wait(2s)
   check_shadows(tab, right: 0.5)
   check_shadows(tab, left: 0.5)
@@ -49,9 +51,10 @@ test "shadows are as soft on a phone's dense screen, from the saddle and in the 
   tab.resize(390, 800, pixel_ratio: 3.0)
   check_shadows(tab)
 
-  sprint_to_review(tab)
+  start_riding(tab)
+  ride_to_review(tab, :flat_out)
   tab.resize(390, 800, pixel_ratio: 3.0)
-  tab.type("Seconds into the replay", "40")
+  tab.type(slider, "40")
   wait(2s)
   check_shadows(tab, left: 0.5)
 }

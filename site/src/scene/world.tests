@@ -1,5 +1,6 @@
 import test_tabs { BrowserTab, TestColor, css, wait }
-import ../page_steps { open_page, start_riding }
+import ../page_steps { open_page }
+import ../ride_steps { start_riding }
 import ../rules/ride { Ride }
 import ../rules/route { Route, start_of }
 import ../rules/scenery { Scenery }

@@ -1,6 +1,7 @@
 import test_tabs { BrowserTab, css, role }
 import ../page_steps {
-  open_page, open_with_three_roads, ride_button, ride_key, store_earlier_rides, store_ride,
+  open_page, open_with_three_roads, reload_into_logbook, ride_button, ride_key, store_earlier_rides,
+  store_ride,
 }
 
 with test_tabs
@@ -70,8 +71,7 @@ test "the logbook starts at the chosen pace, and looking at another changes no s
 test "earlier rides are summed up apart, count toward nothing, and are forgotten with the rest" {
   tab = open_page()
   store_earlier_rides(tab)
-  tab.reload()
-  tab.click("Logbook")
+  reload_into_logbook(tab)
   expect tab.texts(css(".earlier :is(h2, b, dt, dd)"))
     == ["Earlier rides", "2 rides", "0.8 km/h off", "Fog", "+0.7 km/h"]
   for pace in ["Easy", "Brisk", "Steady"] {
@@ -85,8 +85,7 @@ test "earlier rides are summed up apart, count toward nothing, and are forgotten
   tab.click(ride_button(1, "Open"))
   tab.click("Forget 3 saved rides")
   tab.click("Forget them")
-  tab.reload()
-  tab.click("Logbook")
+  reload_into_logbook(tab)
   expect tab.is_visible("No rides at Steady yet.") and not tab.is_visible("Earlier rides")
   expect tab.stored_keys(:local) == []
   expect tab.stored_file(ride_key(0)) is none

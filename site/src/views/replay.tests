@@ -1,19 +1,18 @@
 import test_tabs { BrowserTab, TestColor, css, open_blank_tab, wait }
 import ../page_steps {
-  chosen_speeds, open_latest_ride, open_page, open_road_seven, sprint_to_review, start_riding,
-  store_ride,
+  chosen_speeds, open_latest_ride, open_page, open_saved_replay, slider, store_ride,
 }
+import ../ride_steps { ride_to_review, start_riding }
 
 with test_tabs
-
-const slider = "Seconds into the replay"
 
 test "with reduced motion the replay waits for Play, and otherwise it starts by itself" {
   set_time_limit(3m)
   is_reduced = each(true, false)
   tab = open_page()
   tab.set_reduced_motion(is_reduced)
-  sprint_to_review(tab)
+  start_riding(tab)
+  ride_to_review(tab, :flat_out)
   if is_reduced {
     wait(3s)
     expect tab.value(slider) == "0"
@@ -29,10 +28,11 @@ test "with reduced motion the replay waits for Play, and otherwise it starts by 
 }
 
 // The replay of a sprint, waiting at its start. It has enough frames to show a split as it opens.
-fn open_replay() -> BrowserTab {
+fn open_sprint_replay() -> BrowserTab {
   tab = open_page(address: "/?road=7")
   tab.set_reduced_motion(true)
-  sprint_to_review(tab)
+  start_riding(tab)
+  ride_to_review(tab, :flat_out)
   tab.resize(500, 500)
   tab.set_frame_rate(10)
   wait(1s)
@@ -49,7 +49,7 @@ fn picture_after(tab: BrowserTab, time: Duration) -> List<TestColor> {
 
 test "skipping to where the rider is 360 m ahead doesn't fly the picture there" {
   set_time_limit(3m)
-  tab = open_replay()
+  tab = open_sprint_replay()
   tab.type(slider, "60")
   expect picture_after(tab, 100ms) == picture_after(tab, 1s)
 }
@@ -75,7 +75,7 @@ fn skip(tab: BrowserTab, way: Skip) {
 
 test "however the replay is skipped, the next frame shows the place, and stays there" {
   set_time_limit(3m)
-  tab = open_replay()
+  tab = open_sprint_replay()
 
   // These go by turns to where the cyclists are apart, and to where they're together.
   skips: List<Skip> = [
@@ -96,7 +96,7 @@ test "however the replay is skipped, the next frame shows the place, and stays t
 
 test "the left arrow rewinds a replay that's playing" {
   set_time_limit(3m)
-  tab = open_replay()
+  tab = open_sprint_replay()
   tab.type(slider, "50")
   tab.click("Play")
   for _ in 0..10 {
@@ -109,7 +109,7 @@ test "the left arrow rewinds a replay that's playing" {
 
 test "each arrow moves the slider by one, at any moment of a second and at both ends" {
   set_time_limit(3m)
-  tab = open_replay()
+  tab = open_sprint_replay()
 
   // The sprint lasts a little over 73 seconds.
   for (key, second) in [("end", 74), ("left", 73), ("right", 74), ("home", 0), ("right", 1)] {
@@ -146,8 +146,7 @@ test "the ghost waits at the finish for a rider who never pedals, until the repl
   tab = open_page(address: "/?road=7")
   tab.set_reduced_motion(true)
   start_riding(tab)
-  tab.resize(100, 100)
-  wait(634s)
+  ride_to_review(tab, :not_at_all)
   tab.resize(700, 500)
   expect tags_at(tab, 100) == ["Ghost 25.0 km/h", "492.2 m behind"]
   expect tags_at(tab, 300) == ["Ghost Finished", "478.4 m behind"] and is_split(tab)
@@ -163,14 +162,14 @@ test "the ghost waits at the finish for a rider who never pedals, until the repl
 // The sprint takes 73.2 seconds, in which the ghost goes 508.3 m.
 test "a rider who wins ends the replay some meters ahead of a ghost that's still riding" {
   set_time_limit(3m)
-  expect tags_at(open_replay(), 74) == ["Ghost 25.0 km/h", "451.9 m ahead"]
+  expect tags_at(open_sprint_replay(), 74) == ["Ghost 25.0 km/h", "451.9 m ahead"]
 }
 
 // The slider's second, and the rider's tag.
 fn moment(tab: BrowserTab) -> Text { "{tab.value(slider)} s: {tab.texts(css(".of-rider"))[0]}" }
 
 test "the replay starts at 1×, and at 4× six seconds of watching play 24 of the ride" {
-  tab = open_road_seven()
+  tab = open_saved_replay()
   expect tab.texts(css(".segmented button")) == ["1×", "2×", "4×"] and chosen_speeds(tab) == ["1×"]
   tab.click("4×")
   wait(2s)
@@ -185,7 +184,7 @@ test "the replay starts at 1×, and at 4× six seconds of watching play 24 of th
 }
 
 test "changing speed while the replay plays keeps its moment, and keeps it playing" {
-  tab = open_road_seven()
+  tab = open_saved_replay()
   tab.click("Play")
   for (speed, time) in [("1×", 3s), ("2×", 5s), ("4×", 3s)] {
     before = moment(tab)
@@ -199,7 +198,7 @@ test "changing speed while the replay plays keeps its moment, and keeps it playi
 }
 
 test "at 4× an arrow still skips one second, and the chart skips to the same moment" {
-  tab = open_road_seven()
+  tab = open_saved_replay()
   skip(tab, :along_chart(0.5))
   halfway = moment(tab)
   tab.click("4×")
@@ -213,7 +212,7 @@ test "at 4× an arrow still skips one second, and the chart skips to the same mo
 }
 
 test "at 4× the replay stops on the ride's last moment, and Play starts it over at 4×" {
-  tab = open_road_seven()
+  tab = open_saved_replay()
   tab.click("4×")
   tab.type(slider, "130")
   tab.click("Play")
@@ -225,7 +224,7 @@ test "at 4× the replay stops on the ride's last moment, and Play starts it over
 }
 
 test "the speeds follow Play in the tab order, and Enter or Space chooses one" {
-  tab = open_road_seven()
+  tab = open_saved_replay()
   tab.focus("Play")
   for key in ["tab", "tab", "enter"] { tab.press(key) }
   expect chosen_speeds(tab) == ["2×"] and tab.is_focused("2×")
@@ -264,7 +263,7 @@ test "on a phone the replay's controls show whole, and the slider is at least 12
 // The sprint is 8 m ahead after about 6.2 s, so at 6.4 s the picture is partway through its split.
 test "at each speed, a moment of the ride has the same picture, even as it splits" {
   set_time_limit(3m)
-  tab = open_replay()
+  tab = open_sprint_replay()
   var seen = List<List<(Text, List<TestColor>)>>()
   for factor in [1, 2, 4] {
     tab.click("{factor}×")

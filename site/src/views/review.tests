@@ -1,12 +1,11 @@
 import test_tabs { BrowserTab, css, role, wait }
-import ../page_steps {
-  hold_key, open_page, ride_in_rhythm, ride_key, ride_road_seven, speedometer, sprint_to_review,
-  start_riding, store_earlier_rides, store_ride,
-}
+import ../page_steps { open_page, ride_key, slider, store_earlier_rides, store_ride }
+import ../ride_steps { ride_to_review, speedometer, start_riding }
 import ../shadow_meter { check_shadows }
 
 with test_tabs
 
+// The figures of the bold fog hurrier's ride of road 7 were worked out separately from this code.
 fn check_summary(tab: BrowserTab) {
   expect tab.texts(css("h1")) == ["You hurried in the fog and dawdled between the walls."]
   expect tab.is_visible("Road 7 at 25 km/h") and tab.attribute("this link", "href") == "?road=7"
@@ -50,7 +49,6 @@ fn styles(tab: BrowserTab, selector: Str) -> List<Text> {
 }
 
 fn check_replay(tab: BrowserTab) {
-  slider = "Seconds into the replay"
   tab.click("Pause")
   tab.type(slider, "30")
   wait(1s)
@@ -85,7 +83,7 @@ fn check_seeking_by_chart(tab: BrowserTab) {
 }
 
 fn check_cyclists_at_start(tab: BrowserTab) {
-  tab.type("Seconds into the replay", "0")
+  tab.type(slider, "0")
   wait(1s)
   canvas = tab.bounding_box(css("canvas"))
   (middle, offset, backs) = (canvas.width / 2.0, 0.17 * canvas.height, 0.61 * canvas.height)
@@ -103,7 +101,7 @@ fn road_brightness(tab: BrowserTab) -> Int {
 }
 
 fn check_shadow_switch_while_paused(tab: BrowserTab) {
-  tab.type("Seconds into the replay", "38")
+  tab.type(slider, "38")
   shaded = road_brightness(tab)
   check_shadows(tab)
   tab.click("Tree shadows")
@@ -113,8 +111,9 @@ fn check_shadow_switch_while_paused(tab: BrowserTab) {
 // A whole ride is slow to play, so this one is put to several uses.
 test "a finished ride is summed up, charted and replayed, and another can follow" {
   set_time_limit(4m)
-  tab = open_page()
-  ride_road_seven(tab)
+  tab = open_page(address: "/?road=7")
+  start_riding(tab)
+  ride_to_review(tab, :aiming_like(:bold_fog_hurrier))
   check_summary(tab)
   check_chart(tab)
   check_replay(tab)
@@ -130,8 +129,8 @@ test "a finished ride is summed up, charted and replayed, and another can follow
 test "a rhythm that drifts is shown as not confirmed, without a verdict's color, and is saved" {
   set_time_limit(3m)
   tab = open_page(address: "/?road=7")
-  tab.click("Start riding")
-  ride_in_rhythm(tab)
+  start_riding(tab)
+  ride_to_review(tab, :in_drifting_rhythm)
   tab.resize(360, 700)
   expect tab.texts(css("h1")) == ["No scenery clearly fooled you."]
   expect tab.texts(css("tbody tr:last-child td"))
@@ -144,8 +143,8 @@ test "pedaling flat out gets an explanation, and no table" {
   set_time_limit(3m)
   tab = open_page(address: "/?road=7")
   start_riding(tab)
-  tab.key_down("w")
-  wait(75s)
+  ride_to_review(tab, :flat_out)
+  tab.resize(700, 500)
   expect tab.texts(css("h1")) == ["That ride strayed too far to test the scenery."]
   expect tab.count(css("table")) == 0 and not tab.screen().contains("saved ride")
   check_split_picture(tab)
@@ -154,7 +153,7 @@ test "pedaling flat out gets an explanation, and no table" {
 // By now the rider is in the first fog, and the ghost is far behind under a clear sky.
 fn check_split_picture(tab: BrowserTab) {
   tab.click("Pause")
-  tab.type("Seconds into the replay", "19")
+  tab.type(slider, "19")
   wait(2s)
   width = tab.bounding_box(css("canvas")).width
   ghosts_sky = tab.color_at(css("canvas"), 0.25 * width, 1.0)
@@ -173,12 +172,13 @@ test "at another pace, the score, the ghost and the chart all go by that pace" {
   sprint = each(Sprint.easy, Sprint.brisk)
   tab = open_page(address: "/?road=7")
   tab.click(css(".paces small", text: "{sprint.pace} km/h"))
-  sprint_to_review(tab)
+  start_riding(tab)
+  ride_to_review(tab, :flat_out)
 
   // Choosing a pace in another tab doesn't change the one that was ridden.
   open_page().click("Steady 25 km/h")
   tab.click("Pause")
-  tab.type("Seconds into the replay", "30")
+  tab.type(slider, "30")
   expect tab.is_visible("Road 7 at {sprint.pace} km/h")
   expect tab.texts(css(".stats dd"))
     == ["{sprint.miss} km/h", "{sprint.average} km/h", "{sprint.finish} s ahead"]
@@ -204,7 +204,9 @@ test "a ride joins the roads at its pace, until all are forgotten" {
   store_ride(tab, 0, :fog_hurrier, 8)
   store_ride(tab, 1, :fog_hurrier, 9)
   store_ride(tab, 2, :pace_keeper, 7, pace: :brisk)
-  ride_road_seven(tab)
+  tab.visit("/?road=7")
+  start_riding(tab)
+  ride_to_review(tab, :aiming_like(:bold_fog_hurrier))
   expect tab.is_visible("Over 3 roads") and tab.is_visible("0.7 km/h off")
   fog = css("tbody tr:first-child .effect")
   expect tab.texts(fog) == ["+2.6 km/h Hurried", "+2.2 km/h Usually hurried"]

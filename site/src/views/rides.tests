@@ -1,24 +1,22 @@
 import json
-import test_tabs { BrowserTab, css, wait }
-import ../page_steps { open_with_three_roads, ride_button, ride_key, speedometer, store_ride }
+import test_tabs { css }
+import ../page_steps {
+  fog_row, forget_row, listed_roads, open_with_three_roads, reload_into_logbook, ride_button,
+  ride_key, slider, store_ride,
+}
 import ../plot { Plot }
+import ../ride_steps { is_in_review, ride_to_review, speedometer, start_riding }
 import ../rules/sample_rides { Rider }
 import ../rules/saved_ride { SavedRide }
 
 with test_tabs
-
-fn roads(tab: BrowserTab) -> List<Text> { tab.texts(css(".rides .road")) }
-
-fn fog_row(tab: BrowserTab) -> List<Text> {
-  tab.texts(css(".patterns tr:has(.scenery-fog) td:not(:has(.dots))"))
-}
 
 test "rides are listed newest first, and forgetting the earliest makes its repeat count" {
   tab = open_with_three_roads()
   store_ride(tab, 3, :fog_dawdler, 7)
   store_ride(tab, 4, :pace_keeper, 7)
   tab.click("Logbook")
-  expect roads(tab) == ["Road 7 Repeat", "Road 7 Repeat", "Road 9", "Road 8", "Road 7"]
+  expect listed_roads(tab) == ["Road 7 Repeat", "Road 7 Repeat", "Road 9", "Road 8", "Road 7"]
   expect tab.texts(css(".rides tr:nth-child(2) :is(.date, .story, .miss)")) == [
     "Mar 1, 2027, 12:00 PM",
     "You hurried between the walls and dawdled in the fog.",
@@ -33,12 +31,10 @@ test "rides are listed newest first, and forgetting the earliest makes its repea
   tab.click("Cancel")
   expect tab.screen() == before
 
-  tab.click(ride_button(5, "Forget"))
-  tab.click("Forget it")
+  forget_row(tab, 5)
   expect tab.is_focused(css(".rides"))
-  tab.reload()
-  tab.click("Logbook")
-  expect roads(tab) == ["Road 7 Repeat", "Road 7", "Road 9", "Road 8"]
+  reload_into_logbook(tab)
+  expect listed_roads(tab) == ["Road 7 Repeat", "Road 7", "Road 9", "Road 8"]
   expect fog_row(tab)
     == ["Fog", "+0.7 km/h", "No pattern", "Hurried on 2, dawdled on 1, of 3 roads"]
   expect tab.is_visible("No scenery keeps fooling you.")
@@ -46,8 +42,7 @@ test "rides are listed newest first, and forgetting the earliest makes its repea
 
 test "an opened ride has its own figures, the logbook's verdicts, and isn't saved again" {
   tab = open_with_three_roads()
-  tab.reload()
-  tab.click("Logbook")
+  reload_into_logbook(tab)
   tab.click(ride_button(3, "Open"))
   tab.resize(1100, 800)
   expect tab.is_visible("Road 7 at 25 km/h") and tab.is_visible("Over 3 roads")
@@ -65,13 +60,12 @@ test "an opened ride has its own figures, the logbook's verdicts, and isn't save
   expect tab.attribute(css("polyline.speed"), "points") == Plot.of(ride).speed_line(ride)
 
   // The ride took 137.8 s, in which the ghost covered 956.9 m.
-  tab.type("Seconds into the replay", "138")
+  tab.type(slider, "138")
   expect tab.texts(css(".of-rider")) == ["You 25.0 km/h 3.1 m ahead"]
 
   tab.click("Logbook")
-  expect roads(tab) == ["Road 9", "Road 8", "Road 7"]
-  tab.click(ride_button(1, "Forget"))
-  tab.click("Forget it")
+  expect listed_roads(tab) == ["Road 9", "Road 8", "Road 7"]
+  forget_row(tab, 1)
   tab.click("Back")
   expect tab.is_visible("Road 7 at 25 km/h") and tab.is_visible("Over 2 roads")
   expect tab.texts(css("tbody tr:first-child td:last-child")) == ["+2.0 km/h Too few roads"]
@@ -89,16 +83,10 @@ test "a review goes by its own pace, and opens the logbook there" {
   expect tab.texts(css("th")) == ["Scenery", "First pass", "Second pass", "This ride"]
   tab.click("Logbook")
   expect tab.texts(css("[role=tab][aria-selected=true]")) == ["Brisk 30 km/h"]
-  expect roads(tab) == ["Road 7"] and tab.is_visible("Ride 2 more roads to see what holds.")
+  expect listed_roads(tab) == ["Road 7"] and tab.is_visible("Ride 2 more roads to see what holds.")
   tab.click("Back")
   tab.click("Change pace")
   expect tab.texts(css(".paces [aria-pressed=true]")) == ["Steady 25 km/h"]
-}
-
-fn coast_to_review(tab: BrowserTab) {
-  tab.resize(100, 100)
-  while tab.count(css(".review")) == 0 { wait(10s) }
-  tab.resize(700, 500)
 }
 
 test "Ride again starts that road and chooses its pace, and a link's road stays on offer" {
@@ -107,15 +95,15 @@ test "Ride again starts that road and chooses its pace, and a link's road stays 
   tab.click("Easy 20 km/h")
   tab.click("Logbook")
   tab.click("Steady 25 km/h")
-  tab.click(ride_button(2, "Ride again"))
+  start_riding(tab, button: ride_button(2, "Ride again"))
   expect speedometer(tab) == "25.0"
-  coast_to_review(tab)
+  ride_to_review(tab, :not_at_all)
   expect tab.is_visible("Road 8 at 25 km/h") and tab.is_visible("Forget 3 saved rides")
   expect not tab.screen().contains("couldn't be saved")
 
   // Only the first screen offers the link's road.
-  tab.click("Ride a new road")
-  coast_to_review(tab)
+  start_riding(tab, button: "Ride a new road")
+  ride_to_review(tab, :not_at_all)
   expect not tab.is_visible("Road 8 at 25 km/h") and not tab.is_visible("Road 20 at 25 km/h")
   tab.click("Change pace")
   expect tab.texts(css(".paces [aria-pressed=true]")) == ["Steady 25 km/h"]
@@ -129,5 +117,5 @@ test "a ride whose replay is damaged says so, and doesn't open as another" {
   tab.store_file(ride_key(2), json.encode(saved).bytes)
   tab.click("Logbook")
   tab.click(ride_button(1, "Open"))
-  expect tab.is_visible("This ride's replay is damaged.") and tab.count(css(".review")) == 0
+  expect tab.is_visible("This ride's replay is damaged.") and not is_in_review(tab)
 }

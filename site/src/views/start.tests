@@ -1,5 +1,5 @@
 import test_tabs { BrowserTab, TestColor, css, open_blank_tab, wait }
-import ../page_steps { open_page, open_road_seven }
+import ../page_steps { open_page, open_saved_replay }
 
 with test_tabs
 
@@ -23,7 +23,7 @@ test "the first screen rolls by, and stands still once the device asks for reduc
 
 // What has rolled by a second after the first screen was let go, with the replay at this speed.
 fn trunks_after_choosing(speed: Str) -> List<TestColor> {
-  tab = open_road_seven()
+  tab = open_saved_replay()
   tab.click(speed)
   tab.click("Change pace")
   wait(1s)
