@@ -77,6 +77,16 @@ test "Space holds the button that has the focus" {
   expect speedometer(tab) == "20.5" and held(tab) == []
 }
 
+test "Enter holds the button that has the focus, until it's let go" {
+  tab = open_page()
+  start_riding(tab)
+  tab.focus("Pedal")
+  hold_key(tab, "enter", 2s)
+  expect speedometer(tab) == "28.0"
+  wait(1s)
+  expect speedometer(tab) == "27.0"
+}
+
 test "two fingers work together, and an interrupted touch lets go" {
   tab = open_blank_tab()
   tab.add_touch_screen()
@@ -166,6 +176,25 @@ test "a ride that's given up leaves nothing behind in the next one" {
   start_riding(tab)
   wait(1s)
   expect speedometer(tab) == "24.0"
+}
+
+test "a ride that's given up isn't saved, and its link's road stays on offer" {
+  tab = open_page(address: "/?road=7")
+  tab.click("Start riding")
+  wait(8s)
+  tab.click("Pause")
+  tab.click("Give up this ride")
+  expect tab.is_visible("Your link leads to road 7.")
+  tab.click("Logbook")
+  expect tab.is_visible("No rides at Steady yet.")
+}
+
+test "riding at one frame a second loses no time" {
+  tab = open_page()
+  tab.set_frame_rate(1)
+  start_riding(tab)
+  wait(4s)
+  expect speedometer(tab) == "21.0"
 }
 
 test "random clicks, keys and reloads never break the page" {

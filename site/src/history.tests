@@ -1,7 +1,7 @@
 import json
 import test_tabs { BrowserTab, becomes_true, css, open_blank_tab, wait }
 import ./page_steps {
-  chosen_speeds, fog_row, forget_row, listed_roads, open_page, open_saved_replay,
+  chosen_speeds, figures, fog_row, forget_row, listed_roads, open_page, open_saved_replay,
   open_with_three_roads, reload_into_logbook, ride_button, ride_key, slider, store_earlier_rides,
   store_ride,
 }
@@ -11,6 +11,24 @@ import ./rules/sample_rides { Rider }
 import ./rules/saved_ride { SavedRide }
 
 with test_tabs
+
+test "a ride at Easy is saved at that pace alone, and opens with its figures" {
+  set_time_limit(3m)
+  tab = open_page(address: "/?road=7")
+  tab.click("Easy 20 km/h")
+  start_riding(tab)
+  ride_to_review(tab, :in_bursts)
+  expected: List<Text> = ["1.3 km/h", "20.8 km/h", "6.7 s ahead", "1.3 km/h off"]
+  expect tab.texts(css("h1")) == ["None of the scenery fooled you."] and figures(tab) == expected
+
+  reload_into_logbook(tab)
+  expect listed_roads(tab) == ["Road 7"]
+  tab.click(ride_button(1, "Open"))
+  expect tab.is_visible("Road 7 at 20 km/h") and figures(tab) == expected
+  tab.click("Logbook")
+  tab.click("Steady 25 km/h")
+  expect tab.is_visible("No rides at Steady yet.")
+}
 
 test "rides that finish together in two tabs are both kept" {
   set_time_limit(5m)
@@ -63,6 +81,22 @@ test "a ride that storage refuses is reported in its review, and counts for noth
   expect listed_roads(tab) == ["Road 7"]
   reload_into_logbook(tab)
   expect listed_roads(tab) == ["Road 7"]
+}
+
+test "a refused ride is saved along with the next, once there's room" {
+  set_time_limit(4m)
+  tab = open_page(address: "/?road=7")
+  tab.set_storage_full(true)
+  start_riding(tab)
+  ride_to_review(tab, :in_bursts)
+  expect figures(tab) == ["1.2 km/h", "25.9 km/h", "4.5 s ahead"] and is_refused_in(tab)
+
+  tab.set_storage_full(false)
+  start_riding(tab, button: "Ride again")
+  ride_to_review(tab, :in_bursts)
+  expect not tab.screen().contains("couldn't be saved") and tab.is_visible("Forget 2 saved rides")
+  reload_into_logbook(tab)
+  expect listed_roads(tab) == ["Road 7 Repeat", "Road 7"]
 }
 
 test "a ride can be forgotten while another is refused, which is saved if there's room by then" {
@@ -215,6 +249,25 @@ fn after_watching_at(speed: Str) -> (List<Text>, Text, Text?) {
 test "the replay's speed changes no saved ride, and no figure in the review or the logbook" {
   set_time_limit(5m)
   expect after_watching_at("1×") == after_watching_at("4×")
+}
+
+test "a ride that's forgotten while it's open can still be watched, and stays forgotten" {
+  set_time_limit(2m)
+  tab = open_saved_replay()
+  expect tab.is_visible("Your closest ride yet")
+  tab.click("Logbook")
+  forget_row(tab, 1)
+  tab.click("Back")
+  expect figures(tab) == ["0.8 km/h", "25.1 km/h", "0.4 s ahead"]
+  expect not tab.is_visible("Your closest ride yet")
+  expect not tab.screen().contains("couldn't be saved")
+
+  wait(1s)
+  tab.click("Play")
+  wait(3s)
+  expect tab.value(slider) == "3"
+  reload_into_logbook(tab)
+  expect tab.is_visible("No rides at Steady yet.")
 }
 
 test "a ride that's saved after others were forgotten still comes last" {

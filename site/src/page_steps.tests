@@ -77,6 +77,9 @@ pub fn chosen_speeds(tab: BrowserTab) -> List<Text> {
   tab.texts(css("[role=group][aria-label='Replay speed'] [aria-pressed=true]"))
 }
 
+// The large figures of a review or the logbook.
+pub fn figures(tab: BrowserTab) -> List<Text> { tab.texts(css(".stats dd")) }
+
 // Two rides, as the page saved them before it had a logbook screen.
 pub fn store_earlier_rides(tab: BrowserTab) {
   first = `{"miss":800,"effects":[{"scenery":"fog","change":2000}]}`

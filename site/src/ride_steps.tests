@@ -20,13 +20,14 @@ pub fn speedometer(tab: BrowserTab) -> Text { tab.texts(css(".speedometer b")).j
 
 // How W is held, from the end of the run-up. On roads 7 and 9 at Steady, the drifting rhythm gives
 // a fair ride. Aiming like a rider works only on road 7 at Steady.
-pub type Pedaling = not_at_all | flat_out | in_drifting_rhythm | aiming_like(Rider)
+pub type Pedaling = not_at_all | flat_out | in_bursts | in_drifting_rhythm | aiming_like(Rider)
 
 // Whether W is down for the next spell, and how long that lasts.
 fn Pedaling.next_spell(self, was_down: Bool, ride: Ride) -> (Bool, Duration) {
   match self {
     :not_at_all => (false, 10s)
     :flat_out => (true, 500ms)
+    :in_bursts => if was_down { (false, 1500ms) } else { (true, 1s) }
     :in_drifting_rhythm => if was_down { (false, 3500ms) } else { (true, 3s) }
     :aiming_like(rider) => (rider.next_effort(ride) == :pedaling, 1s)
   }

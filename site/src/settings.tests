@@ -56,6 +56,18 @@ test "the replay's speed is kept after a reload, and riding doesn't speed up" {
   expect tab.count(css(".speedometer")) == 0
 }
 
+test "a replay takes the speed that's chosen in another tab, and keeps its moment" {
+  first = open_saved_replay()
+  second = open_page()
+  open_latest_ride(second)
+  second.click("4×")
+  wait(1s)
+  expect chosen_speeds(first) == ["4×"] and first.value(slider) == "0"
+  first.click("Play")
+  wait(3s)
+  expect first.value(slider) == "12"
+}
+
 test "settings that were saved before the replay had speeds are kept" {
   tab = open_page()
   tab.store(:local, "settings", `{"pace":"brisk","has_shadows":false}`)

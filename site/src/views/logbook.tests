@@ -1,7 +1,7 @@
 import test_tabs { BrowserTab, css, role }
 import ../page_steps {
-  open_page, open_with_three_roads, reload_into_logbook, ride_button, ride_key, store_earlier_rides,
-  store_ride,
+  figures, open_page, open_with_three_roads, reload_into_logbook, ride_button, ride_key,
+  store_earlier_rides, store_ride,
 }
 
 with test_tabs
@@ -28,7 +28,7 @@ test "the logbook gives each scenery's mean, verdict and tally, and colors only 
   expect tab.count(css(".usually_hurried, .usually_dawdled")) == 0
 
   store_ride(tab, 2, :fog_hurrier, 9)
-  expect headline(tab) == fooled and tab.texts(css(".stats dd")) == ["3", "3", "0.7 km/h off"]
+  expect headline(tab) == fooled and figures(tab) == ["3", "3", "0.7 km/h off"]
   rows = sceneries(tab)
   expect rows[0] == "Fog | +2.0 km/h | Usually hurried | Hurried on 3, dawdled on 0, of 3 roads"
   expect rows[1..4].all(

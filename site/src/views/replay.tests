@@ -1,6 +1,6 @@
 import test_tabs { BrowserTab, TestColor, css, open_blank_tab, wait }
 import ../page_steps {
-  chosen_speeds, open_latest_ride, open_page, open_saved_replay, slider, store_ride,
+  chosen_speeds, figures, open_latest_ride, open_page, open_saved_replay, slider, store_ride,
 }
 import ../ride_steps { ride_to_review, start_riding }
 
@@ -155,7 +155,7 @@ test "the ghost waits at the finish for a rider who never pedals, until the repl
   tab.click("Play")
   wait(2s)
   expect tab.texts(css(".of-ghost, .of-rider small")) == ["Ghost Finished", "494.6 s behind"]
-  expect tab.texts(css(".stats dd"))[2] == "494.6 s behind" and tab.is_visible("Play")
+  expect figures(tab)[2] == "494.6 s behind" and tab.is_visible("Play")
   expect tags_at(tab, 100) == ["Ghost 25.0 km/h", "492.2 m behind"] and is_split(tab)
 }
 
@@ -183,6 +183,15 @@ test "the replay starts at 1×, and at 4× six seconds of watching play 24 of th
   expect (tab.attribute(css(".marker.pace"), "style") else "").contains("left: 17.36%")
 }
 
+test "at one frame a second, each frame takes the replay on by only half a second" {
+  tab = open_saved_replay()
+  tab.set_frame_rate(1)
+  wait(1s)
+  tab.click("Play")
+  wait(10s)
+  expect tab.value(slider) == "5"
+}
+
 test "changing speed while the replay plays keeps its moment, and keeps it playing" {
   tab = open_saved_replay()
   tab.click("Play")
@@ -194,7 +203,7 @@ test "changing speed while the replay plays keeps its moment, and keeps it playi
   }
 
   expect moment(tab) == "25 s: You 22.7 km/h 1.6 m behind"
-  expect tab.texts(css(".stats dd")) == ["0.8 km/h", "25.1 km/h", "0.4 s ahead", "0.8 km/h off"]
+  expect figures(tab) == ["0.8 km/h", "25.1 km/h", "0.4 s ahead", "0.8 km/h off"]
 }
 
 test "at 4× an arrow still skips one second, and the chart skips to the same moment" {

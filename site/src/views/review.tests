@@ -1,5 +1,5 @@
 import test_tabs { BrowserTab, css, role, wait }
-import ../page_steps { open_page, ride_key, slider, store_earlier_rides, store_ride }
+import ../page_steps { figures, open_page, ride_key, slider, store_earlier_rides, store_ride }
 import ../ride_steps { ride_to_review, speedometer, start_riding }
 import ../shadow_meter { check_shadows }
 
@@ -9,7 +9,7 @@ with test_tabs
 fn check_summary(tab: BrowserTab) {
   expect tab.texts(css("h1")) == ["You hurried in the fog and dawdled between the walls."]
   expect tab.is_visible("Road 7 at 25 km/h") and tab.attribute("this link", "href") == "?road=7"
-  expect tab.texts(css(".stats dd")) == ["1.5 km/h", "25.1 km/h", "0.7 s ahead", "1.5 km/h off"]
+  expect figures(tab) == ["1.5 km/h", "25.1 km/h", "0.7 s ahead", "1.5 km/h off"]
   expect tab.texts(css("tbody td")).chunks(4).map(row => row.join(" | ")) == [
     "Fog | 21.6 → 27.5 km/h | 25.4 → 27.9 km/h | +2.6 km/h Hurried",
     "Close poplars | 28.9 → 25.6 km/h | 28.3 → 25.3 km/h | +0.3 km/h No clear effect",
@@ -180,8 +180,7 @@ test "at another pace, the score, the ghost and the chart all go by that pace" {
   tab.click("Pause")
   tab.type(slider, "30")
   expect tab.is_visible("Road 7 at {sprint.pace} km/h")
-  expect tab.texts(css(".stats dd"))
-    == ["{sprint.miss} km/h", "{sprint.average} km/h", "{sprint.finish} s ahead"]
+  expect figures(tab) == ["{sprint.miss} km/h", "{sprint.average} km/h", "{sprint.finish} s ahead"]
   expect tab.texts(css(".of-ghost")) == ["Ghost {sprint.pace}.0 km/h"]
   expect rider_tag(tab) == "You 50.0 km/h {sprint.lead} m ahead"
 

@@ -1,8 +1,8 @@
 import json
 import test_tabs { css }
 import ../page_steps {
-  fog_row, forget_row, listed_roads, open_with_three_roads, reload_into_logbook, ride_button,
-  ride_key, slider, store_ride,
+  figures, fog_row, forget_row, listed_roads, open_with_three_roads, reload_into_logbook,
+  ride_button, ride_key, slider, store_ride,
 }
 import ../plot { Plot }
 import ../ride_steps { is_in_review, ride_to_review, speedometer, start_riding }
@@ -24,7 +24,7 @@ test "rides are listed newest first, and forgetting the earliest makes its repea
   ]
   expect fog_row(tab)
     == ["Fog", "+2.0 km/h", "Usually hurried", "Hurried on 3, dawdled on 0, of 3 roads"]
-  expect tab.texts(css(".stats dd")) == ["5", "3", "0.1 km/h off"]
+  expect figures(tab) == ["5", "3", "0.1 km/h off"]
 
   before = tab.screen()
   tab.click(ride_button(5, "Forget"))
@@ -55,7 +55,7 @@ test "an opened ride has its own figures, the logbook's verdicts, and isn't save
   ]
   expect tab.texts(css("tbody td:last-child"))[1..]
     == List.filled(3, Text("0.0 km/h No pattern")) + ["−1.9 km/h Usually dawdled"]
-  expect tab.texts(css(".stats dd")) == ["0.8 km/h", "25.1 km/h", "0.4 s ahead", "0.7 km/h off"]
+  expect figures(tab) == ["0.8 km/h", "25.1 km/h", "0.4 s ahead", "0.7 km/h off"]
   ride = Rider.fog_hurrier.ride(7)
   expect tab.attribute(css("polyline.speed"), "points") == Plot.of(ride).speed_line(ride)
 
