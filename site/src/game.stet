@@ -4,22 +4,21 @@ import router
 import ./controls { Source }
 import ./history
 import ./rules/bicycle { Effort }
+import ./rules/clocks { RideClock, Stamp }
 import ./rules/presses { Presses }
 import ./rules/ride { Pace, Ride }
-import ./rules/ride_clock { RideClock }
 import ./rules/route { Route }
-import ./rules/units { micros_per_second }
 import ./settings
 
-// For this many seconds before the start, the bicycle holds the pace by itself.
-const run_up = 3
+// For this long before the start, the bicycle holds the pace by itself.
+const run_up = 3s
 
 // `finished_at` is on the page's clock, and is none for a ride that's opened from the logbook.
 pub type Stage =
   | choosing
   | riding
   | paused
-  | reviewing(finished_at: F64?)
+  | reviewing(finished_at: Stamp?)
   | reading_logbook(first_pace: Pace)
 
 pub var stage = Stage.choosing
@@ -31,9 +30,9 @@ var ride_id: Text? = none
 
 pub live is_save_refused = @ride_id is some(id) and history.is_refused(id)
 
-// Seconds since the start, which are negative during the run-up.
-pub var time = 0.0
-var clock = RideClock(0)
+// The time since the start, which is negative during the run-up.
+pub var time = 0s
+var clock = RideClock(0s)
 var presses = Presses()
 
 // A link can name a road, which is offered until it has been ridden to the end.
@@ -55,46 +54,46 @@ pub fn ride_again(seed: u16, pace: Pace) {
 fn set_off(seed: u16, pace: Pace) {
   controls.release_all()
   @ride = Ride(Route(seed), pace)
-  @time = F64(-run_up)
-  @clock = RideClock(-run_up * micros_per_second)
+  @time = -run_up
+  @clock = RideClock(-run_up)
   @presses = Presses()
   @stage = :riding
 }
 
-// A stamp is the time of a frame or an event, in milliseconds. A ride starts with its first frame.
-pub fn advance(stamp: F64) {
+// A ride starts with its first frame.
+pub fn advance(stamp: Stamp) {
   if @stage != :riding { return }
   @clock.run_from(stamp)
-  @time = max(@time, F64(@clock.read(stamp)) / F64(micros_per_second))
+  @time = max(@time, @clock.read(stamp))
   @ride.continue_to(@time, @presses.effort)
   if @ride.is_finished() { finish(stamp) }
 }
 
-pub fn hold(source: Source, wanted: Effort, stamp: F64) {
+pub fn hold(source: Source, wanted: Effort, stamp: Stamp) {
   controls.hold(source, wanted)
   follow_controls(stamp)
 }
 
-pub fn release(source: Source, stamp: F64) {
+pub fn release(source: Source, stamp: Stamp) {
   controls.release(source)
   follow_controls(stamp)
 }
 
 // A change counts from when it happened, even if the picture has since moved on.
-fn follow_controls(stamp: F64) {
+fn follow_controls(stamp: Stamp) {
   if @stage != :riding { return }
   @presses.change(edit @ride, @clock.read(stamp), controls.effort)
   @ride.continue_to(@time, @presses.effort)
 }
 
-fn finish(stamp: F64) {
+fn finish(stamp: Stamp) {
   @ride_id = history.record(@ride)
   if @linked_seed == @ride.route.seed { @linked_seed = none }
   @stage = :reviewing(stamp)
 }
 
 // A key that's let go in another window is never reported, so a pause lets go of everything.
-pub fn pause(stamp: F64) {
+pub fn pause(stamp: Stamp) {
   controls.release_all()
   follow_controls(stamp)
   advance(stamp)
@@ -102,7 +101,7 @@ pub fn pause(stamp: F64) {
   if @stage == :riding { @stage = :paused }
 }
 
-pub fn resume(stamp: F64) {
+pub fn resume(stamp: Stamp) {
   if @stage != :paused { return }
   @clock.run_from(stamp)
   @stage = :riding

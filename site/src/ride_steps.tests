@@ -42,7 +42,7 @@ fn pedal_until(tab: BrowserTab, pedaling: Pedaling, should_stop: fn(Ride) -> Boo
   loop {
     (is_down, length) = pedaling.next_spell(was_down, ride)
     time += length
-    ride.continue_to(time.float_seconds(), if is_down { :pedaling } else { :coasting })
+    ride.continue_to(time, if is_down { :pedaling } else { :coasting })
     if should_stop(ride) { break }
     if is_down and not was_down { tab.key_down("w") }
     if was_down and not is_down { tab.key_up("w") }

@@ -6,7 +6,7 @@ test "the ghost holds the ride's own pace, whatever the rider does" {
   (pace, meters_in_36_seconds, finish) =
     each((Pace.easy, 200.0, 172.8), (Pace.steady, 250.0, 138.24), (Pace.brisk, 300.0, 115.2))
   var ride = Ride(Route(7), pace)
-  ride.continue_to(40.0, :pedaling)
+  ride.continue_to(40s, :pedaling)
   expect meter_at(ride, 0.0) == 0.0 and meter_at(ride, 36.0).is_near(meters_in_36_seconds, 1e-9)
   expect finish_time(ride).is_near(finish, 1e-9)
 }

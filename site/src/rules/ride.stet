@@ -2,7 +2,7 @@
 import json { Json }
 import ./bicycle { Bicycle, Effort }
 import ./route { Route, finish_line, lane_length }
-import ./units { Speed, meters, meters_per_second, seconds, ticks_per_second }
+import ./units { Speed, meters, meters_per_second, seconds, tick_length, ticks_per_second }
 
 pub const speedometer_ticks = 6 * ticks_per_second
 
@@ -59,8 +59,8 @@ pub fn Ride.go_back_to(edit self, tick: Size) {
   if tick < @ticks() { @track.truncate(tick + 1) }
 }
 
-// Rides on until the track covers this many seconds from the start.
-pub fn Ride.continue_to(edit self, time: F64, effort: Effort) {
+// Rides on until the track covers this much time from the start.
+pub fn Ride.continue_to(edit self, time: Duration, effort: Effort) {
   claim identical(@route, old @route) and @pace == old @pace
 
   // What was ridden stays as it was, and all that's added has this effort.
@@ -69,11 +69,11 @@ pub fn Ride.continue_to(edit self, time: F64, effort: Effort) {
   claim every i in old @track.size..@track.size { @track[i].effort == effort }
 
   // Only the clock and the finish decide how many ticks are added.
-  claim @is_finished() or not (seconds(@track.size - 1) < time)
-  claim every i in old @track.size..@track.size { seconds(i - 1) < time }
+  claim @is_finished() or (@track.size - 1) * tick_length >= time
+  claim every i in old @track.size..@track.size { (i - 1) * tick_length < time }
   claim terminates
 
-  while not @is_finished() and @duration() < time {
+  while not @is_finished() and @ticks() * tick_length < time {
     decreases finish_line - @bicycle().distance
 
     @tick(effort)
@@ -93,14 +93,14 @@ pub proof fn scenery_never_changes_a_ride(a: Ride, b: Ride) {
 }
 
 // Two such rides that are level with each other stay so through any frame, however long it is.
-pub proof fn scenery_never_changes_a_frame(a: Ride, b: Ride, time: F64, effort: Effort) {
+pub proof fn scenery_never_changes_a_frame(a: Ride, b: Ride, time: Duration, effort: Effort) {
   require a.pace == b.pace and a.route.has_same_hills(b.route) and a.track == b.track
   claim continued(a, time, effort).track == continued(b, time, effort).track
 
   scenery_never_changes_a_ride(continued(a, time, effort), continued(b, time, effort))
 }
 
-spec fn continued(ride: Ride, time: F64, effort: Effort) -> Ride {
+spec fn continued(ride: Ride, time: Duration, effort: Effort) -> Ride {
   var later_ride = ride
   later_ride.continue_to(time, effort)
   later_ride

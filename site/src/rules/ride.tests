@@ -37,7 +37,7 @@ test "a ride is the same at any frame rate" {
   frames_per_second = each(4, 60, 144)
   var ride = Ride(Route(1), :steady)
   for frame in 0..=2 * frames_per_second {
-    ride.continue_to(F64(frame) / F64(frames_per_second), :pedaling)
+    ride.continue_to(1s * frame / frames_per_second, :pedaling)
   }
 
   expect ride.ticks() == 100 and ride.bicycle().speed == 28_000
@@ -45,7 +45,7 @@ test "a ride is the same at any frame rate" {
 
 test "the rider's place moves evenly before the start and between ticks" {
   var ride = Ride(Route(1), :brisk)
-  ride.continue_to(1.0, :braking)
+  ride.continue_to(1s, :braking)
   expect ride.meter_at(-3.0).is_near(-25.0, 1e-9)
   expect ride.meter_at(0.03).is_near((29_910.0 + 29_820.0 / 2.0) / 180_000.0, 1e-9)
 }
@@ -91,7 +91,7 @@ test "a whole ride, frame by frame, matches a plain model" (seed: u16, pace: Pac
   efforts: List<Effort> = [:pedaling, :coasting] + more
   var ride = Ride(Route(seed), pace), frame = 0
   while not ride.is_finished() {
-    ride.continue_to(F64(frame + 1) / 8.0, efforts[frame / 8 % efforts.size])
+    ride.continue_to(125ms * (frame + 1), efforts[frame / 8 % efforts.size])
     frame += 1
   }
 

@@ -19,7 +19,7 @@ test "an unfair ride isn't saved, and nor is one that was given up" {
   effort = each(:pedaling, :coasting, Effort.braking)
   expect SavedRide.of(ridden(Route(7), _ => effort), 0, noon) is none
   var ride = Ride(Route(7), :steady)
-  ride.continue_to(10.0, :pedaling)
+  ride.continue_to(10s, :pedaling)
   expect SavedRide.of(ride, 0, noon) is none
 }
 

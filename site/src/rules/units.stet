@@ -1,8 +1,7 @@
 // The rules count in whole numbers, so that a ride comes out the same on every screen.
 
 pub const ticks_per_second = 50
-pub const micros_per_second = 1_000_000
-pub const micros_per_tick = micros_per_second / ticks_per_second
+pub const tick_length = 1s / ticks_per_second
 
 // Speeds are in meters an hour. The bicycle never quite stops, so every ride comes to an end.
 pub const slowest = 5_000

@@ -6,7 +6,7 @@ import ./curves { whole }
 
 test "the replay's cyclists are at the ghost's place and the rider's" {
   var ride = Ride(Route(1), :brisk)
-  ride.continue_to(4.0, :braking)
+  ride.continue_to(4s, :braking)
 
   // In three seconds the ghost goes 25 m, and the rider averages 23.205 km/h.
   expect ghost_at(ride, 3.0).meter.is_near(25.0, 1e-9)

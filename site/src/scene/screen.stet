@@ -21,16 +21,4 @@ pub fn Screen.of(canvas: HTMLCanvasElement) -> Screen? {
   Screen { pen, width: F64(width), height: F64(height), density }
 }
 
-// Measures the time from each frame to the next.
-pub type FrameClock { last: F64? }
-
-pub fn FrameClock.new() -> FrameClock { FrameClock { last: none } }
-
-// `now` is in milliseconds. A hidden tab gets no frames, so a long gap counts as a short one.
-pub fn FrameClock.seconds_until(edit self, now: F64) -> F64 {
-  gap = now - (@last else now)
-  @last = now
-  min(gap / 1000.0, 0.5)
-}
-
 pub fn prefers_stillness() -> Bool { Window.matches_media("(prefers-reduced-motion: reduce)") }

@@ -67,12 +67,12 @@ test "each stretch of a ride is painted as the scenery that the review then name
 
   // A copy of the ride says where the rider is.
   route = Route(7)
-  var ride = Ride(route, :steady), time = 0.0
+  var ride = Ride(route, :steady), time = 0s
   for index, stretch in route.stretches {
     measured_from = start_of(index) + 15 * steps_per_meter
     tab.resize(100, 100)
     while ride.bicycle().distance < measured_from {
-      time += 0.5
+      time += 500ms
       ride.continue_to(time, :pedaling)
       if ride.bicycle().distance >= measured_from { tab.resize(1000, 500) }
       wait(500ms)

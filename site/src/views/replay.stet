@@ -1,13 +1,14 @@
 // The replay, its controls, and the chart that follows it.
 import browser
 import icons { Icon }
+import ../rules/clocks { FrameClock }
 import ../rules/findings { Findings }
 import ../rules/ghost
 import ../rules/replay_speed { ReplaySpeed }
 import ../rules/ride { Ride }
 import ../scene/chase { Split }
 import ../scene/curves { whole }
-import ../scene/screen { FrameClock, Screen, prefers_stillness }
+import ../scene/screen { Screen, prefers_stillness }
 import ../settings
 import ../wording
 import ./chart { RouteChart }

@@ -7,7 +7,7 @@ import ../controls
 import ../game
 import ../rules/bicycle { Effort }
 import ../rules/ride { Ride, speedometer_ticks }
-import ../rules/units { km_per_hour, seconds }
+import ../rules/units { km_per_hour, tick_length }
 import ../scene/saddle
 import ../scene/screen { Screen }
 import ../settings
@@ -18,7 +18,7 @@ fn ride_along(canvas: HTMLCanvasElement) {
     game.advance(await Window.next_frame())
     keep_focus()
     screen = Screen.of(canvas) else continue
-    paint(screen, game.ride, game.time)
+    paint(screen, game.ride, game.time.float_seconds())
   }
 }
 
@@ -38,11 +38,11 @@ fn paint(screen: Screen, ride: Ride, time: F64) {
 
 fn coaching() -> Text {
   pace = "{game.ride.pace.speed / 1000} km/h"
-  if game.time <= 0.0 {
+  if game.time <= 0s {
     "This is {pace}. Watch how the road goes by."
   } else if game.ride.has_speedometer() {
     "Your turn. Pedal in short bursts to hold {pace}."
-  } else if game.time < seconds(speedometer_ticks) + 3.0 {
+  } else if game.time < speedometer_ticks * tick_length + 3s {
     "Now keep that pace by sight alone."
   } else {
     ""

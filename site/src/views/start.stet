@@ -1,11 +1,12 @@
 // The first screen, where the road rolls by at the chosen pace.
 import browser
 import ../game
+import ../rules/clocks { FrameClock }
 import ../rules/ride { Pace }
 import ../rules/route { Route, finish_line }
 import ../rules/units { meters, meters_per_second }
 import ../scene/saddle
-import ../scene/screen { FrameClock, Screen, prefers_stillness }
+import ../scene/screen { Screen, prefers_stillness }
 import ../settings
 import ./shadow_switch { ShadowSwitch }
 
