@@ -1,11 +1,12 @@
 import widgets/dialog
 import ./controls
-import ./game
+import ./current_ride
 import ./history
 import ./scene/chase
 import ./scene/saddle
 import ./scene/trees
 import ./scene/world
+import ./screens
 import ./settings
 import ./stray_presses
 import ./views/logbook { LogbookScreen }
@@ -23,25 +24,25 @@ claim before history.forget(_) { dialog.confirm returned true }
 claim before history.forget_all() { dialog.confirm returned true }
 
 // Only finishing a ride saves one, so opening a ride can't.
-claim never uses history.record except [game.advance]
+claim never uses history.record except [current_ride.advance]
 
 // Every press and release reaches the ride with its own time.
-claim never uses controls.hold except [game.hold]
-claim never uses controls.release except [game.release]
+claim never uses controls.hold except [current_ride.hold]
+claim never uses controls.release except [current_ride.release]
 
 // Only the replay reads its speed, so that can't change a ride or a figure.
 claim never uses settings.replay_speed except [replay.Replay]
 
 fn press_key(event: KeyEvent) {
   stray_presses.hear_key(event)
-  if game.stage != :riding { return }
+  if current_ride.phase != :moving { return }
   if event.key == "Escape" {
     // Otherwise the same press would close the dialog that it opens.
     event.prevent_default()
-    if not event.repeat { game.pause(event.time_stamp) }
+    if not event.repeat { current_ride.pause(event.time_stamp) }
   } else if controls.effort_of(event) is some(wanted) {
     event.prevent_default()
-    game.hold(:key(event.code), wanted, event.time_stamp)
+    current_ride.hold(:key(event.code), wanted, event.time_stamp)
   }
 }
 
@@ -50,12 +51,13 @@ view Page() {
     class="light"
     on.pointerdown={stray_presses.hear_pointer(event)}
     on.keydown={press_key(event)}
-    on.keyup={game.release(:key(event.code), event.time_stamp)}
+    on.keyup={current_ride.release(:key(event.code), event.time_stamp)}
   >
-    match game.stage {
+    match screens.stage {
       :choosing => <Start/>
-      :riding | :paused => <Riding/>
-      :reviewing(_) => <Review ride={game.ride}/>
+      :riding => <Riding/>
+      :reviewing_new_ride(id) => <Review ride={current_ride.ride} id={id}/>
+      :reviewing_saved_ride(id, ride) => <Review ride={ride} id={id}/>
       :reading_logbook(pace) => <LogbookScreen first_pace={pace}/>
     }
     <dialog.ConfirmDialog/>

@@ -2,7 +2,8 @@
 // from doing anything.
 import browser
 import ./controls
-import ./game
+import ./current_ride
+import ./screens
 
 const quiet_ms = 1_000.0
 
@@ -14,7 +15,9 @@ live is_pointer_stray = is_stray(@pointer_began)
 
 // A press goes by when it began, however long it's held and however late the page hears of it.
 pub fn is_stray(began: F64) -> Bool {
-  game.stage is :reviewing(some(finished_at)) and began < finished_at + quiet_ms
+  screens.stage is :reviewing_new_ride(_)
+    and current_ride.phase is :finished(finished_at, _)
+    and began < finished_at + quiet_ms
 }
 
 pub fn hear_pointer(event: PointerEvent) { @pointer_began = event.time_stamp }

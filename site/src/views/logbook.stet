@@ -1,11 +1,11 @@
 // The saved rides, and what holds over them, at one pace at a time.
 import icons { Icon }
 import widgets/tabs
-import ../game
 import ../history
 import ../rules/logbook { Logbook }
 import ../rules/patterns { patterns_at }
 import ../rules/ride { Pace }
+import ../screens
 import ../wording
 import ./earlier_rides { EarlierSection }
 import ./forget_all { ForgetAll }
@@ -29,7 +29,7 @@ pub view LogbookScreen(first_pace: Pace) {
       >
         view label(pace) { {pace.label} " " <small>"{pace.speed / 1000} km/h"</small> }
       </tabs.Tabs>
-      <button class="back" on.click={game.close_logbook()}>
+      <button class="back" on.click={screens.close_logbook()}>
         <Icon name={icons.arrow_left}/>"Back"
       </button>
     </header>

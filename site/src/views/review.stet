@@ -1,16 +1,17 @@
 // What's shown after a ride.
-import ../game
 import ../history
 import ../rules/findings { Findings }
 import ../rules/patterns { patterns_at }
 import ../rules/ride { Ride }
 import ../rules/score { Score }
+import ../screens
 import ../wording
 import ./effects { EffectsTable }
 import ./forget_all { ForgetAll }
 import ./replay { Replay }
 
-pub view Review(ride: Ride) {
+// `id` is what the logbook calls the ride, if it's the kind that's saved.
+pub view Review(ride: Ride, id: Text?) {
   live findings = Findings.of(ride.route, ride.track)
 
   <div class="review">
@@ -20,13 +21,13 @@ pub view Review(ride: Ride) {
         <h1 tabindex="-1" autofocus>{wording.headline(@findings)}</h1>
       </hgroup>
       <div class="row">
-        <button class="primary" on.click={game.ride_new_road()}>"Ride a new road"</button>
-        <button on.click={game.ride_again(ride.route.seed, ride.pace)}>"Ride again"</button>
-        <button on.click={game.return_to_start()}>"Change pace"</button>
-        <button on.click={game.open_logbook(ride.pace)}>"Logbook"</button>
+        <button class="primary" on.click={screens.ride_new_road()}>"Ride a new road"</button>
+        <button on.click={screens.ride_again(ride.route.seed, ride.pace)}>"Ride again"</button>
+        <button on.click={screens.return_to_start()}>"Change pace"</button>
+        <button on.click={screens.open_logbook(ride.pace)}>"Logbook"</button>
       </div>
     </header>
-    if game.is_save_refused {
+    if id is some(saved_id) and history.is_refused(saved_id) {
       <p class="alert warning" role="alert">
         "This ride couldn't be saved, so it isn't in your logbook. Your browser's storage may be "
         "full or turned off."

@@ -4,10 +4,10 @@ import locale
 import extra/data_table
 import extra/data_table/pagination
 import widgets/dialog
-import ../game
 import ../history
 import ../rules/logbook { Entry }
 import ../rules/ride { Pace }
+import ../screens
 import ../wording
 
 data Row {
@@ -88,14 +88,14 @@ view Actions(row: Row) {
     <button
       class="small"
       aria-label="Open {@name}"
-      on.click={@is_damaged = not game.open_ride(row.id)}
+      on.click={@is_damaged = not screens.open_ride(row.id)}
     >
       "Open"
     </button>
     <button
       class="small ghost"
       aria-label="Ride again on {@name}"
-      on.click={game.ride_again(row.seed, row.pace)}
+      on.click={screens.ride_again(row.seed, row.pace)}
     >
       "Ride again"
     </button>

@@ -4,27 +4,30 @@ import browser
 import icons { Icon }
 import widgets/dialog
 import ../controls
-import ../game
+import ../current_ride
 import ../rules/bicycle { Effort }
 import ../rules/ride { Ride, speedometer_ticks }
 import ../rules/units { km_per_hour, tick_length }
 import ../scene/saddle
 import ../scene/screen { Screen }
+import ../screens
 import ../settings
 import ./shadow_switch { ShadowSwitch }
 
 fn ride_along(canvas: HTMLCanvasElement) {
   loop {
-    game.advance(await Window.next_frame())
+    current_ride.advance(await Window.next_frame())
     keep_focus()
     screen = Screen.of(canvas) else continue
-    paint(screen, game.ride, game.time.float_seconds())
+    paint(screen, current_ride.ride, current_ride.time.float_seconds())
   }
 }
 
 // While nothing has the focus, a key reaches the page as a copy, without the time of its press.
 fn keep_focus() {
-  if game.stage == :riding and document.active_element == document.body { Window.focus("riding") }
+  if current_ride.phase == :moving and document.active_element == document.body {
+    Window.focus("riding")
+  }
 }
 
 fn paint(screen: Screen, ride: Ride, time: F64) {
@@ -37,12 +40,12 @@ fn paint(screen: Screen, ride: Ride, time: F64) {
 }
 
 fn coaching() -> Text {
-  pace = "{game.ride.pace.speed / 1000} km/h"
-  if game.time <= 0s {
+  pace = "{current_ride.ride.pace.speed / 1000} km/h"
+  if current_ride.time <= 0s {
     "This is {pace}. Watch how the road goes by."
-  } else if game.ride.has_speedometer() {
+  } else if current_ride.ride.has_speedometer() {
     "Your turn. Pedal in short bursts to hold {pace}."
-  } else if game.time < speedometer_ticks * tick_length + 3s {
+  } else if current_ride.time < speedometer_ticks * tick_length + 3s {
     "Now keep that pace by sight alone."
   } else {
     ""
@@ -55,13 +58,13 @@ pub view Riding() {
   <div class="riding" id="riding" tabindex="-1">
     <canvas role="img" aria-label="The road ahead" on.mount={await ride_along(element)}></canvas>
     <p class="coaching" class.silent={@advice.is_empty()} role="status">{@advice}</p>
-    if game.ride.has_speedometer() { <Speedometer/> }
+    if current_ride.ride.has_speedometer() { <Speedometer/> }
     <HoldButton effort={:braking}><Icon name={icons.arrow_down}/>"Brake"</HoldButton>
     <HoldButton effort={:pedaling}><Icon name={icons.arrow_up}/>"Pedal"</HoldButton>
-    <button class="pause" on.click={game.pause(event.time_stamp)}>
+    <button class="pause" on.click={current_ride.pause(event.time_stamp)}>
       <Icon name={icons.pause}/>"Pause"
     </button>
-    if game.stage == :paused { <PauseDialog/> }
+    if current_ride.phase == :paused { <PauseDialog/> }
   </div>
 }
 
@@ -69,11 +72,11 @@ view PauseDialog() {
   // The Escape that paused the ride may still be down, and its repeats mustn't close the dialog.
   <dialog.Dialog
     aria-label="Paused"
-    on.close={game.resume(window.performance.now())}
+    on.close={current_ride.resume(window.performance.now())}
     on.keydown={
       if event.key != "Escape" { return }
       event.prevent_default()
-      if not event.repeat { game.resume(event.time_stamp) }
+      if not event.repeat { current_ride.resume(event.time_stamp) }
     }
   >
     <div class="stack">
@@ -81,10 +84,10 @@ view PauseDialog() {
       <p>"You'll carry on at the speed that you had."</p>
       <ShadowSwitch/>
       <div class="row">
-        <button class="primary" autofocus on.click={game.resume(event.time_stamp)}>
+        <button class="primary" autofocus on.click={current_ride.resume(event.time_stamp)}>
           "Keep riding"
         </button>
-        <button on.click={game.return_to_start()}>"Give up this ride"</button>
+        <button on.click={screens.give_up_ride()}>"Give up this ride"</button>
       </div>
     </div>
   </dialog.Dialog>
@@ -92,12 +95,12 @@ view PauseDialog() {
 
 view Speedometer() {
   <div class="speedometer">
-    <b>{km_per_hour(game.ride.bicycle().speed).to_fixed(1)}</b>
+    <b>{km_per_hour(current_ride.ride.bicycle().speed).to_fixed(1)}</b>
     <small>"km/h"</small>
     <progress
       aria-label="Time left with the speedometer"
       max={speedometer_ticks}
-      value={speedometer_ticks - game.ride.ticks()}
+      value={speedometer_ticks - current_ride.ride.ticks()}
     ></progress>
   </div>
 }
@@ -109,13 +112,17 @@ view HoldButton(effort: Effort, children: view()) {
     class="plain hold {effort.name}"
     aria-pressed={controls.effort == effort}
     on.pointerdown={
-      if event.button == 0 { game.hold(:pointer(event.id), effort, event.time_stamp) }
+      if event.button == 0 {
+        current_ride.hold(:pointer(event.id), effort, event.time_stamp)
+      }
     }
     on.pointermove={}
-    on.pointerup={game.release(:pointer(event.id), event.time_stamp)}
-    on.pointercancel={game.release(:pointer(event.id), event.time_stamp)}
+    on.pointerup={current_ride.release(:pointer(event.id), event.time_stamp)}
+    on.pointercancel={current_ride.release(:pointer(event.id), event.time_stamp)}
     on.keydown={
-      if event.key is " " | "Enter" { game.hold(:key(event.code), effort, event.time_stamp) }
+      if event.key is " " | "Enter" {
+        current_ride.hold(:key(event.code), effort, event.time_stamp)
+      }
     }
     on.contextmenu.prevent={}
     on.touchstart.prevent={}

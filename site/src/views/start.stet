@@ -1,12 +1,13 @@
 // The first screen, where the road rolls by at the chosen pace.
 import browser
-import ../game
+import ../roads
 import ../rules/clocks { FrameClock }
 import ../rules/ride { Pace }
 import ../rules/route { Route, finish_line }
 import ../rules/units { meters, meters_per_second }
 import ../scene/saddle
 import ../scene/screen { Screen, prefers_stillness }
+import ../screens
 import ../settings
 import ./shadow_switch { ShadowSwitch }
 
@@ -44,7 +45,7 @@ pub view Start() {
       <p class="muted">
         "Only you and the hills change your speed. At the end, you'll see which scenery fooled you."
       </p>
-      if game.linked_seed is some(seed) { <p>"Your link leads to road {seed}."</p> }
+      if roads.linked_seed is some(seed) { <p>"Your link leads to road {seed}."</p> }
       <div class="paces" role="group" aria-label="Pace">
         for pace in Pace.all {
           <button aria-pressed={pace == settings.pace} on.click={settings.choose_pace(pace)}>
@@ -53,8 +54,8 @@ pub view Start() {
         }
       </div>
       <div class="ways-on">
-        <button class="primary go" autofocus on.click={game.start()}>"Start riding"</button>
-        <button on.click={game.open_logbook(settings.pace)}>"Logbook"</button>
+        <button class="primary go" autofocus on.click={screens.start()}>"Start riding"</button>
+        <button on.click={screens.open_logbook(settings.pace)}>"Logbook"</button>
       </div>
       <p class="muted keys">
         "Hold " <kbd>"↑"</kbd> " to pedal and " <kbd>"↓"</kbd>
