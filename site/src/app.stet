@@ -2,13 +2,13 @@ import widgets/dialog
 import ./controls
 import ./current_ride
 import ./history
+import ./input
 import ./scene/chase
 import ./scene/saddle
 import ./scene/trees
 import ./scene/world
 import ./screens
 import ./settings
-import ./stray_presses
 import ./views/logbook { LogbookScreen }
 import ./views/replay
 import ./views/review { Review }
@@ -33,25 +33,12 @@ claim never uses controls.release except [current_ride.release]
 // Only the replay reads its speed, so that can't change a ride or a figure.
 claim never uses settings.replay_speed except [replay.Replay]
 
-fn press_key(event: KeyEvent) {
-  stray_presses.hear_key(event)
-  if current_ride.phase != :moving { return }
-  if event.key == "Escape" {
-    // Otherwise the same press would close the dialog that it opens.
-    event.prevent_default()
-    if not event.repeat { current_ride.pause(event.time_stamp) }
-  } else if controls.effort_of(event) is some(wanted) {
-    event.prevent_default()
-    current_ride.hold(:key(event.code), wanted, event.time_stamp)
-  }
-}
-
 view Page() {
   <main
     class="light"
-    on.pointerdown={stray_presses.hear_pointer(event)}
-    on.keydown={press_key(event)}
-    on.keyup={current_ride.release(:key(event.code), event.time_stamp)}
+    on.pointerdown={input.press_pointer(event)}
+    on.keydown={input.press_key(event)}
+    on.keyup={input.release_key(event)}
   >
     match screens.stage {
       :choosing => <Start/>

@@ -23,16 +23,3 @@ pub fn hold(source: Source, wanted: Effort) { @held[source] = wanted }
 pub fn release(source: Source) { _ = @held.swap_remove(source) }
 
 pub fn release_all() { @held = Map() }
-
-// What a key types comes first, and then its place on a US keyboard.
-table effort_of_key(key: Str, code: Str) -> Effort? {
-  "w" or "W" or "ArrowUp"   | _                     => :pedaling
-  "s" or "S" or "ArrowDown" | _                     => :braking
-  _                         | "KeyW" or "ArrowUp"   => :pedaling
-  _                         | "KeyS" or "ArrowDown" => :braking
-  _                         | _                     => none
-}
-
-pub fn effort_of(event: KeyEvent) -> Effort? {
-  if event.ctrl or event.alt or event.meta { none } else { effort_of_key(event.key, event.code) }
-}

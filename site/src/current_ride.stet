@@ -1,6 +1,5 @@
 // The ride under way, from its run-up to its finish. Each frame and press comes with a stamp, which
 // the clock turns into the ride's own time. It knows nothing of the screens.
-import browser
 import ./controls { Source }
 import ./history
 import ./roads
@@ -86,10 +85,3 @@ pub fn resume(stamp: Stamp) {
 }
 
 pub fn give_up() { @phase = :idle }
-
-task pause_when_away {
-  loop {
-    await Window.wait_for(["blur", "visibilitychange"])
-    pause(window.performance.now())
-  }
-}

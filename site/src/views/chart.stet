@@ -1,5 +1,6 @@
 // The route chart, which lays the rider's speed over the scenery and the hills.
 import widgets/tooltips
+import ../input
 import ../plot { Plot }
 import ../rules/findings { Findings, settling_length }
 import ../rules/ghost
@@ -7,7 +8,6 @@ import ../rules/ride { Ride }
 import ../rules/route { Route, start_of, stretch_meters }
 import ../rules/scenery { Scenery }
 import ../rules/units { meters }
-import ../stray_presses
 import ./scenery_icon { SceneryIcon, SceneryName }
 
 // A press or a drag on the chart sends the time at which the rider was there.
@@ -28,7 +28,7 @@ pub view RouteChart(ride: Ride, findings: Findings, time: F64, on.seek: F64) {
     <div
       class="plot"
       on.pointerdown={
-        @is_dragging = event.button == 0 and not stray_presses.is_stray(event.time_stamp)
+        @is_dragging = input.starts_drag(event)
         if @is_dragging { seek_to(event) }
       }
       on.pointermove={if @is_dragging { seek_to(event) }}

@@ -1,6 +1,7 @@
 // The replay, its controls, and the chart that follows it.
 import browser
 import icons { Icon }
+import ../input
 import ../rules/clocks { FrameClock }
 import ../rules/findings { Findings }
 import ../rules/ghost
@@ -89,12 +90,7 @@ pub view Replay(ride: Ride, findings: Findings) {
     </div>
     <div class="transport">
       <div class="playing">
-        // A held Enter would press this many times a second, and flash a fast replay's shadows.
-        <button
-          class="play"
-          on.click={play_or_pause()}
-          on.keydown={if event.key == "Enter" and event.repeat { event.prevent_default() }}
-        >
+        <button class="play" on.click={play_or_pause()} on.keydown={input.press_key_on_play(event)}>
           if @is_playing {
             <Icon name={icons.pause}/> "Pause"
           } else {

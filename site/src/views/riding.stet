@@ -5,6 +5,7 @@ import icons { Icon }
 import widgets/dialog
 import ../controls
 import ../current_ride
+import ../input
 import ../rules/bicycle { Effort }
 import ../rules/ride { Ride, speedometer_ticks }
 import ../rules/units { km_per_hour, tick_length }
@@ -17,16 +18,9 @@ import ./shadow_switch { ShadowSwitch }
 fn ride_along(canvas: HTMLCanvasElement) {
   loop {
     current_ride.advance(await Window.next_frame())
-    keep_focus()
+    input.keep_focus("riding")
     screen = Screen.of(canvas) else continue
     paint(screen, current_ride.ride, current_ride.time.float_seconds())
-  }
-}
-
-// While nothing has the focus, a key reaches the page as a copy, without the time of its press.
-fn keep_focus() {
-  if current_ride.phase == :moving and document.active_element == document.body {
-    Window.focus("riding")
   }
 }
 
@@ -69,15 +63,10 @@ pub view Riding() {
 }
 
 view PauseDialog() {
-  // The Escape that paused the ride may still be down, and its repeats mustn't close the dialog.
   <dialog.Dialog
     aria-label="Paused"
     on.close={current_ride.resume(window.performance.now())}
-    on.keydown={
-      if event.key != "Escape" { return }
-      event.prevent_default()
-      if not event.repeat { current_ride.resume(event.time_stamp) }
-    }
+    on.keydown={input.press_key_in_pause(event)}
   >
     <div class="stack">
       <h2>"Paused"</h2>
@@ -111,19 +100,11 @@ view HoldButton(effort: Effort, children: view()) {
   <button
     class="plain hold {effort.name}"
     aria-pressed={controls.effort == effort}
-    on.pointerdown={
-      if event.button == 0 {
-        current_ride.hold(:pointer(event.id), effort, event.time_stamp)
-      }
-    }
+    on.pointerdown={input.press_hold_button(event, effort)}
     on.pointermove={}
-    on.pointerup={current_ride.release(:pointer(event.id), event.time_stamp)}
-    on.pointercancel={current_ride.release(:pointer(event.id), event.time_stamp)}
-    on.keydown={
-      if event.key is " " | "Enter" {
-        current_ride.hold(:key(event.code), effort, event.time_stamp)
-      }
-    }
+    on.pointerup={input.release_hold_button(event)}
+    on.pointercancel={input.release_hold_button(event)}
+    on.keydown={input.press_key_on_hold_button(event, effort)}
     on.contextmenu.prevent={}
     on.touchstart.prevent={}
   >
