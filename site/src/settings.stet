@@ -15,7 +15,9 @@ Settings is Json
 live saved = storage.slot("settings", Settings {})
 
 pub live pace = @saved.value.pace
-pub live has_shadows = @saved.value.has_shadows
+
+// The switch. A picture may still leave its shadows out, if they would flicker.
+pub live wants_shadows = @saved.value.has_shadows
 
 // This is a function so that a claim can say who calls it.
 pub fn replay_speed() -> ReplaySpeed { @saved.value.replay_speed }

@@ -1,6 +1,6 @@
 // Where the poplars stand, and how much shade they may cast. They come in pairs, one on each side
-// of the road, and a pair casts one long shadow across it. Nothing here is told the bicycle's
-// speed, so the shadows are the same at every speed.
+// of the road, and a pair casts one long shadow across it. A shadow's shape and shade are the
+// same at every speed. A picture in which shadows would flicker, such as a fast replay's, has none.
 import ./route { Route }
 import ./scenery { Scenery }
 import ./units { fastest, steps_per_meter }
@@ -53,24 +53,29 @@ pub proof fn shadows_are_soft(ring: Ring) {
   claim if ring > 0 { 0 <= shade(ring - 1) - shade(ring) <= 5 }
 }
 
-// Even at the bicycle's top speed, fewer than three shadows go by in a second, in which `rate`
-// seconds of the ride are shown.
-pub spec fn never_strobe(route: Route, has_shadows: Bool, rate: Int) -> Bool {
-  every near: Int {
-    every far: Int {
+// The rule against flicker. Even at the bicycle's top speed, fewer than three shadows go by in a
+// second of watching, which plays `factor` seconds of the ride. The meters are i32s, since a far
+// greater one would overflow as steps, and a claim says nothing where the code panics.
+pub spec fn never_strobe(route: Route, has_shadows: Bool, factor: Int) -> Bool {
+  every near: i32 {
+    every far: i32 {
       if near < far
           and cast_shadow_at(route, near, has_shadows)
           and cast_shadow_at(route, far, has_shadows) {
-        3 * (far - near) * 3600 > rate * fastest
+        3 * (far - near) * 3600 > factor * fastest
       }
     }
   }
 }
 
-// Shadows never overlap and add up to something darker. Nor do they strobe: even at the bicycle's
-// top speed, fewer than three go by in a second.
-pub proof fn shadows_keep_apart(route: Route, near: Int, far: Int) {
+// Riding keeps that rule with all of its shadows. The replay has to leave some out, so its claim is
+// on `chase.draw`.
+pub proof fn riding_never_strobes(route: Route, has_shadows: Bool) {
+  claim never_strobe(route, has_shadows, 1)
+}
+
+// Shadows never overlap and add up to something darker.
+pub proof fn shadows_never_overlap(route: Route, near: Int, far: Int) {
   require near < far and cast_shadow_at(route, near, true) and cast_shadow_at(route, far, true)
   claim near + shadow_reach < far - shadow_reach
-  claim 3 * (far - near) * 3600 > fastest
 }

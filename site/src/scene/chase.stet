@@ -3,6 +3,7 @@
 import browser
 import ../rules/ghost
 import ../rules/poplars
+import ../rules/replay_speed { ReplaySpeed }
 import ../rules/ride { Ride }
 import ../rules/route { Route }
 import ./camera { Camera, Eye }
@@ -38,17 +39,16 @@ pub fn Split.cut_to(edit self, gap: F64) {
   @progress = if @is_apart { 1.0 } else { 0.0 }
 }
 
+pub type Playback = paused | playing(ReplaySpeed)
+
+// What a picture of the replay depends on, besides its ride and its size.
+pub data Frame { time: F64, split: Split, playback: Playback, wants_shadows: Bool }
+
 // How one pane shows the road.
 data Shot { eye: Eye, has_shadows: Bool }
 
-fn Shot.of(
-  route: Route,
-  subject: Cyclist,
-  hindmost: F64,
-  split: Split,
-  has_shadows: Bool,
-  rate: Int,
-) -> Shot {
+fn Shot.of(route: Route, frame: Frame, subject: Cyclist, hindmost: F64) -> Shot {
+  split = frame.split
   eye = Eye {
     meter: blend(hindmost, subject.meter, split.parting()) - following_meters,
     side: split.parting() * subject.side / 2.0,
@@ -57,16 +57,18 @@ fn Shot.of(
 
   // Shadows that go by faster than a bicycle could pass them would flicker. In a fast replay that's
   // all of them, and as the picture splits, it's the close poplars' in the leader's pane.
+  is_fast = frame.playback is :playing(speed) and speed.factor > 1
   is_gliding = split.is_apart and split.progress < 1.0 and subject.meter > hindmost
-  would_flicker = rate > 1 or (is_gliding and trees.are_close_shadows_in_sight(route, eye.meter))
-  Shot { eye, has_shadows: has_shadows and not would_flicker }
+  would_flicker = is_fast or (is_gliding and trees.are_close_shadows_in_sight(route, eye.meter))
+  Shot { eye, has_shadows: frame.wants_shadows and not would_flicker }
 }
 
-// `rate` is how many seconds of the ride play in a second of watching, which is 0 in a pause.
-pub fn draw(screen: Screen, ride: Ride, time: F64, split: Split, has_shadows: Bool, rate: Int) {
-  claim if not has_shadows { trees.draw_shadow never called }
+pub fn draw(screen: Screen, ride: Ride, frame: Frame) {
+  claim if not frame.wants_shadows { trees.draw_shadow never called }
   claim before world.draw(has_shadows: is_shaded) {
-    poplars.never_strobe(ride.route, is_shaded, rate)
+    if frame.playback is :playing(speed) {
+      poplars.never_strobe(ride.route, is_shaded, speed.factor)
+    }
   }
 
   // The eye keeps its height in every kind of scenery, as it does in the saddle.
@@ -78,19 +80,19 @@ pub fn draw(screen: Screen, ride: Ride, time: F64, split: Split, has_shadows: Bo
   claim before world.draw(cyclists: shown) {
     shown.size == 2
       and shown[0].is_ghost
-      and identical(shown[0].meter, ghost.meter_at(ride, time))
+      and identical(shown[0].meter, ghost.meter_at(ride, frame.time))
       and not shown[1].is_ghost
-      and identical(shown[1].meter, ride.meter_at(time))
+      and identical(shown[1].meter, ride.meter_at(frame.time))
   }
 
-  cyclists = [ghost_at(ride, time), rider_at(ride, time)]
+  cyclists = [ghost_at(ride, frame.time), rider_at(ride, frame.time)]
   hindmost = min(cyclists[0].meter, cyclists[1].meter)
-  parting = split.parting()
+  parting = frame.split.parting()
   edges = [0.0, (parting * screen.width / 2.0).round(), screen.width]
   for pane, subject in cyclists {
     (left, width) = (edges[pane], edges[pane + 1] - edges[pane])
     if width < 1.0 { continue }
-    shot = Shot.of(ride.route, subject, hindmost, split, has_shadows, rate)
+    shot = Shot.of(ride.route, frame, subject, hindmost)
 
     // A pane that's still opening shows the middle of its picture.
     camera = Camera(ride.route, shot.eye, max(width, screen.width / 2.0), screen.height)

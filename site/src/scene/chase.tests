@@ -1,5 +1,4 @@
 import ../rules/bicycle { Effort }
-import ../rules/replay_speed { ReplaySpeed }
 import ../rules/sample_rides { ridden }
 import ../rules/units { meters }
 import ./curves { whole }
@@ -20,14 +19,15 @@ test "the ghost pedals up to the finish, and then stands on the line with its pe
 }
 
 // The frames, at 60 a second, in which a pane's camera passes a shadow that's shown.
-fn frames_with_a_shadow(ride: Ride, rate: Int, pane: Int) -> List<Int> {
+fn frames_with_a_shadow(ride: Ride, speed: ReplaySpeed, pane: Int) -> List<Int> {
   var frames = List<Int>(), split = Split {}, before = -following_meters
-  for frame in 0..whole(60.0 * ride.duration()) / rate {
-    time = F64(frame * rate) / 60.0
+  for frame in 0..whole(60.0 * ride.duration()) / speed.factor {
+    time = F64(frame * speed.factor) / 60.0
     places = [ghost.meter_at(ride, time), ride.meter_at(time)]
-    split.follow(places[1] - places[0], F64(rate) / 60.0)
+    split.follow(places[1] - places[0], F64(speed.factor) / 60.0)
     subject = Cyclist { meter: places[pane], side: 0.0, crank: 0.0 }
-    shot = Shot.of(ride.route, subject, min(places[0], places[1]), split, true, rate)
+    shown = Frame { time, split, playback: :playing(speed), wants_shadows: true }
+    shot = Shot.of(ride.route, shown, subject, min(places[0], places[1]))
     for meter in whole(min(before, shot.eye.meter))..whole(max(before, shot.eye.meter)) {
       if poplars.cast_shadow_at(ride.route, meter + 1, shot.has_shadows) { frames.push(frame) }
     }
@@ -48,7 +48,7 @@ test "three shadows take over a second to go by in any pane" (seed: u16, from: u
 
   for speed in ReplaySpeed.all {
     for pane in 0..2 {
-      frames = frames_with_a_shadow(ride, speed.factor, pane)
+      frames = frames_with_a_shadow(ride, speed, pane)
 
       // The rider passes all 54 shadows, and a glide hides at most four.
       if speed == :normal and pane == 1 { expect frames.size >= 54 - 3 * 4 }
@@ -68,7 +68,8 @@ test "at 1×, only the leader's pane loses its shadows, as it glides in sight of
     (270.0, 260.0, opening, false), (220.0, 210.0, opening, false), (260.0, 260.0, opening, true),
     (390.0, 380.0, opening, true), (270.0, 266.0, joining, true), (270.0, 260.0, apart, true),
   ] {
-    shot = Shot.of(Route(7), Cyclist { meter, side: 0.0, crank: 0.0 }, hindmost, split, true, 1)
+    frame = Frame { time: 0.0, split, playback: :playing(:normal), wants_shadows: true }
+    shot = Shot.of(Route(7), frame, Cyclist { meter, side: 0.0, crank: 0.0 }, hindmost)
     expect (meter, split, shot.has_shadows) == (meter, split, has_shadows)
   }
 }

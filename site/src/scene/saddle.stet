@@ -12,8 +12,8 @@ const paint = "#c8492f"
 const skin = "#d9a17b"
 const rubber = "#33302e"
 
-pub fn draw_road(screen: Screen, route: Route, meter: F64, has_shadows: Bool) {
-  claim if not has_shadows { trees.draw_shadow never called }
+pub fn draw_road(screen: Screen, route: Route, meter: F64, wants_shadows: Bool) {
+  claim if not wants_shadows { trees.draw_shadow never called }
 
   // The eye is at the rider's place and keeps its height, since a lower one would feign speed.
   claim before world.draw(_, shown, _) {
@@ -24,7 +24,7 @@ pub fn draw_road(screen: Screen, route: Route, meter: F64, has_shadows: Bool) {
   }
 
   eye = Eye { meter, side: 0.0, height: 1.5 }
-  world.draw(screen, Camera(route, eye, screen.width, screen.height), has_shadows)
+  world.draw(screen, Camera(route, eye, screen.width, screen.height), wants_shadows)
 }
 
 // The unit matches --bar in riding.css, which puts the speedometer on the stem.

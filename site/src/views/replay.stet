@@ -7,16 +7,13 @@ import ../rules/findings { Findings }
 import ../rules/ghost
 import ../rules/replay_speed { ReplaySpeed }
 import ../rules/ride { Ride }
-import ../scene/chase { Split }
+import ../scene/chase { Frame, Split }
 import ../scene/curves { whole }
 import ../scene/screen { Screen, prefers_stillness }
 import ../settings
 import ../wording
 import ./chart { RouteChart }
 import ./shadow_switch { ShadowSwitch }
-
-// All that the picture depends on. While this stays the same, there's no need to paint it again.
-data Frame { time: F64, split: Split, size: (F64, F64), has_shadows: Bool, rate: Int }
 
 pub view Replay(ride: Ride, findings: Findings) {
   var time = 0.0
@@ -45,24 +42,27 @@ pub view Replay(ride: Ride, findings: Findings) {
   }
 
   fn play(canvas: HTMLCanvasElement) {
-    var clock = FrameClock(), painted: Frame? = none
+    var clock = FrameClock(), painted: (Frame, F64, F64)? = none
     loop {
       watched = clock.seconds_until(await Window.next_frame())
 
       // The split goes by the ride's seconds too, so that it opens before the leader is far ahead.
-      factor = settings.replay_speed().factor
-      seconds = watched * F64(factor)
+      speed = settings.replay_speed()
+      seconds = watched * F64(speed.factor)
       if @is_playing { set_time(@time + seconds) }
       @split.follow(@lead, seconds)
       screen = Screen.of(canvas) else continue
-      size = (screen.width, screen.height)
-      rate = if @is_playing { factor } else { 0 }
-      frame = Frame { time: @time, split: @split, size, has_shadows: settings.has_shadows, rate }
-      if painted != frame {
-        chase.draw(screen, ride, @time, @split, frame.has_shadows, rate)
+      frame = Frame {
+        time: @time,
+        split: @split,
+        playback: if @is_playing { :playing(speed) } else { :paused },
+        wants_shadows: settings.wants_shadows,
       }
 
-      painted = frame
+      // While the frame and its size stay the same, there's no need to paint it again.
+      picture = (frame, screen.width, screen.height)
+      if painted != picture { chase.draw(screen, ride, frame) }
+      painted = picture
     }
   }
 

@@ -29,7 +29,7 @@ fn paint(screen: Screen, ride: Ride, time: F64) {
     identical(route, ride.route) and identical(meter, ride.meter_at(time))
   }
 
-  saddle.draw_road(screen, ride.route, ride.meter_at(time), settings.has_shadows)
+  saddle.draw_road(screen, ride.route, ride.meter_at(time), settings.wants_shadows)
   saddle.draw_handlebar(screen, controls.effort == :braking)
 }
 

@@ -5,7 +5,7 @@ pub view ShadowSwitch() {
     <input
       type="checkbox"
       role="switch"
-      checked={settings.has_shadows}
+      checked={settings.wants_shadows}
       on.change={settings.show_shadows(checked)}
     />
     "Tree shadows"

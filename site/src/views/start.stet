@@ -25,7 +25,7 @@ fn roll_along(canvas: HTMLCanvasElement) {
     }
 
     screen = Screen.of(canvas) else continue
-    saddle.draw_road(screen, preview, meter, settings.has_shadows)
+    saddle.draw_road(screen, preview, meter, settings.wants_shadows)
   }
 }
 
