@@ -103,7 +103,7 @@ pub fn draw(screen: Screen, ride: Ride, frame: Frame) {
   }
 
   if parting > 0.0 {
-    shapes.block(screen.pen, "#fbf6ea", at(edges[1] - 2.0, 0.0), 4.0, screen.height)
+    shapes.block(screen.pen, screen.paper_color(), at(edges[1] - 2.0, 0.0), 4.0, screen.height)
   }
 }
 

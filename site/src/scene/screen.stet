@@ -21,4 +21,9 @@ pub fn Screen.of(canvas: HTMLCanvasElement) -> Screen? {
   Screen { pen, width: F64(width), height: F64(height), density }
 }
 
+// The page's own background, as style.css gives it.
+pub fn Screen.paper_color(self) -> Text {
+  window.get_computed_style(@pen.canvas).get_property_value("--paper")
+}
+
 pub fn prefers_stillness() -> Bool { Window.matches_media("(prefers-reduced-motion: reduce)") }

@@ -1,15 +1,3 @@
-.chart {
-  display: grid;
-  grid-template-columns: 2rem minmax(0, 1fr);
-  margin: 0;
-}
-
-small {
-  color: var(--muted-foreground);
-  font-size: 0.75rem;
-  line-height: 1;
-}
-
 .unit {
   align-self: center;
 }
@@ -53,9 +41,7 @@ small {
 }
 
 .plot {
-  position: relative;
   height: clamp(8.5rem, 19dvh, 13rem);
-  background: #fffdf8;
   cursor: ew-resize;
   touch-action: pan-y;
   user-select: none;
@@ -73,12 +59,6 @@ small {
   pointer-events: none;
 }
 
-.plot svg {
-  display: block;
-  width: 100%;
-  height: 100%;
-}
-
 rect {
   fill: var(--scenery);
   opacity: 0.42;
@@ -90,11 +70,9 @@ rect {
 
 line,
 polyline {
-  fill: none;
   stroke: var(--ink);
   stroke-linejoin: round;
   stroke-width: 1.5;
-  vector-effect: non-scaling-stroke;
 }
 
 .speed {
@@ -112,21 +90,8 @@ polyline {
   stroke-width: 2.5;
 }
 
-figcaption {
-  grid-column: 2;
-  display: flex;
-  flex-wrap: wrap;
-  align-items: center;
-  gap: 0.35rem 0.9rem;
-  margin-top: 0.6rem;
-  font-size: 0.78rem;
-}
-
 .key::before {
-  content: "";
-  display: inline-block;
   width: 1.2rem;
-  margin-right: 0.4rem;
   border-top: 2px var(--dash, solid) var(--ink);
   vertical-align: middle;
 }

@@ -4,11 +4,6 @@
   background: #f3ecdb;
 }
 
-h2 {
-  font-family: var(--font-heading);
-  font-size: 1.4rem;
-}
-
 p {
   max-width: 48rem;
 }

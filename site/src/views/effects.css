@@ -3,17 +3,6 @@
   flex-wrap: wrap;
   align-items: center;
   gap: 0.1rem 0.6rem;
-  color: var(--muted-foreground);
-}
-
-.hurried,
-.usually_hurried {
-  color: var(--rider);
-}
-
-.dawdled,
-.usually_dawdled {
-  color: var(--slow);
 }
 
 b {

@@ -45,13 +45,13 @@ pub view EffectsTable(findings: Findings, patterns: List<Pattern>) {
       match field {
         "scenery" => <SceneryName scenery={row.scenery}/>
         "change" => {
-          <span class="effect {row.leaning.name}" class.paired={@roads >= 2}>
+          <span class="effect verdict {row.leaning.name}" class.paired={@roads >= 2}>
             <EffectBar change={row.change}/> " " <span class="leaning">{row.leaning.label}</span>
           </span>
         }
         "usual" => {
           if patterns.first_where(it => it.scenery == row.scenery) is some(pattern) {
-            <span class="effect paired {pattern.verdict().name}">
+            <span class="effect verdict paired {pattern.verdict().name}">
               <EffectBar change={pattern.mean}/> " "
               <span class="leaning">{pattern.verdict().label}</span>
             </span>

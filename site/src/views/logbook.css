@@ -1,46 +1,30 @@
 .logbook,
 .panel {
-  display: grid;
-  grid-template-columns: minmax(0, 1fr);
   gap: 2rem;
 }
 
-.logbook {
-  max-width: 74rem;
-  margin-inline: auto;
-  padding: 1.25rem clamp(0.75rem, 3vw, 2rem) 3rem;
-}
-
 .panel {
+  display: grid;
+  grid-template-columns: minmax(0, 1fr);
   padding: 0;
 }
 
 header {
-  display: flex;
-  flex-wrap: wrap;
   align-items: center;
-  gap: 0.75rem 2rem;
+}
+
+h1,
+h2,
+.pace-tabs {
+  margin: 0;
 }
 
 h1 {
-  margin: 0;
-  outline: none;
   font-size: 1.4rem;
-}
-
-.pace-tabs,
-.alert {
-  margin: 0;
 }
 
 .back {
   margin-inline-start: auto;
-}
-
-h2 {
-  margin: 0;
-  font-family: var(--font-heading);
-  font-size: 1.4rem;
 }
 
 .headline {
@@ -55,14 +39,6 @@ h2 {
 
 .stats div {
   flex: 1 1 auto;
-}
-
-.stats dt {
-  font-size: clamp(0.8rem, 2.5vw, 1rem);
-}
-
-.stats dd {
-  font-size: clamp(1.4rem, 3vw, 2.2rem);
 }
 
 .rule {

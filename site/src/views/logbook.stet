@@ -16,7 +16,7 @@ import ./rides { RideList }
 pub view LogbookScreen(first_pace: Pace) {
   var pace = first_pace
 
-  <div class="logbook">
+  <div class="report logbook">
     <header>
       <h1 tabindex="-1" autofocus>"Logbook"</h1>
       <tabs.Tabs

@@ -1,14 +1,5 @@
-.verdict,
 .tally {
   color: var(--muted-foreground);
-}
-
-.usually_hurried {
-  color: var(--rider);
-}
-
-.usually_dawdled {
-  color: var(--slow);
 }
 
 b {
@@ -70,22 +61,10 @@ circle {
   }
 }
 
-/* A phone's cards need no labels, which leaves the dots the whole width. */
+/* On a phone, a scenery's card has its mean beside its verdict, and the dots get the whole width. */
 @media (max-width: 48rem) {
   .patterns :global(tbody tr) {
-    display: grid;
     grid-template-columns: auto minmax(0, 1fr);
-    gap: 0.2rem 0.6rem;
-  }
-
-  .patterns :global(tbody td) {
-    display: block;
-    padding: 0;
-    grid-column: 1 / -1;
-  }
-
-  .patterns :global(tbody td::before) {
-    display: none;
   }
 
   .patterns :global(tbody td:is(:nth-child(3), :nth-child(4))) {

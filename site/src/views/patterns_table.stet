@@ -34,7 +34,11 @@ pub view PatternsTable(patterns: List<Pattern>) {
   live reach =
     max(2, patterns.flat_map(it => it.changes.map(change => change.abs() / 1000 + 1)).max() else 0)
 
-  <data_table.Table table={@table} label="What each scenery usually does" class="patterns">
+  <data_table.Table
+    table={@table}
+    label="What each scenery usually does"
+    class="patterns bare-cards"
+  >
     view cell(row, field) {
       match field {
         "scenery" => <SceneryName scenery={row.scenery}/>

@@ -1,14 +1,5 @@
 .progress {
   --size: 0.8rem;
-  display: grid;
-  grid-template-columns: 2rem minmax(0, 1fr);
-  margin: 0;
-}
-
-small {
-  color: var(--muted-foreground);
-  font-size: 0.75rem;
-  line-height: 1;
 }
 
 .unit {
@@ -24,23 +15,12 @@ small {
 }
 
 .plot {
-  position: relative;
   height: clamp(8.5rem, 22dvh, 12rem);
   border-bottom: 1px solid #a99f89;
-  background: #fffdf8;
 }
 
-svg {
-  display: block;
-  width: 100%;
-  height: 100%;
-}
-
-line,
-polyline {
-  fill: none;
+line {
   stroke: #ece5d3;
-  vector-effect: non-scaling-stroke;
 }
 
 polyline {
@@ -66,7 +46,7 @@ polyline {
 
 .point.repeat,
 .key.repeat::before {
-  background: #fffdf8;
+  background: var(--plot);
 }
 
 .crowded .point {
@@ -79,21 +59,8 @@ polyline {
   opacity: 0.3;
 }
 
-figcaption {
-  grid-column: 2;
-  display: flex;
-  flex-wrap: wrap;
-  align-items: center;
-  gap: 0.35rem 0.9rem;
-  margin-top: 0.6rem;
-  font-size: 0.78rem;
-}
-
 .key::before {
-  content: "";
-  display: inline-block;
   width: var(--size);
   height: var(--size);
-  margin-right: 0.4rem;
   vertical-align: -0.1em;
 }

@@ -14,7 +14,7 @@ pub view ProgressChart(rides: List<Entry>, repeats: Set<Text>) {
     ),
   )
 
-  <figure class="progress" class.crowded={rides.size > 40}>
+  <figure class="chart progress" class.crowded={rides.size > 40}>
     <small class="unit">"km/h"</small>
     <div class="axis">
       <small>"{@high}"</small>

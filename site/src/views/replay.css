@@ -17,7 +17,7 @@ section {
   margin: 0;
   padding: 0.25rem 0.6rem;
   border-radius: 0.5rem;
-  background: #fbf6eaee;
+  background: var(--paper-over-replay);
   font-size: 0.9rem;
   font-variant-numeric: tabular-nums;
   line-height: 1.3;

@@ -14,7 +14,7 @@ import ./replay { Replay }
 pub view Review(ride: Ride, id: Text?) {
   live findings = Findings.of(ride.route, ride.track)
 
-  <div class="review">
+  <div class="report review">
     <header>
       <hgroup>
         <p>"Road {ride.route.seed} at {ride.pace.speed / 1000} km/h"</p>

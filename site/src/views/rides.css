@@ -27,24 +27,15 @@
   gap: 0.25rem;
 }
 
-/* On a phone, a ride's card has its figure beside its road, and no labels. */
+/* On a phone, a ride's card has its figure beside its road. */
 @media (max-width: 48rem) {
   .rides :global(tbody tr) {
-    display: grid;
     grid-template-columns: minmax(0, 1fr) auto;
-    gap: 0.2rem 0.6rem;
   }
 
   .rides :global(tbody td) {
-    display: block;
     position: static;
     margin: 0;
-    padding: 0;
-    grid-column: 1 / -1;
-  }
-
-  .rides :global(tbody td::before) {
-    display: none;
   }
 
   .rides :global(tbody td:nth-child(1)) {

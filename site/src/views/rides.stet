@@ -44,7 +44,12 @@ pub view RideList(rides: List<Entry>, repeats: Set<Text>) {
   live rows = rows_for(rides, repeats)
   live table = data_table.table(@rows, row => row.id, @columns)
 
-  <data_table.Table table={@table} label="Your rides, newest first" class="rides" tabindex="-1">
+  <data_table.Table
+    table={@table}
+    label="Your rides, newest first"
+    class="rides bare-cards"
+    tabindex="-1"
+  >
     view cell(row, field) {
       match field {
         "saved_at" => {

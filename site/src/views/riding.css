@@ -58,7 +58,7 @@
   position: absolute;
   top: 1rem;
   right: 1rem;
-  background: #fbf6eadd;
+  background: var(--paper-over-ride);
 }
 
 .hold {
@@ -70,7 +70,7 @@
   width: 6rem;
   height: 6rem;
   border-radius: 50%;
-  background: #fbf6eadd;
+  background: var(--paper-over-ride);
   box-shadow: 0 0.3rem 1rem #1c2a1a33;
   font-weight: 600;
   touch-action: none;
