@@ -1,14 +1,16 @@
 // Puts a ride's numbers into words.
-import ./rules/findings { Findings, Visit }
+import ./rules/findings { Findings, Pass }
 import ./rules/ghost
 import ./rules/patterns { Pattern, fewest_roads, strongest }
-import ./rules/ride { Ride }
+import ./rules/ride { Pace, Ride }
 import ./rules/units { km_per_hour }
 
 pub fn speed(value: Int) -> Text { "{km_per_hour(value).to_fixed(1)} km/h" }
 
-pub fn pass(visit: Visit) -> Text {
-  "{km_per_hour(visit.entry).to_fixed(1)} → {speed(visit.speed)}"
+pub fn pace(chosen: Pace) -> Text { "{chosen.speed / 1000} km/h" }
+
+pub fn pass(ridden: Pass) -> Text {
+  "{km_per_hour(ridden.entry).to_fixed(1)} → {speed(ridden.speed)}"
 }
 
 pub fn change(value: Int) -> Text {
@@ -26,13 +28,13 @@ pub fn finishing_gap(ride: Ride) -> Text { gap(ghost.finish_time(ride) - ride.du
 
 pub fn headline(findings: Findings) -> Text {
   if not findings.is_fair() { return "That ride strayed too far to test the scenery." }
-  hurry = findings.effects.first_where(it => findings.leaning(it) == :hurried)?.scenery
-  dawdle = findings.effects.last_where(it => findings.leaning(it) == :dawdled)?.scenery
+  hurry = findings.effects.first_where(it => findings.verdict(it) == :hurried)?.scenery
+  dawdle = findings.effects.last_where(it => findings.verdict(it) == :dawdled)?.scenery
   match (hurry, dawdle) {
     (some(fast), some(slow)) => "You hurried {fast.setting} and dawdled {slow.setting}."
     (some(fast), none) => "You hurried {fast.setting}."
     (none, some(slow)) => "You dawdled {slow.setting}."
-    (none, none) if findings.effects.any(it => findings.leaning(it) == :unconfirmed) =>
+    (none, none) if findings.effects.any(it => findings.verdict(it) == :unconfirmed) =>
       "No scenery clearly fooled you."
     (none, none) => "None of the scenery fooled you."
   }

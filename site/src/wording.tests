@@ -1,4 +1,4 @@
-import ./rules/findings { Effect, Visit }
+import ./rules/findings { Effect, Pass }
 import ./rules/logbook { Entry, Logbook }
 import ./rules/patterns { patterns_at }
 import ./rules/ride { Pace }
@@ -13,12 +13,12 @@ import ./rules/units { steps_per_meter }
 // Each is made within its scenery, unless the speed was `carried` into it.
 fn findings_for(changes: [Int], carried: List<Scenery> = []) -> Findings {
   effects = List.filled_by(5, i => Effect { scenery: Scenery.all[i], change: changes[i] })
-  visits = List.filled_by(10, index => {
+  passes = List.filled_by(10, index => {
     (scenery, speed) = (Scenery.all[index % 5], 25_000 + changes[index % 5])
-    Visit { index, scenery, entry: if carried.has(scenery) { speed } else { 25_000 }, speed }
+    Pass { index, scenery, entry: if carried.has(scenery) { speed } else { 25_000 }, speed }
   })
 
-  Findings { visits, effects }
+  Findings { passes, effects }
 }
 
 fn headline_for(changes: [Int], carried: List<Scenery> = []) -> Text {
@@ -69,7 +69,7 @@ test "no headline blames a rider who changes speed only on hills" (seed: u16, ai
 
 test "the headline blames no scenery for an unfair ride" {
   findings = Findings {
-    visits: [Visit { index: 0, scenery: :fog, entry: 5_000, speed: 5_000 }],
+    passes: [Pass { index: 0, scenery: :fog, entry: 5_000, speed: 5_000 }],
     effects: [Effect { scenery: :fog, change: -9_000 }],
   }
 
@@ -79,7 +79,7 @@ test "the headline blames no scenery for an unfair ride" {
 test "an effect that reads +0.5 km/h isn't called no clear effect" {
   findings = findings_for([460, 0, 0, 0, -460])
   effect = findings.effects[0]
-  expect change(effect.change) == "+0.5 km/h" and findings.leaning(effect).label == "Hurried"
+  expect change(effect.change) == "+0.5 km/h" and findings.verdict(effect).label == "Hurried"
 }
 
 test "\"No clear effect\" stands beside every figure under 0.5 km/h, and beside no other" {
@@ -88,7 +88,7 @@ test "\"No clear effect\" stands beside every figure under 0.5 km/h, and beside 
       else panic("a change reads as a number")
     for carried in [Scenery.fields, Scenery.fog] {
       findings = findings_for([amount, 0, 0, 0, -amount], carried: [carried])
-      label = findings.leaning(findings.effects[0]).label
+      label = findings.verdict(findings.effects[0]).label
       expect (amount, label == "No clear effect") == (amount, figure < 0.5)
     }
   }

@@ -13,51 +13,55 @@ const least_effect = 450
 
 // One pass over a level stretch. `entry` is the speed at its first tick, and `speed` is the average
 // over the part that's measured.
-pub data Visit { key index: Int, scenery: Scenery, entry: Int, speed: Int }
+pub data Pass { key index: Int, scenery: Scenery, entry: Int, speed: Int }
 
 // `change` is how much faster the rider went in this scenery than on level stretches as a whole.
 pub data Effect { key scenery: Scenery, change: Int }
 pub Effect is Json
 
-pub table Leaning | label: Str {
-  hurried         | "Hurried"
-  unconfirmed     | "Not confirmed"
-  unclear         | "No clear effect"
-  dawdled         | "Dawdled"
+// What one ride says of a scenery.
+pub table RideVerdict | label: Str {
+  hurried             | "Hurried"
+  unconfirmed         | "Not confirmed"
+  unclear             | "No clear effect"
+  dawdled             | "Dawdled"
 }
 
 // The effects run from the greatest hurry to the greatest dawdle.
-pub data Findings { visits: List<Visit>, effects: List<Effect> }
+pub data Findings { passes: List<Pass>, effects: List<Effect> }
+
+// Saved rides spell it that way.
+pub Findings is Json { passes as "visits" }
 
 pub fn Findings.of(route: Route, track: [Bicycle]) -> Findings {
-  // A visit is to a level stretch, and is put down to that stretch's own scenery.
-  claim every visit in result.visits {
-    0 <= visit.index < stretch_count
-      and route.stretches[visit.index] == Stretch { scenery: visit.scenery, steepness: 0 }
+  // A pass is over a level stretch, and is put down to that stretch's own scenery.
+  claim every pass in result.passes {
+    0 <= pass.index < stretch_count
+      and route.stretches[pass.index] == Stretch { scenery: pass.scenery, steepness: 0 }
   }
 
   // Its entry speed is that of the first tick in the stretch.
-  claim every visit in result.visits {
-    track.first_where(it => is_in(visit.index, it))?.speed == visit.entry
+  claim every pass in result.passes {
+    track.first_where(it => is_in(pass.index, it))?.speed == pass.entry
   }
 
   // Its average is close to that, if the speed was held there.
-  claim every visit in result.visits {
-    if is_held(visit.index, track) { -450 < visit.speed - visit.entry < 450 }
+  claim every pass in result.passes {
+    if is_held(pass.index, track) { -450 < pass.speed - pass.entry < 450 }
   }
 
-  // An effect is the average of its scenery's visits, less the average of them all.
+  // An effect is the average of its scenery's passes, less the average of them all.
   claim every effect in result.effects {
     effect.change
-      == mean_speed(result.visits.filter(it => it.scenery == effect.scenery))
-        - mean_speed(result.visits)
+      == mean_speed(result.passes.filter(it => it.scenery == effect.scenery))
+        - mean_speed(result.passes)
   }
 
   estimate(route, track.filter(it => is_on_level_stretch(route, it.distance)))
 }
 
-spec fn mean_speed(visits: [Visit]) -> Int {
-  if visits.is_empty() { 0 } else { visits.map(it => it.speed).sum() / visits.size }
+spec fn mean_speed(passes: [Pass]) -> Int {
+  if passes.is_empty() { 0 } else { passes.map(it => it.speed).sum() / passes.size }
 }
 
 // Two rides that agree on the level stretches get the same findings, whatever happened on the hills
@@ -70,26 +74,26 @@ pub proof fn only_level_stretches_count(route: Route, a: [Bicycle], b: [Bicycle]
 
 // An effect alone can come from speed that was gained anywhere. So a scenery is named only if the
 // speed changed in it, the same way on both passes.
-pub fn Findings.leaning(self, effect: Effect) -> Leaning {
-  spec own = @visits.filter(it => it.scenery == effect.scenery)
+pub fn Findings.verdict(self, effect: Effect) -> RideVerdict {
+  spec own = @passes.filter(it => it.scenery == effect.scenery)
   claim (result == :hurried)
-    == (own.size == 2 and every visit in own {
-      visit.speed >= visit.entry + 450 and visit.speed >= mean_speed(@visits) + 450
+    == (own.size == 2 and every pass in own {
+      pass.speed >= pass.entry + 450 and pass.speed >= mean_speed(@passes) + 450
     })
 
   claim (result == :dawdled)
-    == (own.size == 2 and every visit in own {
-      visit.speed <= visit.entry - 450 and visit.speed <= mean_speed(@visits) - 450
+    == (own.size == 2 and every pass in own {
+      pass.speed <= pass.entry - 450 and pass.speed <= mean_speed(@passes) - 450
     })
 
   claim if result is :unconfirmed | :unclear {
     (result == :unclear) == (-450 < effect.change < 450)
   }
 
-  passes = @visits.filter(it => it.scenery == effect.scenery)
-  if passes.size == 2 and average(@visits.map(it => it.speed)) is some(usual) {
-    if passes.all(it => it.speed - max(it.entry, usual) >= least_effect) { return :hurried }
-    if passes.all(it => min(it.entry, usual) - it.speed >= least_effect) { return :dawdled }
+  own_passes = @passes.filter(it => it.scenery == effect.scenery)
+  if own_passes.size == 2 and average(@passes.map(it => it.speed)) is some(usual) {
+    if own_passes.all(it => it.speed - max(it.entry, usual) >= least_effect) { return :hurried }
+    if own_passes.all(it => min(it.entry, usual) - it.speed >= least_effect) { return :dawdled }
   }
 
   if effect.change.abs() >= least_effect { :unconfirmed } else { :unclear }
@@ -103,7 +107,7 @@ pub proof fn a_held_speed_is_never_blamed(route: Route, track: [Bicycle]) {
   }
 
   spec found = Findings.of(route, track)
-  claim every effect in found.effects { found.leaning(effect) is not (:hurried | :dawdled) }
+  claim every effect in found.effects { found.verdict(effect) is not (:hurried | :dawdled) }
 }
 
 pub spec fn is_held(index: Int, track: [Bicycle]) -> Bool {
@@ -122,9 +126,9 @@ spec fn is_in(index: Int, bicycle: Bicycle) -> Bool {
 
 // A bicycle that's stuck at its lowest or highest speed can't show what the scenery did.
 pub fn Findings.is_fair(self) -> Bool {
-  claim result == every visit in @visits { 6_000 < visit.speed < 49_000 }
+  claim result == every pass in @passes { 6_000 < pass.speed < 49_000 }
 
-  @visits.all(visit => slowest + 1_000 < visit.speed < fastest - 1_000)
+  @passes.all(pass => slowest + 1_000 < pass.speed < fastest - 1_000)
 }
 
 fn is_on_level_stretch(route: Route, distance: Int) -> Bool {
@@ -140,21 +144,21 @@ fn is_on_level_stretch(route: Route, distance: Int) -> Bool {
 // Each scenery is compared with the rider's own average and not with the pace, since riding too
 // fast everywhere says nothing about scenery.
 fn estimate(route: Route, level_track: [Bicycle]) -> Findings {
-  visits = visits_in(route, level_track)
-  usual = average(visits.map(it => it.speed)) else return Findings { visits, effects: [] }
+  passes = passes_in(route, level_track)
+  usual = average(passes.map(it => it.speed)) else return Findings { passes, effects: [] }
   effects = Scenery.all.filter_map(scenery => {
-    speed = try average(visits.filter(it => it.scenery == scenery).map(it => it.speed))
+    speed = try average(passes.filter(it => it.scenery == scenery).map(it => it.speed))
     Effect { scenery, change: speed - usual }
   })
 
-  Findings { visits, effects: effects.sorted_by(it => -it.change) }
+  Findings { passes, effects: effects.sorted_by(it => -it.change) }
 }
 
-fn visits_in(route: Route, track: [Bicycle]) -> List<Visit> {
-  var visits = List<Visit>()
+fn passes_in(route: Route, track: [Bicycle]) -> List<Pass> {
+  var passes = List<Pass>()
   for index, stretch in route.stretches {
-    invariant every visit in visits {
-      if is_held(visit.index, track) { -450 < visit.speed - visit.entry < 450 }
+    invariant every pass in passes {
+      if is_held(pass.index, track) { -450 < pass.speed - pass.entry < 450 }
     }
 
     (from, to) = (start_of(index), start_of(index + 1))
@@ -167,10 +171,10 @@ fn visits_in(route: Route, track: [Bicycle]) -> List<Visit> {
       }
     }
 
-    visits.push(Visit { index, scenery: stretch.scenery, entry: entering.speed, speed })
+    passes.push(Pass { index, scenery: stretch.scenery, entry: entering.speed, speed })
   }
 
-  visits
+  passes
 }
 
 pub fn average(numbers: [Int]) -> Int? {

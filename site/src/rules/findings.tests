@@ -14,7 +14,7 @@ test "each scenery is compared with the rider's own average on the level" {
   findings = Findings.of(route, track)
   expect changes(findings) == [2_800, -200, -200, -200, -2_200]
   expect findings.effects[0].scenery == :fog and findings.effects[4].scenery == :walls
-  expect findings.visits.map(it => it.index) == [0, 2, 3, 5, 6, 8, 9, 11, 12, 14]
+  expect findings.passes.map(it => it.index) == [0, 2, 3, 5, 6, 8, 9, 11, 12, 14]
 }
 
 test "speed in the lane, on a hill or in a stretch's first 15 m is no effect" {
@@ -45,20 +45,20 @@ test "a rider who hurries in fog and dawdles between walls is found out" {
   })
 
   findings = Findings.of(ride.route, ride.track)
-  expect findings.effects.map(it => findings.leaning(it))
+  expect findings.effects.map(it => findings.verdict(it))
     == [:hurried, :unclear, :unclear, :unclear, :dawdled]
   expect findings.effects[0].scenery == :fog and findings.effects[4].scenery == :walls
   expect findings.is_fair()
 }
 
 // The speeds are given for a hurry, and are also tried as far below 25 km/h, for a dawdle.
-fn check_fog(first: (Int, Int), second: (Int, Int), expected: Leaning) {
+fn check_fog(first: (Int, Int), second: (Int, Int), expected: RideVerdict) {
   above = with_fog(first, second)
-  expect above.effects[0].scenery == :fog and above.leaning(above.effects[0]) == expected
+  expect above.effects[0].scenery == :fog and above.verdict(above.effects[0]) == expected
 
   below = with_fog((50_000 - first.0, 50_000 - first.1), (50_000 - second.0, 50_000 - second.1))
   expect below.effects[4].scenery == :fog
-  expect below.leaning(below.effects[4]) == if expected == :hurried { :dawdled } else { expected }
+  expect below.verdict(below.effects[4]) == if expected == :hurried { :dawdled } else { expected }
 }
 
 test "each pass has to be 0.45 km/h beyond its own entry speed" {
@@ -82,8 +82,8 @@ test "a pass's entry speed is that of the first tick in its stretch" {
   track = [(-1, 21_000), (0, 22_000), (1, 23_000), (settling_length, 24_000)].map(
     ((along, speed)) => Bicycle { distance: start_of(2) + along, speed }
   )
-  expect Findings.of(Route(7), track).visits
-    == [Visit { index: 2, scenery: :fog, entry: 22_000, speed: 24_000 }]
+  expect Findings.of(Route(7), track).passes
+    == [Pass { index: 2, scenery: :fog, entry: 22_000, speed: 24_000 }]
 }
 
 test "a ride with no pedaling, or nothing else, is no fair test" {
@@ -111,9 +111,9 @@ test "any finished ride has two passes and an effect for each scenery" (seed: u1
   ride = ridden(Route(seed), _ => effort)
   findings = Findings.of(ride.route, ride.track)
   for scenery in Scenery.all {
-    expect findings.visits.count(it => it.scenery == scenery) == 2
+    expect findings.passes.count(it => it.scenery == scenery) == 2
     expect findings.effects.count(it => it.scenery == scenery) == 1
   }
 }
 
-expect Findings.of(Route(1), []) == Findings { visits: [], effects: [] }
+expect Findings.of(Route(1), []) == Findings { passes: [], effects: [] }

@@ -29,7 +29,7 @@ test "a ride comes last even if the clock has been set back, and each pace has i
 }
 
 fn entry(id: Str, number: Size, seed: u16, pace: Pace, saved_at: Moment, miss: Int = 0) -> Entry {
-  Entry { id, number, saved_at, seed, pace, miss, findings: Findings { visits: [], effects: [] } }
+  Entry { id, number, saved_at, seed, pace, miss, findings: Findings { passes: [], effects: [] } }
 }
 
 test "two rides with one number are in the same order in every tab" {

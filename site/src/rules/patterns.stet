@@ -1,5 +1,5 @@
 // What each kind of scenery does to the rider, road after road.
-import ./findings { Effect, Findings, Leaning, average, is_held }
+import ./findings { Effect, Findings, RideVerdict, average, is_held }
 import ./logbook { Entry, Logbook, has_ridden, only_a_new_road_counts }
 import ./ride { Pace, Ride }
 import ./scenery { Scenery }
@@ -7,11 +7,12 @@ import ./scenery { Scenery }
 pub const fewest_roads = 3
 const least_margin = 3
 
-pub table Verdict | label: Str {
-  usually_hurried | "Usually hurried"
-  usually_dawdled | "Usually dawdled"
-  no_pattern      | "No pattern"
-  too_few_roads   | "Too few roads"
+// What all the roads that count say of a scenery.
+pub table LogbookVerdict | label: Str {
+  usually_hurried        | "Usually hurried"
+  usually_dawdled        | "Usually dawdled"
+  no_pattern             | "No pattern"
+  too_few_roads          | "Too few roads"
 }
 
 // `changes` has the scenery's effect on each road, and the tally is of those rides' own verdicts.
@@ -24,8 +25,8 @@ fn Pattern.of(scenery: Scenery, rides: [Entry]) -> Pattern {
   }
 
   claim result.mean == result.changes.sum() / rides.size
-  claim result.hurries == rides.count(it => leaning_of(it, scenery) == :hurried)
-  claim result.dawdles == rides.count(it => leaning_of(it, scenery) == :dawdled)
+  claim result.hurries == rides.count(it => ride_verdict(it, scenery) == :hurried)
+  claim result.dawdles == rides.count(it => ride_verdict(it, scenery) == :dawdled)
   claim if every ride in rides { keeps_entry_speeds(ride.findings) } {
     result.hurries == 0 and result.dawdles == 0
   }
@@ -35,8 +36,8 @@ fn Pattern.of(scenery: Scenery, rides: [Entry]) -> Pattern {
     scenery,
     changes,
     mean: average(changes) else panic("a pattern needs a ride"),
-    hurries: rides.count(it => leaning_of(it, scenery) == :hurried),
-    dawdles: rides.count(it => leaning_of(it, scenery) == :dawdled),
+    hurries: rides.count(it => ride_verdict(it, scenery) == :hurried),
+    dawdles: rides.count(it => ride_verdict(it, scenery) == :dawdled),
   }
 }
 
@@ -47,13 +48,13 @@ fn effect_of(ride: Entry, scenery: Scenery) -> Effect {
     else panic("a saved ride has an effect for each scenery")
 }
 
-fn leaning_of(ride: Entry, scenery: Scenery) -> Leaning {
-  ride.findings.leaning(effect_of(ride, scenery))
+fn ride_verdict(ride: Entry, scenery: Scenery) -> RideVerdict {
+  ride.findings.verdict(effect_of(ride, scenery))
 }
 
 pub fn Pattern.roads(self) -> Int { @changes.size }
 
-pub fn Pattern.verdict(self) -> Verdict {
+pub fn Pattern.verdict(self) -> LogbookVerdict {
   spec roads = @changes.size
   claim (result == :too_few_roads) == (roads < 3)
   claim (result == :usually_hurried)
@@ -82,7 +83,7 @@ pub fn patterns_at(logbook: Logbook, pace: Pace) -> List<Pattern> {
 }
 
 // Of the sceneries with this verdict, the one that the headline names.
-pub fn strongest(patterns: [Pattern], verdict: Verdict) -> Pattern? {
+pub fn strongest(patterns: [Pattern], verdict: LogbookVerdict) -> Pattern? {
   claim (result is none) == every it in patterns { it.verdict() != verdict }
   claim if result is some(named) {
     patterns.has(named) and named.verdict() == verdict and every other in patterns {
@@ -140,5 +141,5 @@ pub proof fn a_held_speed_is_never_a_habit(logbook: Logbook, rides: [Ride], pace
 }
 
 spec fn keeps_entry_speeds(findings: Findings) -> Bool {
-  every visit in findings.visits { -450 < visit.speed - visit.entry < 450 }
+  every pass in findings.passes { -450 < pass.speed - pass.entry < 450 }
 }

@@ -2,7 +2,7 @@ fn pattern(scenery: Scenery, hurries: Int, dawdles: Int, roads: Int, mean: Int =
   Pattern { scenery, changes: List.filled(roads, mean), mean, hurries, dawdles }
 }
 
-fn verdict_for(hurries: Int, dawdles: Int, roads: Int) -> Verdict {
+fn verdict_for(hurries: Int, dawdles: Int, roads: Int) -> LogbookVerdict {
   pattern(:fog, hurries, dawdles, roads).verdict()
 }
 
@@ -20,7 +20,7 @@ test verdict_for {
 }
 
 test "the widest margin leads, then the mean that's farthest that way, and then the legend" {
-  (verdict, way) = each((Verdict.usually_hurried, 1), (Verdict.usually_dawdled, -1))
+  (verdict, way) = each((LogbookVerdict.usually_hurried, 1), (LogbookVerdict.usually_dawdled, -1))
   for (fields, fog, named) in [
     ((3, 2_000), (4, 500), Scenery.fog),
     ((4, 500), (4, 501), Scenery.fog),

@@ -1,8 +1,8 @@
 test "every kind of scenery is met twice on the level and once on a hill" (seed: u16) {
   route = Route(seed)
   for kind in Scenery.all {
-    visits = route.stretches.filter(it => it.scenery == kind)
-    expect visits.size == 3 and visits.count(it => it.steepness == 0) == 2
+    passes = route.stretches.filter(it => it.scenery == kind)
+    expect passes.size == 3 and passes.count(it => it.steepness == 0) == 2
   }
 }
 

@@ -25,7 +25,7 @@ pub SavedRide is Json
 // Figures that no ride could have make that ride unreadable, so that they can't spoil the others'.
 fn is_whole(findings: Findings) -> Bool {
   findings.is_fair()
-    and findings.visits.all(it => 0 <= it.entry <= fastest)
+    and findings.passes.all(it => 0 <= it.entry <= fastest)
     and findings.effects.all(it => -fastest <= it.change <= fastest)
     and Scenery.all.all(scenery => findings.effects.count(it => it.scenery == scenery) == 1)
 }

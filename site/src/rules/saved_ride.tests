@@ -42,6 +42,10 @@ test "a recording that has been damaged doesn't open as some other ride" {
   expect saved.open() is none
 }
 
+test "a ride is saved with the fields that an earlier build reads" {
+  expect text_of(Rider.fog_hurrier.ride(7)).bytes == road_seven.trim()
+}
+
 // If this fails, the road or the bicycle has changed, and people's saved rides would no longer
 // open.
 test "a ride that an earlier build saved still opens" {

@@ -85,7 +85,7 @@ polyline {
   stroke-dasharray: 5 4;
 }
 
-.visit {
+.pass {
   --ink: #2b2a25;
   stroke-width: 2.5;
 }

@@ -92,13 +92,13 @@ view Speeds(ride: Ride, findings: Findings, scale: Plot) {
 
   <line class="pace" x2={plot.width} y1={pace} y2={pace}/>
   <polyline class="speed" points={scale.speed_line(ride)}/>
-  for visit in findings.visits {
+  for pass in findings.passes {
     <line
-      class="visit"
-      x1={meters(start_of(visit.index) + settling_length)}
-      x2={meters(start_of(visit.index + 1))}
-      y1={scale.y(visit.speed)}
-      y2={scale.y(visit.speed)}
+      class="pass"
+      x1={meters(start_of(pass.index) + settling_length)}
+      x2={meters(start_of(pass.index + 1))}
+      y1={scale.y(pass.speed)}
+      y2={scale.y(pass.speed)}
     />
   }
 }
@@ -122,6 +122,6 @@ view Legend() {
     <span class="scenery-name"><span class="swatch hill"></span>"Hill, not counted"</span>
     <span class="key speed">"You"</span>
     <span class="key pace">"Ghost"</span>
-    <span class="key visit">"Stretch average"</span>
+    <span class="key pass">"Stretch average"</span>
   </figcaption>
 }

@@ -11,7 +11,7 @@ b {
   text-align: right;
 }
 
-.leaning {
+.words {
   min-width: 6.8em;
   text-align: left;
 }
@@ -43,7 +43,7 @@ b {
     text-align: left;
   }
 
-  .paired .leaning {
+  .paired .words {
     min-width: 7.4em;
     font-size: 0.9em;
   }

@@ -1,23 +1,23 @@
 // The table of what each kind of scenery did.
 import fields
 import extra/data_table
-import ../rules/findings { Effect, Findings, Leaning }
+import ../rules/findings { Effect, Findings, RideVerdict }
 import ../rules/patterns { Pattern }
 import ../rules/scenery { Scenery }
 import ../wording
 import ./scenery_icon { SceneryName }
 
-data Row { scenery: Scenery, first: Text, second: Text, change: Int, leaning: Leaning }
+data Row { scenery: Scenery, first: Text, second: Text, change: Int, verdict: RideVerdict }
 Row is fields.Fields
 
 fn row_for(effect: Effect, findings: Findings) -> Row {
-  passes = findings.visits.filter(it => it.scenery == effect.scenery).map(wording.pass)
+  passes = findings.passes.filter(it => it.scenery == effect.scenery).map(wording.pass)
   Row {
     scenery: effect.scenery,
     first: passes[0],
     second: passes[1],
     change: effect.change,
-    leaning: findings.leaning(effect),
+    verdict: findings.verdict(effect),
   }
 }
 
@@ -45,15 +45,15 @@ pub view EffectsTable(findings: Findings, patterns: List<Pattern>) {
       match field {
         "scenery" => <SceneryName scenery={row.scenery}/>
         "change" => {
-          <span class="effect verdict {row.leaning.name}" class.paired={@roads >= 2}>
-            <EffectBar change={row.change}/> " " <span class="leaning">{row.leaning.label}</span>
+          <span class="effect verdict {row.verdict.name}" class.paired={@roads >= 2}>
+            <EffectBar change={row.change}/> " " <span class="words">{row.verdict.label}</span>
           </span>
         }
         "usual" => {
           if patterns.first_where(it => it.scenery == row.scenery) is some(pattern) {
             <span class="effect verdict paired {pattern.verdict().name}">
               <EffectBar change={pattern.mean}/> " "
-              <span class="leaning">{pattern.verdict().label}</span>
+              <span class="words">{pattern.verdict().label}</span>
             </span>
           }
         }

@@ -17,7 +17,7 @@ fn passes(scenery: Scenery, findings: Findings) -> List<Text> {
 
 fn verdict(scenery: Scenery, findings: Findings) -> Text {
   row = row_of(scenery, findings)
-  "{wording.change(row.change)} {row.leaning.label}"
+  "{wording.change(row.change)} {row.verdict.label}"
 }
 
 fn check_only_fields_stand_out(findings: Findings) {

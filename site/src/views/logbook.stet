@@ -27,7 +27,7 @@ pub view LogbookScreen(first_pace: Pace) {
         selected={@pace}
         on.select={@pace = value}
       >
-        view label(pace) { {pace.label} " " <small>"{pace.speed / 1000} km/h"</small> }
+        view label(pace) { {pace.label} " " <small>{wording.pace(pace)}</small> }
       </tabs.Tabs>
       <button class="back" on.click={screens.close_logbook()}>
         <Icon name={icons.arrow_left}/>"Back"
@@ -85,7 +85,7 @@ view AtPace(logbook: Logbook, pace: Pace) {
     <div class="empty">
       <Icon name={icons.bike}/>
       <h2>"No rides at {pace.label} yet."</h2>
-      <p>"Finish a road at {pace.speed / 1000} km/h, and it will be here."</p>
+      <p>"Finish a road at {wording.pace(pace)}, and it will be here."</p>
     </div>
   }
 }

@@ -1,12 +1,12 @@
 // The table of what each kind of scenery has done over the roads that count.
 import fields
 import extra/data_table
-import ../rules/patterns { Pattern, Verdict }
+import ../rules/patterns { LogbookVerdict, Pattern }
 import ../rules/scenery { Scenery }
 import ../wording
 import ./scenery_icon { SceneryName }
 
-data Row { scenery: Scenery, mean: Int, verdict: Verdict, tally: Text }
+data Row { scenery: Scenery, mean: Int, verdict: LogbookVerdict, tally: Text }
 Row is fields.Fields
 
 fn row_for(pattern: Pattern) -> Row {

@@ -17,7 +17,7 @@ pub view Review(ride: Ride, id: Text?) {
   <div class="report review">
     <header>
       <hgroup>
-        <p>"Road {ride.route.seed} at {ride.pace.speed / 1000} km/h"</p>
+        <p>"Road {ride.route.seed} at {wording.pace(ride.pace)}"</p>
         <h1 tabindex="-1" autofocus>{wording.headline(@findings)}</h1>
       </hgroup>
       <div class="row">

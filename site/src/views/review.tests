@@ -25,12 +25,12 @@ fn check_chart(tab: BrowserTab) {
   expect tab.texts(css(".axis small")) == ["31", "25", "20"]
   expect tab.texts(css(".stretches .sr-only"))[..3]
     == ["Open fields", "Stone walls, on a hill", "Fog"]
-  expect tab.count(css(".plot rect")) == 10 and tab.count(css("line.visit")) == 10
+  expect tab.count(css(".plot rect")) == 10 and tab.count(css("line.pass")) == 10
   expect tab.count(css("rect.scenery-fog:is([x='180'], [x='780'])")) == 2
   expect tab.attribute(css("line.pace"), "y1") == "46.4"
 
   // The first fog averaged 27.51 km/h, and at 203.1 m the speed was 26.71.
-  expect tab.attribute(css("line.visit[x1='195'][x2='240']"), "y1") == "29.5"
+  expect tab.attribute(css("line.pass[x1='195'][x2='240']"), "y1") == "29.5"
   expect (tab.attribute(css("polyline.speed"), "points") else "").contains(" 203.1,34.9 ")
 
   tab.hover(css(".stretches li:nth-child(2)"))

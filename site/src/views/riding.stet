@@ -13,6 +13,7 @@ import ../scene/saddle
 import ../scene/screen { Screen }
 import ../screens
 import ../settings
+import ../wording
 import ./shadow_switch { ShadowSwitch }
 
 fn ride_along(canvas: HTMLCanvasElement) {
@@ -34,7 +35,7 @@ fn paint(screen: Screen, ride: Ride, time: F64) {
 }
 
 fn coaching() -> Text {
-  pace = "{current_ride.ride.pace.speed / 1000} km/h"
+  pace = wording.pace(current_ride.ride.pace)
   if current_ride.time <= 0s {
     "This is {pace}. Watch how the road goes by."
   } else if current_ride.ride.has_speedometer() {

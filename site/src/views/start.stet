@@ -9,6 +9,7 @@ import ../scene/saddle
 import ../scene/screen { Screen, prefers_stillness }
 import ../screens
 import ../settings
+import ../wording
 import ./shadow_switch { ShadowSwitch }
 
 // The preview opens on an avenue of close poplars.
@@ -49,7 +50,7 @@ pub view Start() {
       <div class="paces" role="group" aria-label="Pace">
         for pace in Pace.all {
           <button aria-pressed={pace == settings.pace} on.click={settings.choose_pace(pace)}>
-            <b>{pace.label}</b> " " <small>"{pace.speed / 1000} km/h"</small>
+            <b>{pace.label}</b> " " <small>{wording.pace(pace)}</small>
           </button>
         }
       </div>
