@@ -6,12 +6,16 @@ import ./rules/logbook { Logbook, entries_of }
 import ./rules/ride { Ride }
 import ./rules/saved_ride { SavedRide }
 
-const folder = "rides"
+// Each ride is a file of its own in this folder, so that neither damage to one nor a save in
+// another tab can lose the others.
+const rides_folder = "rides"
 
-// Each ride is stored by itself, so that neither damage to one nor a save in another tab can lose
-// the others.
-live saved = storage.records<SavedRide>(folder)
-live saved_earlier = storage.slot("logbook", EarlierRides(), from_text: read_earlier_rides)
+// In spite of its name, this key has only the earlier rides, from before there was a logbook
+// screen.
+const earlier_rides_key = "logbook"
+
+live saved = storage.records<SavedRide>(rides_folder)
+live saved_earlier = storage.slot(earlier_rides_key, EarlierRides(), from_text: read_earlier_rides)
 
 // The rides that this tab has finished, and that aren't yet known to be on disk.
 var unsaved_ids = Set<Text>()
@@ -63,20 +67,32 @@ task notice_saves {
 // This is none if the ride has been damaged.
 pub fn open(id: Str) -> Ride? { (try @saved.all.get(id)).open() }
 
-// `saved` writes its changes all or none, so a ride that's waiting for room would take this removal
-// down with it. The file is removed by itself first. Then `saved` tries that ride again, and warns
-// if either has been refused.
-pub fn forget(id: Str) {
-  _ = await Storage.set_file("{folder}/{id}", none)
-  @saved.remove(id)
-}
+pub fn forget(id: Str) { await remove_rides(Set.of([Text(id)])) }
 
 pub fn forget_all() {
-  for id in @saved.all.keys() + @saved.unreadable { @saved.remove(id) }
+  remove_earlier_rides()
+  await remove_rides(Set.of(@saved.all.keys() + @saved.unreadable))
+}
 
-  // A removal needs no room, as a write does. If it's refused even so, the slot gives the warning.
-  if not Storage.set(:local, "logbook", none) { @saved_earlier.set(EarlierRides()) }
+// Forgetting has to work when storage is full, so each of these removes things without writing any.
+
+// `saved` writes its changes all or none, so a ride that stays, and is waiting for room, would take
+// the removals down with it. If any ride stays, the files are removed by themselves first. Then
+// `saved` tries that ride again, and warns if anything has been refused.
+fn remove_rides(ids: Set<Text>) {
+  if @saved.all.any((id, _) => not ids.has(id)) {
+    for id in ids { _ = await Storage.set_file("{rides_folder}/{id}", none) }
+  }
+
+  for id in ids { @saved.remove(id) }
+}
+
+fn remove_earlier_rides() {
+  // If the browser refuses even a removal, the slot gives the warning.
+  if not Storage.set(:local, earlier_rides_key, none) { @saved_earlier.set(EarlierRides()) }
 
   // A slot keeps a copy of any text that it couldn't read whole.
-  for spare in ["logbook.unread", "logbook.replaced"] { _ = Storage.set(:local, spare, none) }
+  for spare in ["unread", "replaced"] {
+    _ = Storage.set(:local, "{earlier_rides_key}.{spare}", none)
+  }
 }

@@ -11,7 +11,7 @@ action forget_rides() {
     accept: "Forget them",
     is_destructive: true,
   ) {
-    history.forget_all()
+    await history.forget_all()
   }
 }
 
