@@ -43,12 +43,12 @@ An address such as `?road=7` offers that road on the first screen until you've f
 
 A road opens with a fenced lane, which isn't one of the tested sceneries. Each of those five then has three stretches, of which two are level. No scenery comes twice in a row, and the level stretches return in reverse order, so each scenery comes once before a hill and once after one. A hill is at most 6% steep, ends at the height where it began, and is drawn twice as tall as it rides.
 
-A bank of fog comes into sight from 230 m, lies across the whole landscape, and is as tall as the poplars. The air around you is foggy only in fog's own stretches, and while it clears after one.
+A bank of fog comes into sight from 230 m, lies across the whole landscape, and is as tall as the poplars. Its edge is soft, the way to it is clear, and what's beyond it is hidden. The air around you is foggy only in fog's own stretches, and while it clears after one.
 
 The picture is honest about speed, so any illusion is the scenery's own. Its zoom depends only on its size, and the eye keeps its height, in the saddle and in the replay.
 
 - **It's proved** that every road has those stretches, with no repeat in a row and the level ones mirrored. A painted meter of roadside gets its two walls, fences or poplars just where they belong. The zoom and the eye's height are proved, and so is that the saddle's view is from the rider's place, and that scenery changes neither that place nor the perspective.
-- **Only tests** cover where the hills fall, that no scenery tends to get steeper ones, that the place moves at the bicycle's speed, and the perspective's arithmetic. They also cover the fog, the leaves and the ivy, and that one road's pixels show the scenery that its review names.
+- **Only tests** cover where the hills fall, that no scenery tends to get steeper ones, that the place moves at the bicycle's speed, and the perspective's arithmetic. They also cover the fog, that each leaf touches its crown, that no nearer wall covers any ivy, and that one road's pixels show the scenery that its review names.
 
 ### The review
 
@@ -62,7 +62,7 @@ A scenery is judged only by its two passes, which are its level stretches. A pas
 - Any other effect of 0.45 km/h or more either way, which reads as 0.5 or more, is **not confirmed**.
 - Anything smaller is **no clear effect**.
 
-The headline names the greatest hurry and the greatest dawdle among those verdicts. If a pass averages 6 km/h or less, or 49 or more, the ride gets no estimates and isn't saved.
+Only a hurry or a dawdle gets a color, and the headline names the greatest of each. If a pass averages 6 km/h or less, or 49 or more, the ride gets no estimates and isn't saved.
 
 - **It's proved** that the two scores, the entry speeds, the effects, the four verdicts and the limits of a fair ride are as given here. Each pass is over a stretch that has no slope, and is put down to that stretch's scenery. Rides that agree on the level stretches get the same estimates. If your speed varies by less than 0.45 km/h within each level stretch, you're never told that you hurried or dawdled, whatever you did on the hills.
 - **Only tests** cover each pass's average, that every scenery gets two passes, and that an even drift isn't blamed on scenery. They also cover the headline, the table, the chart and the second after the finish.
@@ -84,7 +84,7 @@ Shadows stay soft and low in contrast at every speed. None is more than 12% opaq
 
 Fewer than three shadows go by in a second, whether you're riding or watching. So a replay has none while it plays at 2× or 4×, though the switch keeps its setting. At 1×, the leader's pane has none for the 0.7 s in which the picture splits, if close poplars are in sight. A held Enter presses Play only once, so that it can't flash them.
 
-- **It's proved** that the shadows' formula keeps those limits, that they're painted once, and that a picture which is asked for without them has none. On every road, a picture's shadows are over a third of a second apart at top speed, in riding and in each pane of a replay at the speed that it's told it's playing at.
+- **It's proved** that the shadows' formula keeps to the 12% and the 0.5%, that they never overlap, that they're painted once, and that a picture which is asked for without them has none. On every road, a picture's shadows are over a third of a second apart at top speed, in riding and in each pane of a replay at the speed that it's told it's playing at.
 - **Only tests** cover the camera's glide, and that the painting follows the formula. Along rows and columns of pixels, no shadow darkens the ground by over 12%, or by 2.5% more than at the next pixel. On the verges that's measured between the tufts, in one view.
 
 ### Saved rides
@@ -114,7 +114,7 @@ At each pace only a road's earliest saved ride counts, since on a repeat you've 
 Each half of the headline takes the named scenery with the widest margin, then the mean farthest that way, then the legend's order. From two roads on, a review's last column has the logbook's mean and verdict at its pace. "Your closest ride yet" is the one least off at that pace, repeats included. Both go by the logbook as it is now, even in an opened ride.
 
 - **It's proved** that the means, tallies, verdicts, strongest hurry and dawdle, and closest ride are as given here. Adding a repeat, or a ride at another pace, changes no mean, tally or verdict. If your speed varies by less than 0.45 km/h within each level stretch of every ride, you're never told that you usually hurry or dawdle.
-- **Only tests** cover that the headline names those two, the "Repeat" marks, the dots and the chart, and that this and the other screens fit a phone.
+- **Only tests** cover that the headline names those two, the "Repeat" marks, the dots and the chart, and that this and the other screens fit a phone 320 pixels wide, either way up.
 
 ## Limits
 
